@@ -1,0 +1,38 @@
+// What a community asks of each gathering.
+import time
+import ./passages { Passage, minutes_in_a_day }
+import ./readers { Reader }
+
+pub type Minutes = Int where 1 <= it <= minutes_in_a_day
+
+// A host's own choice. They may leave its language and its reader open.
+pub data Pick { passage: Frozen<Passage>, language: Text? = none, reader: Text? = none }
+  where if language is some(named) { passage.versions.any(version => version.language == named) }
+
+pub data Feast {
+  date: time.Date,
+  name: Text,
+  host: Text?,
+  themes: List<Text>,
+  minutes: Minutes,
+  languages: List<Text>,
+  readers: List<Frozen<Reader>>,
+  picks: List<Pick>,
+}
+  where every i in 0..picks.size {
+    every j in 0..i { picks[j].passage.id != picks[i].passage.id }
+  }
+
+// A Feast with no theme is open to every passage.
+pub fn Feast.is_on_theme(self, passage: Passage) -> Bool {
+  @themes.is_empty() or passage.themes.any(theme => @themes.has(theme))
+}
+
+pub fn Feast.suits(self, passage: Passage) -> Bool {
+  @is_on_theme(passage) or passage.themes.is_empty()
+}
+
+// Returns the Feast's languages that the passage hasn't been translated into.
+pub fn Feast.missing_languages(self, passage: Passage) -> List<Text> {
+  @languages.filter(language => passage.version_in(language) is none)
+}

@@ -1,0 +1,97 @@
+// A Feast's program, and the rules that it keeps. Only this module can make or change one, so they
+// hold whatever the planner prefers.
+import ./feasts { Feast, Pick }
+import ./passages { Passage, Version, count_words }
+import ./readers { Reader }
+
+// Only a host's pick is ever left without a reader.
+pub type Reading {
+  pub readonly passage: Frozen<Passage>,
+  pub readonly version: Version,
+  pub readonly reader: Frozen<Reader>?,
+}
+  // What's read is one of the texts that were supplied for this passage.
+  claim @passage.versions.has(@version)
+  // Nobody is handed a language that they didn't list, or more words than they agreed to.
+  claim if @reader is some(reader) { reader.accepted.has(@version.language) }
+  claim if @reader is some(reader)
+      and reader.accepted.get(@version.language) is some(:up_to(limit)) {
+        count_words(@version.text) <= limit
+      }
+
+pub fn Reading.new(passage: Frozen<Passage>, version: Version, reader: Frozen<Reader>?) -> Reading {
+  require passage.versions.has(version)
+  proved require if reader is some(person) { person.accepts(version) }
+
+  Reading { passage, version, reader }
+}
+
+// Says whether this is the host's passage, in the language and by the reader that they asked for.
+pub fn Reading.honors(self, pick: Pick) -> Bool {
+  @passage.id == pick.passage.id
+    and (pick.language is none or pick.language == @version.language)
+    and (pick.reader is none or @reader is none or pick.reader == @reader?.name)
+}
+
+pub type Program {
+  pub readonly feast: Feast,
+  pub readonly readings: List<Reading>,
+  pub readonly seconds: Int,
+}
+  claim @seconds == @readings.sum(reading => reading.version.seconds)
+  // No passage appears twice.
+  claim every i in 0..@readings.size {
+    every j in 0..i { @readings[j].passage.id != @readings[i].passage.id }
+  }
+  // The host's picks are all there, first and in their order.
+  claim @feast.picks.size <= @readings.size
+  claim every i in 0..@feast.picks.size { @readings[i].honors(@feast.picks[i]) }
+  // Only the host's picks can make it run over.
+  claim @readings.size == @feast.picks.size or @seconds <= @feast.minutes * 60
+  claim every i in @feast.picks.size..@readings.size { belongs_at(@feast, @readings[i]) }
+
+// What's added is on the theme or general, in one of the Feast's languages, and has a reader who
+// will be there.
+spec fn belongs_at(feast: Feast, reading: Reading) -> Bool {
+  themes = reading.passage.themes
+  (feast.themes.size == 0 or themes.size == 0 or any theme in themes { feast.themes.has(theme) })
+    and feast.languages.has(reading.version.language)
+    and reading.reader is some(reader)
+    and any present in feast.readers { present.name == reader.name }
+}
+
+// Starts a program with a reading for each of the host's picks.
+pub fn Program.new(take feast: Feast, take picked: List<Reading>) -> Program {
+  proved require picked.size == feast.picks.size
+  proved require every i in 0..picked.size { picked[i].honors(feast.picks[i]) }
+
+  seconds = picked.sum(reading => reading.version.seconds)
+  Program { feast, readings: picked, seconds }
+}
+
+// This is negative if the host's picks run over.
+pub fn Program.seconds_left(self) -> Int { @feast.minutes * 60 - @seconds }
+
+pub fn Program.has(self, passage: Passage) -> Bool {
+  @readings.any(reading => reading.passage.id == passage.id)
+}
+
+pub fn Program.has_language(self, language: Str) -> Bool {
+  @readings.any(reading => reading.version.language == language)
+}
+
+pub fn Program.can_add(self, reading: Reading) -> Bool {
+  reader = reading.reader else return false
+  reading.version.seconds <= @seconds_left()
+    and @feast.suits(reading.passage)
+    and @feast.languages.has(reading.version.language)
+    and @feast.readers.any(present => present.name == reader.name)
+    and not @has(reading.passage)
+}
+
+pub fn Program.add(edit self, take reading: Reading) {
+  proved require @can_add(reading)
+
+  @seconds += reading.version.seconds
+  @readings.push(reading)
+}
