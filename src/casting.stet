@@ -1,0 +1,109 @@
+// Chooses who reads a passage, and in which language, so that the turns are shared out.
+import ./feasts { Feast, Pick }
+import ./passages { Passage, Version }
+import ./programs { Reading }
+import ./readers { Reader }
+
+// Counts readings, by the name of the reader or the language.
+pub type Casting {
+  turns_this_year: Map<Text, Int> = Map(),
+  turns_today: Map<Text, Int> = Map(),
+  languages_today: Map<Text, Int> = Map(),
+}
+
+pub fn Casting.new() -> Casting { Casting {} }
+
+// Starts a Feast, and returns a reading for each of its host's picks.
+pub fn Casting.start_feast(edit self, feast: Feast) -> List<Reading> {
+  claim result.size == feast.picks.size
+  claim every i in 0..result.size { result[i].honors(feast.picks[i]) }
+
+  @turns_today.clear()
+  @languages_today.clear()
+
+  // Whoever the host named has a turn coming, so the picks before theirs should go to others.
+  for pick in feast.picks {
+    if pick.reader is some(name) { @count_turn(name) }
+  }
+
+  var readings = List<Reading>()
+  for pick in feast.picks {
+    reading = @cast_pick(pick, feast)
+    if pick.reader is none { @record(reading) } else { @count_language(reading) }
+    readings.push(reading)
+  }
+
+  readings
+}
+
+pub fn Casting.record(edit self, reading: Reading) {
+  if reading.reader is some(reader) { @count_turn(reader.name) }
+  @count_language(reading)
+}
+
+fn Casting.count_turn(edit self, name: Str) {
+  @turns_today.increment(name)
+  @turns_this_year.increment(name)
+}
+
+fn Casting.count_language(edit self, reading: Reading) {
+  @languages_today.increment(reading.version.language)
+}
+
+// Returns the fairest reading of a version that `allows` accepts, or none if nobody may read one.
+pub fn Casting.cast(
+  self,
+  passage: Frozen<Passage>,
+  readers: [Frozen<Reader>],
+  allows: fn(Version) -> Bool,
+) -> Reading? {
+  claim if result is some(reading) {
+    reading.passage.id == passage.id and allows(reading.version) and is_read_by(reading, readers)
+  }
+
+  var options = List<Reading>()
+  for version in passage.versions {
+    invariant every option in options {
+      option.passage.id == passage.id and allows(option.version) and is_read_by(option, readers)
+    }
+
+    if not allows(version) { continue }
+    willing = readers.filter(reader => reader.accepts(version))
+    reader = willing.min_by(reader => @cost(reader, version)) else continue
+    options.push(Reading(passage, version, reader))
+  }
+
+  options.min_by(option => @cost(option.reader else panic("each has a reader"), option.version))
+}
+
+spec fn is_read_by(reading: Reading, readers: [Frozen<Reader>]) -> Bool {
+  reading.reader is some(reader) and any offered in readers { offered.name == reader.name }
+}
+
+// Everyone has a turn before anyone has two, as far as their languages and lengths allow.
+fn Casting.cost(self, reader: Reader, version: Version) -> (Int, Int, Int) {
+  (
+    @turns_today.get(reader.name) else 0,
+    @languages_today.get(version.language) else 0,
+    @turns_this_year.get(reader.name) else 0,
+  )
+}
+
+// A pick that nobody may read is kept, without a reader.
+fn Casting.cast_pick(self, pick: Pick, feast: Feast) -> Reading {
+  claim result.honors(pick)
+
+  passage = pick.passage
+  readers = feast.readers.filter(reader => pick.reader is none or pick.reader == reader.name)
+  allowed =
+    passage.versions.filter(version => pick.language is none or pick.language == version.language)
+  understood = allowed.filter(version => feast.languages.has(version.language))
+  if @cast(passage, readers, version => understood.has(version)) is some(reading) { return reading }
+
+  // The host has gone outside the Feast's languages, by their choice of passage or of reader.
+  if understood.is_empty() or pick.reader is not none {
+    if @cast(passage, readers, version => allowed.has(version)) is some(reading) { return reading }
+  }
+
+  Reading(passage, understood.first() else allowed[0], none)
+}

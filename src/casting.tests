@@ -1,0 +1,66 @@
+import ./samples { feast, passage, reader }
+
+// Returns the language and the reader of each pick.
+fn Casting.cast_all(edit self, gathering: Feast) -> Text {
+  readings = @start_feast(gathering)
+  readings.map(reading => "{reading.version.language}:{reading.reader?.name else "-"}").join(" ")
+}
+
+fn cast_alone(gathering: Feast) -> Text {
+  var casting = Casting()
+  casting.cast_all(gathering)
+}
+
+fn open_picks(ids: [Str]) -> List<Pick> {
+  ids.map(id => Pick { passage: passage(id, [("en", 10), ("es", 12)]) })
+}
+
+fn three_readers() -> List<Frozen<Reader>> {
+  [reader("Ana", ["en"]), reader("Ben", ["en"]), reader("Cy", ["en"])]
+}
+
+test "turns are shared within a Feast, and from one Feast to the next" {
+  gathering = Feast { ..feast(open_picks(["a", "b"])), readers: three_readers() }
+  var casting = Casting()
+  expect casting.cast_all(gathering) == "en:Ana en:Ben"
+  expect casting.cast_all(gathering) == "en:Cy en:Ana"
+  expect casting.cast_all(gathering) == "en:Ben en:Cy"
+}
+
+test "languages alternate" {
+  expect cast_alone(Feast { ..feast(open_picks(["a", "b", "c"])), languages: ["en", "es"] })
+    == "en:Ana es:Ana en:Ana"
+}
+
+test "a reader whom the host named isn't given the other picks first" {
+  var picks = open_picks(["a", "b"])
+  picks[1].reader = "Ana"
+  expect cast_alone(Feast { ..feast(picks), readers: three_readers() }) == "en:Ben en:Ana"
+}
+
+test "a long pick goes to someone who accepts its length" {
+  readers = [reader("Ana", ["en"], :up_to(9)), reader("Ben", ["en"], :up_to(10))]
+  expect cast_alone(Feast { ..feast(open_picks(["a", "b"])), readers }) == "en:Ben en:Ben"
+}
+
+test "a pick that nobody at the Feast may read in its languages has no reader" {
+  readers = [reader("Ana", ["en"], :up_to(9)), reader("Ben", ["es"])]
+  expect cast_alone(Feast { ..feast(open_picks(["a"])), readers }) == "en:-"
+  expect cast_alone(Feast { ..feast(open_picks(["a"])), readers: [] }) == "en:-"
+}
+
+test "a named reader who hasn't accepted the pick is neither given it nor replaced" {
+  var picks = open_picks(["a"])
+  picks[0].reader = "Ana"
+  readers = [reader("Ana", ["en"], :up_to(9)), reader("Ben", ["en"])]
+  expect cast_alone(Feast { ..feast(picks), readers }) == "en:-"
+}
+
+test "a host can go outside the Feast's languages" {
+  var picks = open_picks(["a", "b"])
+  picks[0].language = "es"
+  picks[1].reader = "Ben"
+  picks.push(Pick { passage: passage("c", [("fa", 5), ("es", 5)]) })
+  readers = [reader("Ana", ["en", "es"]), reader("Ben", ["es"])]
+  expect cast_alone(Feast { ..feast(picks), readers }) == "es:Ana es:Ben es:Ana"
+}
