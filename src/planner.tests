@@ -1,0 +1,203 @@
+import ./feasts { Pick }
+import ./programs { Reading }
+import ./readers { Reader }
+import ./samples { day, feast, passage, reader }
+
+// Returns each program as its passages and their languages.
+fn outline(
+  take passages: List<Frozen<Passage>>,
+  take feasts: List<Feast>,
+  take heard: List<Hearing> = [],
+) -> Text {
+  year = plan_year(Community { passages, feasts, heard })
+  year.map(program => program.readings.map(reading => label(reading)).join(" ")).join(" / ")
+}
+
+fn label(reading: Reading) -> Text { "{reading.passage.id}:{reading.version.language}" }
+
+fn half_minutes(ids: [Str]) -> List<Frozen<Passage>> { ids.map(id => passage(id, [("en", 30)])) }
+
+fn on_day(number: Int, take picks: List<Pick> = []) -> Feast {
+  Feast { ..feast(picks), date: day(number) }
+}
+
+test "the year goes through the passages before it repeats one, whatever order the Feasts are in" {
+  expect outline(half_minutes(["a", "b", "c", "d", "e"]), [on_day(38), on_day(0), on_day(19)])
+    == "a:en b:en / c:en d:en / e:en a:en"
+}
+
+test "picks come first, and an earlier Feast leaves them alone" {
+  library = half_minutes(["a", "b", "c", "d"])
+  expect outline(library, [on_day(0), on_day(19, [Pick { passage: library[0] }])])
+    == "b:en c:en / a:en d:en"
+}
+
+test "picks that run over are all kept, and nothing is added" {
+  library = half_minutes(["a", "b", "c", "d"])
+  picks = [3, 0, 2].map(at => Pick { passage: library[at] })
+  expect outline(library, [feast(picks)]) == "d:en a:en c:en"
+}
+
+test "a passage that doesn't fit is passed over for a shorter one" {
+  library = [passage("a", [("en", 40)]), passage("b", [("en", 21)]), passage("c", [("en", 20)])]
+  expect outline(library, [feast()]) == "a:en c:en"
+}
+
+test "a Feast that was held isn't planned again, and only what was heard there counts" {
+  library = half_minutes(["a", "b", "c"])
+  feasts = [on_day(0, [Pick { passage: library[1] }]), on_day(19)]
+  expect outline(library, feasts, [Hearing { date: day(0), id: "a" }]) == "b:en c:en"
+}
+
+test "a long passage doesn't crowd out a language" {
+  library = [passage("long", [("en", 55)]), passage("a", [("en", 20)]), passage("b", [("es", 35)])]
+  expect outline(library, [Feast { ..feast(), languages: ["en", "es"] }]) == "a:en b:es"
+}
+
+test "a language takes more than its share if the others leave room" {
+  library = [passage("a", [("es", 10)]), passage("b", [("es", 10)]), passage("c", [("en", 45)])]
+  expect outline(library, [Feast { ..feast(), languages: ["en", "es"] }]) == "a:es c:en"
+}
+
+test "a community with nothing to read gets empty programs" {
+  expect outline([], [on_day(0), on_day(19)]) == " / "
+  expect outline(half_minutes(["a"]), [Feast { ..feast(), readers: [] }]) == ""
+}
+
+// Generated communities draw on few names, so that themes, languages and picks overlap.
+type Language = en | es | fa
+type Theme = joy | unity
+type Words = Int where 1 <= it <= 70
+type Small = Int where 0 <= it <= 9
+data PassageSketch { first: (Language, Words), more: List<(Language, Words)>, themes: List<Theme> }
+data ReaderSketch { languages: List<Language>, limit: Words? }
+
+data FeastSketch {
+  themes: List<Theme>,
+  languages: List<Language>,
+  absent: Small,
+  picks: List<Small>,
+}
+
+fn sketched_passage(number: Int, sketch: PassageSketch) -> Frozen<Passage> {
+  var versions: List<(Str, Int)> = [(sketch.first.0.name, sketch.first.1)]
+  for (language, words) in sketch.more {
+    if not versions.any(((had, _)) => had == language.name) {
+      versions.push((language.name, words))
+    }
+  }
+
+  passage("p{number}", versions, sketch.themes.map(theme => "{theme.name}"))
+}
+
+fn sketched_community(
+  passage_sketches: [PassageSketch],
+  reader_sketches: [ReaderSketch],
+  feast_sketches: [FeastSketch],
+) -> Community {
+  passages = List.filled_by(passage_sketches.size, at => sketched_passage(at, passage_sketches[at]))
+  readers = List.filled_by(reader_sketches.size, at => {
+    sketch = reader_sketches[at]
+    languages = sketch.languages.map(language => language.name)
+    reader(
+      "r{at}",
+      languages,
+      if sketch.limit is some(words) { :up_to(words) } else { :any_length },
+    )
+  })
+
+  var feasts = List<Feast>()
+  for at, sketch in feast_sketches {
+    picked = Set.of(sketch.picks).keys().filter(number => number < passages.size)
+    feasts.push(Feast {
+      ..on_day(at * 19, picked.map(number => Pick { passage: passages[number] })),
+      minutes: 2,
+      themes: sketch.themes.map(theme => "{theme.name}"),
+      languages: Set.of(sketch.languages).keys().map(language => "{language.name}"),
+      readers: readers.filter(person => person.name != "r{sketch.absent}"),
+    })
+  }
+
+  Community { passages, feasts, heard: [] }
+}
+
+// These three are written from the spec, and call none of the planner's rules.
+fn length_of(version: Version) -> Int { version.text.words().count() }
+
+fn would_read(person: Reader, version: Version) -> Bool {
+  length = person.accepted.get(version.language) else return false
+  if length is :up_to(limit) { length_of(version) <= limit } else { true }
+}
+
+fn could_fill(gathering: Feast, candidate: Passage, room: Int) -> Bool {
+  is_for_other_themes = gathering.themes.size > 0
+    and candidate.themes.size > 0
+    and not Set.of(candidate.themes).has_any(Set.of(gathering.themes))
+  not is_for_other_themes and candidate.versions.any(version => {
+    gathering.languages.has(version.language)
+      and length_of(version) <= room
+      and gathering.readers.any(person => would_read(person, version))
+  })
+}
+
+test "every program keeps the rules, and has no room for another passage" (
+  passages: List<PassageSketch>,
+  readers: List<ReaderSketch>,
+  feasts: List<FeastSketch>,
+) {
+  community = sketched_community(passages, readers, feasts)
+  year = plan_year(community)
+  expect year.map(program => program.feast.date) == community.feasts.map(asked => asked.date)
+  for at, program in year {
+    asked = community.feasts[at]
+    ids = program.readings.map(reading => reading.passage.id)
+    room = 120 - program.readings.sum(reading => length_of(reading.version))
+    expect Set.of(ids).size == ids.size
+    expect ids[..asked.picks.size] == asked.picks.map(pick => pick.passage.id)
+    expect room >= 0 or ids.size == asked.picks.size
+    expect community.passages.all(left => ids.has(left.id) or not could_fill(asked, left, room))
+    for added in program.readings[asked.picks.size..] {
+      expect could_fill(asked, added.passage, 120)
+    }
+
+    for reading in program.readings {
+      if reading.reader is some(person) {
+        expect asked.readers.has(person) and would_read(person, reading.version)
+      } else {
+        expect not asked.readers.any(person => would_read(person, reading.version))
+      }
+    }
+  }
+}
+
+test "with one language, the year matches a plain model" (
+  lengths: List<Words>,
+  last: List<Small?>,
+) {
+  passages = List.filled_by(lengths.size, at => passage("p{at}", [("en", lengths[at])]))
+  var last_heard = List.filled(lengths.size, -1000), heard = List<Hearing>()
+  for at in 0..min(lengths.size, last.size) {
+    days_ago = last[at] else continue
+    last_heard[at] = -1 - days_ago
+    heard.push(Hearing { date: day(-1 - days_ago), id: "p{at}" })
+  }
+
+  var expected = List<Text>()
+  for today in [0, 19, 38, 57] {
+    var room = 60, labels = List<Text>()
+    loop {
+      open = List
+        .filled_by(lengths.size, at => at)
+        .filter(at => last_heard[at] < today and lengths[at] <= room)
+      next = open.min_by(at => (last_heard[at], at)) else break
+      last_heard[next] = today
+      room -= lengths[next]
+      labels.push("p{next}:en")
+    }
+
+    expected.push(labels.join(" "))
+  }
+
+  expect outline(passages, [0, 19, 38, 57].map(number => on_day(number)), heard)
+    == expected.join(" / ")
+}
