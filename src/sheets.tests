@@ -1,0 +1,48 @@
+// Returns each row as it was read, or else the mistakes.
+fn read(text: Str) -> List<Text> {
+  layout = Layout { file: "a.csv", required: ["text"], optional: ["tags", "size", "date"] }
+  var rows = List<Text>()
+  each_row(layout, text, row => {
+    if row.optional("size") is not none { _ = row.number("size", 9) }
+    if row.optional("date") is not none { _ = row.date("date") }
+    rows.push("{row.exact("text")}|{row.list("tags").join("+")}")
+  }) catch e {
+    return e.messages
+  }
+
+  rows
+}
+
+test "a sheet is read as spreadsheets save it" {
+  expect read("\u{feff}Text, Tags ,notes,\r\n\" a,\r\n\"\"b\"\" \",x; y;؛z,hi,\r\n,,,\r\n")
+    == [" a,\r\n\"b\" |x+y+z"]
+  expect read("text;tags\na, b;\"x;y\"\n") == ["a, b|x+y"]
+  expect read("text\na;b\nc;d\n") == ["a;b|", "c;d|"]
+  expect read("text").is_empty()
+}
+
+test "every bad row is reported, by the number that a spreadsheet shows" {
+  expect read(
+    "text,size,date,\n\"a\nb\",9,,\n \u{a0},1,,\nc,10,,\nd,0,,\ne,,2027-02-29,\nf,,,g\n\u{b}h,,,"
+  )
+    == [
+      `a.csv, row 3: "text" is blank`,
+      `a.csv, row 4: "size" should be a whole number from 1 to 9, and not "10"`,
+      `a.csv, row 5: "size" should be a whole number from 1 to 9, and not "0"`,
+      `a.csv, row 6: "date" should be a date such as 2027-03-21, and not "2027-02-29"`,
+      `a.csv, row 7: column 4 has no heading`,
+      `a.csv, row 8: "text" has the character U+000B, which can't be printed`,
+    ]
+}
+
+test "a missing or misspelled column is refused" {
+  expect read("") == [`a.csv: the column "text" is missing`]
+  expect read("text,tag\n")
+    == [`a.csv: the column "tag" isn't one of text, tags, size, date, notes`]
+}
+
+test "a text isn't cut short at a stray comma or quote" {
+  expect read("tags,text\nx,one, two\n")
+    == ["a.csv, line 2: a row has a different number of cells than the header"]
+  expect read("tags,text\nx,\"one\n") == ["a.csv, line 2: a quote isn't closed"]
+}
