@@ -98,6 +98,12 @@ pub fn Row.list(self, column: Str) -> List<Text> {
   items
 }
 
+pub fn Row.required_list(self, column: Str) -> List<Text> {
+  items = @list(column)
+  if items.is_empty() { fail blank(column) }
+  items
+}
+
 pub fn Row.date(self, column: Str) -> time.Date {
   time.Date.read(@required(column)) else fail @unexpected(column, "a date such as 2027-03-21")
 }
