@@ -1,8 +1,29 @@
 // Turns the community's sheets into the values that the planner works with.
+import csv
+import time
 import unicode
+import ./feasts { Feast, Pick }
 import ./passages { Pace, Passage, Seconds, Version, minutes_in_a_day }
+import ./planner { Community, Hearing }
 import ./readers { Length, Reader }
 import ./sheets { BadRow, Layout, Row }
+
+// The text of each CSV file.
+pub data Sheets { passages: Text, readers: Text, feasts: Text, picks: Text, heard: Text }
+
+// Stops after the first sheet that has mistakes, since the later ones refer to its rows.
+pub fn read_community(texts: Sheets, pace: Pace) -> Community {
+  var loader = Loader {}
+  loader.read_passages(texts.passages, pace)
+  loader.read_readers(texts.readers)
+  loader.read_feasts(texts.feasts)
+  loader.read_picks(texts.picks)
+  Community {
+    passages: loader.passages.values(),
+    feasts: loader.feasts.values(),
+    heard: loader.read_heard(texts.heard),
+  }
+}
 
 // Gives each name of one kind the spelling that it had first, so that other modules can use `==`.
 type Names { by_key: Map<Text, Text> = Map() }
@@ -26,6 +47,7 @@ type Loader {
   themes: Names = Names {},
   passages: Map<Text, Frozen<Passage>> = Map(),
   readers: Map<Text, Frozen<Reader>> = Map(),
+  feasts: Map<time.Date, Feast> = Map(),
 }
 
 fn Loader.read_passages(edit self, text: Str, pace: Pace) {
@@ -102,4 +124,92 @@ fn accepted_length(row: Row) -> Length {
   if cell.equals_no_case_ascii("any") { return :any_length }
   if cell.to_int() is some(words) and words >= 1 { return :up_to(words) }
   fail row.unexpected("max_words", "a number of words, or \"any\"")
+}
+
+fn Loader.read_feasts(edit self, text: Str) {
+  layout = Layout {
+    file: "feasts.csv",
+    required: ["date", "name", "minutes", "languages"],
+    optional: ["host", "themes", "readers"],
+  }
+
+  sheets.each_row(layout, text, row => {
+    date = row.date("date")
+    if @feasts.has(date) { fail BadRow { message: "there's already a Feast on {date}" } }
+    named = row.list("readers").map(name => @reader(name))
+    feast = Feast {
+      date,
+      name: row.required("name"),
+      host: row.optional("host"),
+      themes: @themes.add_all(row.list("themes")),
+      minutes: row.number("minutes", minutes_in_a_day),
+      languages: @languages.add_all(row.required_list("languages")),
+      readers: if named.is_empty() { @readers.values() } else { named },
+      picks: [],
+    }
+
+    @feasts[date] = feast
+  })
+}
+
+fn Loader.reader(self, name: Str) -> Frozen<Reader> {
+  @readers.get(key(name)) else fail BadRow { message: "\"{name}\" isn't in readers.csv" }
+}
+
+// Rows of the schedule that this program writes can be pasted into either of these sheets.
+fn schedule_layout(file: Str) -> Layout {
+  Layout { file, required: ["date", "passage"], optional: ["language", "reader"] }
+}
+
+fn Loader.read_picks(edit self, text: Str) {
+  var picks_by_date = Map<time.Date, List<Pick>>()
+  sheets.each_row(schedule_layout("picks.csv"), text, row => {
+    date = row.date("date")
+    feast = @feasts.get(date) else fail BadRow { message: "feasts.csv has no Feast on {date}" }
+    pick = @read_pick(row, feast)
+    edit picks = picks_by_date.get_or_insert(date, [])
+    if picks.any(earlier => earlier.passage.id == pick.passage.id) {
+      fail BadRow { message: "\"{pick.passage.id}\" is already picked for {date}" }
+    }
+
+    picks.push(pick)
+  })
+
+  for date, picks in picks_by_date { @feasts[date].picks = picks }
+}
+
+fn Loader.read_pick(self, row: Row, feast: Feast) -> Pick {
+  id = csv.unescape_formula(row.required("passage"))
+  passage = @passages.get(key(id)) else fail BadRow { message: "\"{id}\" isn't in passages.csv" }
+  var pick = Pick { passage }
+  if row.optional("language") is some(cell) {
+    language = csv.unescape_formula(cell)
+    version = passage.versions.first_where(version => key(version.language) == key(language))
+      else fail BadRow { message: "\"{id}\" has no text in {language}" }
+    pick.language = version.language
+  }
+
+  if row.optional("reader") is some(cell) {
+    name = @reader(csv.unescape_formula(cell)).name
+    if not feast.readers.any(present => present.name == name) {
+      fail BadRow {
+        message: "\"{name}\" isn't one of the readers that feasts.csv lists for {feast.date}",
+      }
+    }
+
+    pick.reader = name
+  }
+
+  pick
+}
+
+// An id that isn't known is kept, since the history may be of a passage that has been retired.
+fn Loader.read_heard(self, text: Str) -> List<Hearing> {
+  var heard = List<Hearing>()
+  sheets.each_row(schedule_layout("heard.csv"), text, row => {
+    typed = csv.unescape_formula(row.required("passage"))
+    heard.push(Hearing { date: row.date("date"), id: @passages.get(key(typed))?.id else typed })
+  })
+
+  heard
 }

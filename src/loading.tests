@@ -1,3 +1,5 @@
+import ./samples { day }
+
 const passages_csv = """
   id,language,themes,source,text,seconds
   Lamp,English,Joy," Book, 1","  One  lamp,\r\n\r\nlit. ",
@@ -66,4 +68,96 @@ test "a reader's limit is never guessed" {
     `readers.csv, row 7: "languages" is blank`,
     `readers.csv, row 8: "Rúḥu’lláh" already has a row for english`,
   ]
+}
+
+fn all_sheets() -> Sheets {
+  Sheets {
+    passages: passages_csv,
+    readers: readers_csv,
+    feasts: """
+      date,name,host,themes,minutes,languages,readers
+      2027-03-21,Bahá,The Lees,JOY,12,english; español,ana
+      2027-04-09,Jalál,,,5,English,
+      """,
+    picks: "date,passage,language,reader\n2027-03-21,WELL,,\n2027-03-21,lamp,ESPAÑOL,ANA",
+    heard: "date,passage\n2027-03-20,LAMP\n2027-03-19,retired",
+  }
+}
+
+fn mistakes(texts: Sheets) -> List<Text> {
+  _ = read_community(texts, Pace {}) catch e { return e.messages }
+  []
+}
+
+test "Feasts, picks and history refer to the other sheets in any case" {
+  community = read_community(all_sheets(), Pace {})
+  [lamp, well] = community.passages else panic("there are two passages")
+  [first, second] = community.feasts else panic("there are two Feasts")
+  expect first.date == day(0) and first.name == "Bahá" and first.host == "The Lees"
+  expect first.themes == ["Joy"] and first.minutes == 12
+  expect first.languages == ["English", "Español"]
+  expect first.readers.map(reader => reader.name).join(" ") == "Ana"
+  expect first.picks
+    == [Pick { passage: well }, Pick { passage: lamp, language: "Español", reader: "Ana" }]
+  expect second.readers.size == 2 and second.picks.is_empty() and second.host is none
+  expect community.heard
+    == [Hearing { date: day(-1), id: "Lamp" }, Hearing { date: day(-2), id: "retired" }]
+}
+
+test "a Feast needs its own date, a length and known readers" {
+  var texts = all_sheets()
+  texts.feasts += "\n2027-03-21,A,,,5,English,\n2027-05-01,B,,,1441,English,\n2027-05-02,C,,,5,English,Zed"
+  expect mistakes(texts) == [
+    "feasts.csv, row 4: there's already a Feast on 2027-03-21",
+    `feasts.csv, row 5: "minutes" should be a whole number from 1 to 1440, and not "1441"`,
+    `feasts.csv, row 6: "Zed" isn't in readers.csv`,
+  ]
+}
+
+test "a pick that makes no sense is refused, and never dropped" {
+  var texts = all_sheets()
+  texts.picks = """
+    date,passage,language,reader
+    2027-03-22,well,,
+    2027-03-21,wall,,
+    2027-03-21,well,Español,
+    2027-03-21,well,,Rúḥu’lláh
+    2027-03-21,lamp,English,
+    2027-03-21,Lamp,Español,
+    """
+  expect mistakes(texts) == [
+    "picks.csv, row 2: feasts.csv has no Feast on 2027-03-22",
+    `picks.csv, row 3: "wall" isn't in passages.csv`,
+    `picks.csv, row 4: "well" has no text in Español`,
+    `picks.csv, row 5: "Rúḥu’lláh" isn't one of the readers that feasts.csv lists for 2027-03-21`,
+    `picks.csv, row 7: "Lamp" is already picked for 2027-03-21`,
+  ]
+}
+
+type SheetName = passages | readers | feasts | picks | heard
+
+fn damage(edit text: Text, position: Size, byte: u8?) {
+  var bytes = copy text.bytes
+  at = position % bytes.size
+  if byte is some(value) { bytes[at] = value } else { bytes.truncate(at) }
+  text = bytes.utf8_lossy()
+}
+
+test "a damaged sheet is either planned or explained" (name: SheetName, position: u16, byte: u8?) {
+  var texts = all_sheets()
+  match name {
+    :passages => damage(edit texts.passages, position, byte)
+    :readers => damage(edit texts.readers, position, byte)
+    :feasts => damage(edit texts.feasts, position, byte)
+    :picks => damage(edit texts.picks, position, byte)
+    :heard => damage(edit texts.heard, position, byte)
+  }
+
+  community = read_community(texts, Pace {}) catch e {
+    expect not e.messages.is_empty() and e.messages.all(message => message.contains(".csv"))
+    return
+  }
+
+  expect planner.plan_year(community).size
+    == community.feasts.count(feast => not community.was_held(feast))
 }
