@@ -1,0 +1,60 @@
+// What a person should look at before the programs are handed out.
+import ./feasts { Pick }
+import ./planner { Community }
+import ./programs { Program, Reading }
+
+pub fn minutes_and_seconds(seconds: Int) -> Text { "{seconds / 60}:{(seconds % 60).zero_pad(2)}" }
+
+pub fn for_program(program: Program) -> List<Text> {
+  feast = program.feast
+  var warnings = List<Text>()
+  for at, pick in feast.picks {
+    if program.readings[at].reader is none { warnings.push(no_reader(pick, program.readings[at])) }
+  }
+
+  left = program.seconds_left()
+  if left < 0 {
+    warnings.push("The host's picks run {minutes_and_seconds(-left)} over. All are kept.")
+  } else if left > feast.minutes * 60 / 5 {
+    warnings.push("It's {minutes_and_seconds(left)} short, as no other suitable passage fits.")
+  }
+
+  for theme in feast.themes {
+    if program.readings.any(reading => reading.passage.themes.has(theme)) { continue }
+    warnings.push("Nothing is on the theme \"{theme}\".")
+  }
+
+  for language in feast.languages {
+    if not program.has_language(language) { warnings.push("Nothing is read in {language}.") }
+  }
+
+  for reading in program.readings {
+    missing = feast.missing_languages(reading.passage)
+    if missing.is_empty() { continue }
+    warnings.push("\"{reading.passage.id}\" has no translation in {missing.join(" or ")}.")
+  }
+
+  warnings
+}
+
+fn no_reader(pick: Pick, reading: Reading) -> Text {
+  who = if pick.reader is some(name) { "{name} hasn't" } else { "none of this Feast's readers has" }
+  length = reading.version.words.with_noun("word", "words")
+  "\"{pick.passage.id}\" needs a reader: {who} accepted {length} in {reading.version.language}."
+}
+
+// These often come from a misspelled id or language.
+pub fn for_year(community: Community, year: [Program]) -> List<Text> {
+  known = Set.of(community.passages.map(passage => passage.id))
+  unknown = Set.of(community.heard.map(hearing => hearing.id)).difference(known)
+  var listed = Set<Text>(), given_a_turn = Set<Text>()
+  for program in year {
+    for reader in program.feast.readers { listed.add(reader.name) }
+    for reading in program.readings {
+      if reading.reader is some(reader) { given_a_turn.add(reader.name) }
+    }
+  }
+
+  unknown.map(id => "heard.csv names \"{id}\", which isn't in passages.csv.")
+    + listed.difference(given_a_turn).map(name => "{name} has no reading at any Feast.")
+}
