@@ -6,7 +6,13 @@ pub const minutes_in_a_day = 24 * 60
 pub type Seconds = Int where 0 <= it <= minutes_in_a_day * 60
 pub type WordsPerMinute = Int where it >= 1
 
-pub data Pace { words_per_minute: WordsPerMinute = 120, pause: Seconds = 10 }
+pub const usual_words_per_minute = 120
+pub const usual_pause = 10
+
+pub data Pace {
+  words_per_minute: WordsPerMinute = usual_words_per_minute,
+  pause: Seconds = usual_pause,
+}
 
 // A passage in one language. No other module can change its text or its source.
 pub type Version {
