@@ -60,7 +60,7 @@ fn check_cells(cells: csv.Reader) {
       fail BadRow { message: "column {at + 1} has no heading" }
     }
 
-    for c in cell.chars {
+    for c in cell.replace("\r\n", "\n").chars {
       if is_unprintable(c) {
         code = Int(c).hex(4).upper_ascii()
         fail BadRow { message: "\"{column}\" has the character U+{code}, which can't be printed" }
@@ -70,8 +70,9 @@ fn check_cells(cells: csv.Reader) {
 }
 
 // A browser would drop or replace these, and the page would then differ from what was supplied.
+// That includes a CR with no LF after it, which wouldn't be shown as a line break.
 fn is_unprintable(c: Char) -> Bool {
-  c is '\u{0}'..='\u{1f}' | '\u{7f}'..='\u{9f}' and c is not '\t' | '\n' | '\r'
+  c is '\u{0}'..='\u{1f}' | '\u{7f}'..='\u{9f}' and c is not '\t' | '\n'
 }
 
 // Returns the cell exactly as it is, with any spaces around it.

@@ -46,3 +46,8 @@ test "a text isn't cut short at a stray comma or quote" {
     == ["a.csv, line 2: a row has a different number of cells than the header"]
   expect read("tags,text\nx,\"one\n") == ["a.csv, line 2: a quote isn't closed"]
 }
+
+test "a line break that a browser wouldn't show is refused" {
+  expect read("text\n\"a\rb\"")
+    == [`a.csv, row 2: "text" has the character U+000D, which can't be printed`]
+}

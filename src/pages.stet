@@ -1,0 +1,101 @@
+// The pages to print for a Feast, as HTML that needs no other file.
+import markup
+import zone
+import ./feasts { Feast }
+import ./passages { Version }
+import ./programs { Program, Reading }
+
+const style: Html = embed "style.html"
+
+// What everyone at the Feast is handed.
+pub fn program_page(program: Program) -> Html {
+  var sections = List<Html>()
+  for at, reading in program.readings {
+    sections.push("<section>{heading(at, reading)}{quotation(reading.version)}</section>\n")
+  }
+
+  document("program", program.feast, "{masthead(program.feast)}{sections}")
+}
+
+// Each reading starts a page of its own, in large print.
+pub fn cards_page(program: Program) -> Html {
+  var cards = List<Html>()
+  for at, reading in program.readings {
+    cue: Html = if at == 0 {
+      "You begin."
+    } else {
+      "You follow {reader_name(program.readings[at - 1])}."
+    }
+
+    cards.push("""
+      <section><header>
+      <h2>{reader_name(reading)}</h2>
+      <p>Reading {at + 1} of {program.readings.size}. {cue}</p>
+      <p><bdi>{program.feast.name}</bdi> · {long_date(program.feast)}</p>
+      </header>{quotation(reading.version)}</section>
+
+      """)
+  }
+
+  document("cards", program.feast, "{cards}")
+}
+
+// Sets each reading's translations side by side, with a column for each of the Feast's languages.
+pub fn translations_page(program: Program) -> Html {
+  var sections = List<Html>()
+  for at, reading in program.readings {
+    var languages = copy program.feast.languages
+    languages.push_unique(reading.version.language)
+    columns = languages.map(language => column(reading, language))
+    sections.push(
+      "<section>{heading(at, reading)}<div class='columns'>\n{columns}</div></section>\n"
+    )
+  }
+
+  document("translations", program.feast, "{masthead(program.feast)}{sections}")
+}
+
+fn column(reading: Reading, language: Str) -> Html {
+  mark = if language == reading.version.language { " · read aloud" } else { "" }
+  body: Html = if reading.passage.version_in(language) is some(version) {
+    quotation(version)
+  } else {
+    "<p class='missing'>No translation was supplied.</p>"
+  }
+
+  "<div><h3><bdi>{language}</bdi>{mark}</h3>{body}</div>\n"
+}
+
+// Every page prints a passage through here, so none appears without its source.
+fn quotation(version: Version) -> Html {
+  "<blockquote dir='auto'>{version.text}</blockquote><cite dir='auto'>{version.source}</cite>"
+}
+
+fn heading(at: Size, reading: Reading) -> Html { "<h2>{at + 1}. {reader_name(reading)}</h2>" }
+
+fn reader_name(reading: Reading) -> Html {
+  reader = reading.reader else return "(reader to be arranged)"
+  "<bdi>{reader.name}</bdi>"
+}
+
+fn masthead(feast: Feast) -> Html {
+  var lines: List<Html> = ["<p>{long_date(feast)}</p>"]
+  if not feast.themes.is_empty() { lines.push("<p dir='auto'>{feast.themes.join(" · ")}</p>") }
+  if feast.host is some(host) { lines.push("<p>Hosted by <bdi>{host}</bdi></p>") }
+  "<header><h1 dir='auto'>{feast.name}</h1>{lines}</header>\n"
+}
+
+fn long_date(feast: Feast) -> Text { zone.format("%-d %B %Y", feast.date.start_of_day()) }
+
+fn document(kind: Str, feast: Feast, body: Html) -> Html {
+  """
+    <!doctype html>
+    <html><head><meta charset="utf-8">
+    <meta name="viewport" content="width=device-width, initial-scale=1">
+    <title>{feast.name}, {long_date(feast)}: {kind}</title>
+    {style}</head>
+    <body class="{kind}">
+    {body}</body></html>
+
+    """
+}
