@@ -1,23 +1,40 @@
-// feast-programs COMMUNITY
+// feast-programs COMMUNITY [--out FOLDER]
 import cli
+import file_trees
 import io
 import system
 import ./loading { Sheets }
+import ./output { NotOurs }
 import ./passages { Pace, Seconds, WordsPerMinute }
 import ./planner
 import ./sheets { Mistakes }
 import ./summary
 
+// The output folder is only replaced after a check that it holds nothing of anyone else's.
+claim before file_trees.save_tree_with(replaced, _, _) {
+  output.check_replaceable(replaced) returned _
+}
+
+claim never uses files except [
+  files.read,
+  file_trees.save_tree_with,
+  file_trees.TreeWriter.add_file,
+]
+
 // Plans a year of Feast devotional programs, and shows the plan. COMMUNITY is a folder with
 // passages.csv, readers.csv, feasts.csv, picks.csv and heard.csv.
 data Options {
   community: cli.File,
+  out: cli.File?,  // write the programs, cards and translations to this folder
   pace: WordsPerMinute = passages.usual_words_per_minute,  // words read aloud in a minute
-  pause: Seconds = passages.usual_pause,                   // seconds after each reading
+  pause: Seconds = passages.usual_pause,  // seconds after each reading
 }
 
 Options is cli.Cli {
-  community as "COMMUNITY", pace as "--pace WORDS", pause as "--pause SECONDS"
+  community as "COMMUNITY",
+  out as "-o --out FOLDER",
+  pace as "--pace WORDS",
+  pause as "--pause SECONDS"
 }
 
 fn read_sheet(folder: Path, name: Str) -> Text {
@@ -53,7 +70,19 @@ fn main() -> u8 {
   }
 
   year = planner.plan_year(community)
-  io.with_stdout(add => add(summary.year_text(community, year))) catch e {
+  plan = summary.year_text(community, year)
+  if options.out is some(out) {
+    output.replace_folder(out.path(), output.files_for(year, plan)) catch e {
+      return match e {
+        NotOurs(found) => report(3, [
+          "nothing was written, since \"{found.name}\" in {out.text()} would be lost. Move it away, or choose another folder",
+        ])
+        else => report(3, ["can't write {out.text()}: {e}"])
+      }
+    }
+  }
+
+  io.with_stdout(add => add(plan)) catch e {
     return report(3, ["the plan wasn't shown in full: {e}"])
   }
 

@@ -1,5 +1,8 @@
 // These tests run the real main on a simulated machine.
-import server/scenarios { CommandResult, remove_file, run_command, start_command, write_file }
+import server/scenarios {
+  CommandResult, check_all_or_nothing, check_concurrent, read_file, remove_file, run_command,
+  start_command, write_file,
+}
 
 fn with_community(scene: fn()) {
   files = [
@@ -92,4 +95,67 @@ test "a reader that goes away ends the tool with 141" with scenarios {
     process.close_output()
     expect process.wait_for_exit(1m) == 141
   })
+}
+
+test "--out writes each Feast's pages, the plan and the schedule" with scenarios {
+  with_community(() => {
+    run = run_command("c --out o")
+    expect run == run_command("c") and read_file("o/plan.txt") == run.stdout
+    expect read_file("o/schedule.csv")
+      == "\u{feff}date,passage,language,reader\r\n2027-03-21,well,English,Ben\r\n2027-03-21,lamp,Español,Ana\r\n"
+    for kind in ["program", "cards", "translations"] {
+      page = read_file("o/2027-03-21-{kind}.html") else ""
+      expect page.contains("<body class=\"{kind}\">")
+        and page.contains("La lámpara está encendida.")
+    }
+  })
+}
+
+test "the schedule can be used as picks, or as history" with scenarios {
+  with_community(() => {
+    write_file("c/readers.csv", "name,languages,max_words\n=Ana,Español,any\nBen,English,10")
+    expect run_command("c --out o").exit_code == 0
+    schedule = read_file("o/schedule.csv") else ""
+    expect schedule.contains("'=Ana")
+    write_file("c/picks.csv", schedule)
+    expect run_command("c --out o --pace 1").exit_code == 0
+    expect read_file("o/schedule.csv") == schedule
+
+    write_file("c/heard.csv", schedule)
+    expect run_command("c --out o").stdout.contains("Bahá  already held")
+    expect read_file("o/2027-03-21-cards.html") is none
+  })
+}
+
+test "a file that a person added or changed is never replaced" with scenarios {
+  name = each("printed.pdf", "2027-03-21-program.html", "drafts/a.txt")
+  with_community(() => {
+    expect run_command("c --out o").exit_code == 0
+    write_file("o/{name}", "mine")
+    expect run_command("c --out o") == CommandResult {
+      exit_code: 3,
+      stderr: "feast-programs: nothing was written, since \"{name.cut('/').0}\" in o would be lost. Move it away, or choose another folder\n",
+    }
+
+    expect read_file("o/{name}") == "mine"
+  })
+}
+
+test "the community's own folder is never replaced, but a file manager's litter is" with scenarios {
+  with_community(() => {
+    expect run_command("c --out c").exit_code == 3 and read_file("c/picks.csv") is not none
+    write_file("o/.DS_Store", "view")
+    expect run_command("c --out o").exit_code == 0
+  })
+}
+
+test "whatever fails, the folder has the old plan or the new one" with scenarios {
+  with_community(() => {
+    expect run_command("c --out o --pace 1").exit_code == 0
+    check_all_or_nothing("c --out o")
+  })
+}
+
+test "two runs at once act as if one ran after the other" with scenarios {
+  with_community(() => check_concurrent("c --out o", "c --out o --pace 1", busy: ["busy"]))
 }

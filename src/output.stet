@@ -1,0 +1,91 @@
+// Writes the folder of things to print. It's replaced as a whole, so a program is never left beside
+// cards from another plan.
+import codec
+import csv
+import file_trees
+import io
+import sha256
+import system
+import ./pages
+import ./programs { Program }
+
+pub data File { name: Text, text: Text }
+
+// The folder holds something that a person put there or changed.
+pub data NotOurs { name: Text }
+
+// This lists each file that was written, with its hash.
+const manifest_name = ".feast-programs"
+
+// A file manager leaves these in any folder that it shows.
+const desktop_litter: List<Text> = [".DS_Store", "Thumbs.db", "desktop.ini"]
+
+pub fn files_for(year: [Program], plan: Str) -> List<File> {
+  var files: List<File> = [
+    File { name: "plan.txt", text: plan },
+    File { name: "schedule.csv", text: schedule(year) },
+  ]
+  for program in year {
+    date = program.feast.date
+    files.push(File { name: "{date}-program.html", text: pages.program_page(program).into_text() })
+    files.push(File { name: "{date}-cards.html", text: pages.cards_page(program).into_text() })
+    files.push(File {
+      name: "{date}-translations.html",
+      text: pages.translations_page(program).into_text(),
+    })
+  }
+
+  files
+}
+
+// Its rows can be pasted into picks.csv or heard.csv.
+fn schedule(year: [Program]) -> Text {
+  var sheet = csv.Writer.for_people(',')
+  sheet.write_row(["date", "passage", "language", "reader"])
+  for program in year {
+    for reading in program.readings {
+      reader = reading.reader?.name else ""
+      sheet.write_row([
+        "{program.feast.date}",
+        reading.passage.id,
+        reading.version.language,
+        reader,
+      ])
+    }
+  }
+
+  "\u{feff}{sheet.take_text()}"  // Without this mark, Excel doesn't read it as UTF-8.
+}
+
+pub fn replace_folder(folder: Path, files: [File]) {
+  check_replaceable(folder)
+  manifest = files.map(file => manifest_line(file.name, file.text)).join("\n")
+  options = system.TreeOptions {
+    max_total_bytes: Size.largest(),
+    max_entries: files.size + 1,
+    mode: 0o666,
+    replace_target: true,
+  }
+
+  file_trees.save_tree_with(folder, options, (edit tree) => {
+    for file in files { tree.add_file(file.name, fill: add => add(file.text)) }
+    tree.add_file(manifest_name, fill: add => add(manifest))
+  })
+}
+
+// Fails unless the folder is missing, or has only what an earlier run wrote, unchanged.
+fn check_replaceable(folder: Path) {
+  names = io.list_names(folder) catch io.Error { reason: :missing, .. } { return }
+  manifest = if names.has(manifest_name) { io.read_text("{folder}/{manifest_name}") } else { "" }
+  written = Set.of(manifest.lines())
+  for name in names {
+    path: Path = "{folder}/{name}"
+    if io.stat(path)?.kind != :file { fail NotOurs { name } }
+    if name == manifest_name or desktop_litter.has(name) { continue }
+    if not written.has(manifest_line(name, io.read(path))) { fail NotOurs { name } }
+  }
+}
+
+fn manifest_line(name: Str, contents: [u8]) -> Text {
+  "{codec.hex(sha256.sha256(contents))}  {name}"
+}
