@@ -39,7 +39,7 @@ pub fn plan_year(community: Community) -> List<Program> {
 
 fn plan_feast(feast: Feast, ranked: [Frozen<Passage>], edit casting: Casting) -> Program {
   var program = Program(feast, casting.start_feast(feast))
-  voice_each_language(edit program, ranked, edit casting)
+  cover_themes_and_languages(edit program, ranked, edit casting)
   for passage in ranked {
     _ = add_if_possible(edit program, passage, edit casting, _ => true)
   }
@@ -47,22 +47,48 @@ fn plan_feast(feast: Feast, ranked: [Frozen<Passage>], edit casting: Casting) ->
   program
 }
 
-// Gives each of the Feast's languages a reading before any has a second. At first, each may take
-// only its share of the time, so that one long passage doesn't crowd out the other languages.
-fn voice_each_language(edit program: Program, ranked: [Frozen<Passage>], edit casting: Casting) {
+// Gives each of the Feast's themes and languages one reading. At first, each may take only its
+// share of the time, so that one long passage doesn't crowd out the others.
+fn cover_themes_and_languages(
+  edit program: Program,
+  ranked: [Frozen<Passage>],
+  edit casting: Casting,
+) {
+  themes = program.feast.themes
+  languages = program.feast.languages
   for keeps_to_share in [true, false] {
-    unheard = program.feast.languages.filter(language => not program.has_language(language))
-    for done, language in unheard {
-      sharers = if keeps_to_share { unheard.size - done } else { 1 }
-      share = program.seconds_left() / sharers
-      for passage in ranked {
-        is_added = add_if_possible(edit program, passage, edit casting, version => {
-          version.language == language and version.seconds <= share
-        })
-
-        if is_added { break }
-      }
+    for theme in themes {
+      if program.has_theme(theme) { continue }
+      limit = if keeps_to_share { fair_share(program) } else { program.seconds_left() }
+      on_theme = ranked.filter(passage => passage.themes.has(theme))
+      add_first(edit program, on_theme, edit casting, version => version.seconds <= limit)
     }
+
+    for language in languages {
+      if program.has_language(language) { continue }
+      limit = if keeps_to_share { fair_share(program) } else { program.seconds_left() }
+      add_first(edit program, ranked, edit casting, version => {
+        version.language == language and version.seconds <= limit
+      })
+    }
+  }
+}
+
+// One reading can cover both a theme and a language. Some theme or language has to be missing.
+fn fair_share(program: Program) -> Int {
+  themes = program.feast.themes.count(theme => not program.has_theme(theme))
+  languages = program.feast.languages.count(language => not program.has_language(language))
+  program.seconds_left() / max(themes, languages)
+}
+
+fn add_first(
+  edit program: Program,
+  ranked: [Frozen<Passage>],
+  edit casting: Casting,
+  is_wanted: fn(Version) -> Bool,
+) {
+  for passage in ranked {
+    if add_if_possible(edit program, passage, edit casting, is_wanted) { return }
   }
 }
 

@@ -59,6 +59,18 @@ test "a language takes more than its share if the others leave room" {
   expect outline(library, [Feast { ..feast(), languages: ["en", "es"] }]) == "a:es c:en"
 }
 
+test "a theme that was heard lately still gets one reading, and general passages the rest" {
+  library = ["a", "b"].map(id => passage(id, [("en", 30)], ["joy"])) + half_minutes(["c", "d"])
+  feasts = [0, 19].map(number => Feast { ..on_day(number), themes: ["joy"] })
+  expect outline(library, feasts) == "a:en b:en / a:en c:en"
+}
+
+test "each of a Feast's themes gets a reading" {
+  library = ["a", "b"].map(id => passage(id, [("en", 30)], ["joy"]))
+    + [passage("c", [("en", 30)], ["hope"])]
+  expect outline(library, [Feast { ..feast(), themes: ["joy", "hope"] }]) == "a:en c:en"
+}
+
 test "a community with nothing to read gets empty programs" {
   expect outline([], [on_day(0), on_day(19)]) == " / "
   expect outline(half_minutes(["a"]), [Feast { ..feast(), readers: [] }]) == ""

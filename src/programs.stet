@@ -76,6 +76,10 @@ pub fn Program.has(self, passage: Passage) -> Bool {
   @readings.any(reading => reading.passage.id == passage.id)
 }
 
+pub fn Program.has_theme(self, theme: Str) -> Bool {
+  @readings.any(reading => reading.passage.themes.has(theme))
+}
+
 pub fn Program.has_language(self, language: Str) -> Bool {
   @readings.any(reading => reading.version.language == language)
 }

@@ -3,6 +3,9 @@ import time
 import ./feasts { Feast }
 import ./passages { Passage }
 
+// This reaches two Feasts either way, even across the intercalary days.
+const days_counted_as_lately = 45
+
 pub type Rotation { dates_by_id: Map<Text, List<time.Date>> = Map() }
 
 pub fn Rotation.new() -> Rotation { Rotation {} }
@@ -23,7 +26,10 @@ pub fn Rotation.rank(self, passages: [Frozen<Passage>], feast: Feast) -> List<Fr
   keyed = passages.filter(passage => feast.suits(passage)).map(passage => {
     is_general = not feast.is_on_theme(passage)
     rest = @days_of_rest(passage.id, feast.date) else Int.max_value()
-    ((is_general, -rest, feast.missing_languages(passage).size), passage)
+    (
+      (rest <= days_counted_as_lately, is_general, -rest, feast.missing_languages(passage).size),
+      passage,
+    )
   })
 
   keyed.sorted_by(((key, _)) => key).map(((_, passage)) => passage)

@@ -26,7 +26,7 @@ test "a passage that's about to be heard waits too" {
 
 test "the theme comes before general passages, and other themes are left out" {
   var rotation = Rotation()
-  rotation.record("joyful", day(-19))
+  rotation.record("joyful", day(-46))
   library = [
     passage("mournful", [("en", 5)], ["grief"]),
     passage("general", [("en", 5)]),
@@ -39,4 +39,11 @@ test "the theme comes before general passages, and other themes are left out" {
 test "a tie goes to the passage that every listener can follow" {
   library = [passage("one", [("en", 5)]), passage("both", [("en", 5), ("es", 5)])]
   expect Rotation().ranked_ids(library, Feast { ..feast(), languages: ["en", "es"] }) == "both one"
+}
+
+test "a passage on the theme gives way to a general one if it was heard lately" {
+  var rotation = Rotation()
+  rotation.record("joyful", day(-45))
+  library = [passage("joyful", [("en", 5)], ["joy"]), passage("general", [("en", 5)])]
+  expect rotation.ranked_ids(library, Feast { ..feast(), themes: ["joy"] }) == "general joyful"
 }

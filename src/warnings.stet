@@ -20,8 +20,7 @@ pub fn for_program(program: Program) -> List<Text> {
   }
 
   for theme in feast.themes {
-    if program.readings.any(reading => reading.passage.themes.has(theme)) { continue }
-    warnings.push("Nothing is on the theme \"{theme}\".")
+    if not program.has_theme(theme) { warnings.push("Nothing is on the theme \"{theme}\".") }
   }
 
   for language in feast.languages {
