@@ -175,7 +175,10 @@ fn Loader.read_picks(edit self, text: Str) {
     picks.push(pick)
   })
 
-  for date, picks in picks_by_date { @feasts[date].picks = picks }
+  for date, picks in picks_by_date {
+    // allow(slow-guard): it runs once for each Feast.
+    @feasts[date].picks = picks
+  }
 }
 
 fn Loader.read_pick(self, row: Row, feast: Feast) -> Pick {

@@ -1,16 +1,17 @@
 #!/bin/sh
-# Tries the built program, $PROGRAM, in an empty folder.
+# Runs the built program, $PROGRAM, on the example community. It starts in an empty folder.
 set -eu
+example="$(dirname "$0")/../example"
 
-mkdir community
-printf 'id,language,source,text\nlamp,English,Book,The lamp is lit.\n' > community/passages.csv
-printf 'name,languages,max_words\nAna,English,any\n' > community/readers.csv
-printf 'date,name,minutes,languages\n2027-03-21,Bahá,1,English\n' > community/feasts.csv
-echo date,passage > community/picks.csv
-echo date,passage > community/heard.csv
+"$PROGRAM" "$example" --out printed > plan
+grep -qF '1.  first-rain  0:19  English  Nura' plan
+cmp plan printed/plan.txt
+test "$(ls printed/*.html | wc -l)" -eq 57
 
-"$PROGRAM" community > plan
-grep -qF '1.  lamp  0:12  English  Ana' plan
+# The same sheets give the same programs.
+cp -R printed first
+"$PROGRAM" "$example" --out printed > /dev/null
+diff -r first printed
 
 "$PROGRAM" --help > help
 grep -qF usage help
