@@ -3,6 +3,7 @@
 ## Open questions
 - **What if nobody may read a host's pick?** SPEC.md keeps the pick, and also holds readers to what they've accepted. The pick stays, with no reader and a warning. The same goes when the host named a reader who hasn't accepted it: nobody else is put in their place.
 - **What if a theme has too few passages?** Passages with no theme fill the rest, and then the program is left short, with a warning. One that's meant for other themes is never added, since a prayer for the departed shouldn't turn up by chance.
+- **Which matters more, the theme or a rest?** Each theme gets one reading even if that was heard lately. Beyond that, a rested general passage goes before one on the theme that was heard within 45 days.
 - **Is a translation the same passage?** It's taken to be, so a program never has one passage in two languages, and hearing it in one counts for all.
 
 ## Rules that must always hold
@@ -13,3 +14,17 @@
 5. What's added suits the Feast's theme, languages and readers, and never makes it run over.
 6. Other things being equal, we hear the passage that has rested longest.
 7. Writing the programs never destroys a file of ours.
+
+## Other rules
+- Dates and names come from the community. The calendar isn't worked out, and there may be any number of Feasts, but only one on a date, of up to 1,440 minutes.
+- Ids, names, languages and themes match whatever their case, spacing or style of apostrophe, and are printed as they were first spelled.
+- A passage has the themes of all its rows. A Feast with no theme may get any passage.
+- A host's pick at a later Feast counts as a hearing, so the Feasts just before it avoid that passage. Ties go to the passage with the most of the Feast's translations, and then to the earlier row.
+- A passage that lacks a translation may still be used. The listeners' page says so, and there's a warning.
+- A pick is read outside the Feast's languages only if the host named that language, named a reader who can't take it in the Feast's own, or picked a passage that has none of them.
+- A reading goes to the willing reader with the fewest turns at that Feast, then to the language that's been heard least there, and then to the reader with the fewest turns in this plan.
+- In Chinese and Japanese each character counts as a word, and in Thai, Lao, Khmer, Burmese and Tibetan every four do.
+- There's a warning if picks run over, over a fifth of the time is unused, a theme or a language gets no reading, a reader gets none all year, or heard.csv names an unknown passage.
+- These are refused, and nothing is written: an unknown column; a control character other than a tab or a line break; one text under two ids; the same pick twice at a Feast; and a pick whose Feast, passage, language or reader doesn't exist, or whose reader isn't listed for that Feast.
+- The output folder is replaced whole, so a held Feast's pages go. It's refused if it holds a file that someone added or changed, apart from .DS_Store, Thumbs.db and desktop.ini, which are discarded. That's checked just before the new folder is written.
+- The pages' own few words, such as "Hosted by" and the months, are in English.
