@@ -1,5 +1,5 @@
 // The community's passages, and how long each takes to read.
-import unicode
+import ./words { count_words }
 
 // A Feast falls on one date, so nothing in it lasts longer than a day.
 pub const minutes_in_a_day = 24 * 60
@@ -48,34 +48,4 @@ pub fn Version.new(
 
 pub fn Passage.version_in(self, language: Str) -> read Version? {
   @versions.first_where(version => version.language == language)
-}
-
-// Returns how many characters make a word in a script that has no spaces between its words.
-table characters_per_word(script: unicode.Script) -> Int? {
-  :han or :hiragana or :katakana => 1
-  :thai or :lao or :khmer or :myanmar or :tibetan => 4
-  else                           => none
-}
-
-const ethiopic_word_space = '\u{1361}'
-
-// Splitting at spaces alone would count a page of Chinese as one word, and so hand it to a reader
-// who asked for short texts.
-pub fn count_words(text: Str) -> Size {
-  var words: Size = 0, is_in_word = false, unspaced_run = 0
-  for c in text.chars {
-    if characters_per_word(unicode.script(c)) is some(size) {
-      if unspaced_run % size == 0 { words += 1 }
-      unspaced_run += 1
-      is_in_word = false
-    } else if c.is_space() or c == '—' or c == ethiopic_word_space {
-      is_in_word = false
-      unspaced_run = 0
-    } else if not is_in_word and (unicode.is_letter(c) or unicode.is_digit(c)) {
-      words += 1
-      is_in_word = true
-    }
-  }
-
-  words
 }

@@ -71,6 +71,14 @@ test "each of a Feast's themes gets a reading" {
   expect outline(library, [Feast { ..feast(), themes: ["joy", "hope"] }]) == "a:en c:en"
 }
 
+test "a reader of short texts isn't given a long one that has no spaces" {
+  text = each("one–two–three–four…five--six", "a\u{200b}b\u{200b}c\u{200b}d\u{200b}e")
+  long = Frozen.of(Passage { id: "a", themes: [], versions: [Version("en", "Book", text)] })
+  expect outline([long], [Feast { ..feast(), readers: [reader("Ana", ["en"], :up_to(4))] }]) == ""
+  expect outline([long], [Feast { ..feast(), readers: [reader("Ana", ["en"], :up_to(6))] }])
+    == "a:en"
+}
+
 test "a community with nothing to read gets empty programs" {
   expect outline([], [on_day(0), on_day(19)]) == " / "
   expect outline(half_minutes(["a"]), [Feast { ..feast(), readers: [] }]) == ""

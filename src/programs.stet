@@ -1,8 +1,9 @@
 // A Feast's program, and the rules that it keeps. Only this module can make or change one, so they
 // hold whatever the planner prefers.
 import ./feasts { Feast, Pick }
-import ./passages { Passage, Version, count_words }
+import ./passages { Passage, Version }
 import ./readers { Reader }
+import ./words { count_words }
 
 // Only a host's pick is ever left without a reader.
 pub type Reading {

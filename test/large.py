@@ -6,13 +6,15 @@ import datetime
 import html.parser
 import os
 import random
+import re
 import subprocess
 
 PASSAGES, READERS, FEASTS = 10_000, 200, 95
 LANGUAGES = ["English", "Español", "فارسی"]
 THEMES = [f"theme {n}" for n in range(20)]
 WORDS = ["light", "<b>sea</b>", "R&amp;D", '"quoted,"', "Bahá’í", "e\u0301te\u0301", "می\u200cخوانیم"]
-GAPS = [" ", " ", " ", "  ", "\n", "\r\n\r\n", "\t"]
+GAPS = [" ", " ", " ", "  ", "\n", "\r\n\r\n", "\t", "--", "–", "…", "\u200b"]
+WORD = re.compile(r"[\w’\u0301\u200c]+")
 
 rng = random.Random(19)
 
@@ -94,7 +96,7 @@ for date, (theme, minutes) in feasts.items():
     read_aloud, parallel, seconds = [], [], 0
     for row in rows:
         quotation = supplied[row["passage"], row["language"]]
-        words = len(quotation[0].split())
+        words = len(WORD.findall(quotation[0]))
         seconds += (words + 1) // 2 + 10
         if row["reader"]:
             language, limit = accepted[row["reader"]]
