@@ -1,8 +1,8 @@
 // Chooses who reads a passage, and in which language, so that the turns are shared out.
 import ./feasts { Feast, Pick }
 import ./passages { Passage, Version }
-import ./programs { Reading }
-import ./readers { Reader }
+import ./programs { Reading, honors }
+import ./readers { Reader, is_willing }
 
 // Counts readings, by the name of the reader or the language.
 pub type Casting {
@@ -16,7 +16,7 @@ pub fn Casting.new() -> Casting { Casting {} }
 // Starts a Feast, and returns a reading for each of its host's picks.
 pub fn Casting.start_feast(edit self, feast: Feast) -> List<Reading> {
   claim result.size == feast.picks.size
-  claim every i in 0..result.size { result[i].honors(feast.picks[i]) }
+  claim every i in 0..result.size { honors(result[i], feast.picks[i], feast) }
 
   @turns_today.clear()
   @languages_today.clear()
@@ -58,13 +58,23 @@ pub fn Casting.cast(
   allows: fn(Version) -> Bool,
 ) -> Reading? {
   claim if result is some(reading) {
-    reading.passage.id == passage.id and allows(reading.version) and is_read_by(reading, readers)
+    reading.passage == passage and allows(reading.version) and is_read_by(reading, readers)
+  }
+
+  claim if result is none {
+    every version in passage.versions { not allows(version) or all_decline(readers, version) }
   }
 
   var options = List<Reading>()
-  for version in passage.versions {
+  for at, version in passage.versions {
     invariant every option in options {
-      option.passage.id == passage.id and allows(option.version) and is_read_by(option, readers)
+      option.passage == passage and allows(option.version) and is_read_by(option, readers)
+    }
+
+    invariant if options.is_empty() {
+      every earlier in passage.versions[..at] {
+        not allows(earlier) or all_decline(readers, earlier)
+      }
     }
 
     if not allows(version) { continue }
@@ -77,7 +87,11 @@ pub fn Casting.cast(
 }
 
 spec fn is_read_by(reading: Reading, readers: [Frozen<Reader>]) -> Bool {
-  reading.reader is some(reader) and any offered in readers { offered.name == reader.name }
+  reading.reader is some(reader) and readers.has(reader)
+}
+
+spec fn all_decline(readers: [Frozen<Reader>], version: Version) -> Bool {
+  every reader in readers { not is_willing(reader, version) }
 }
 
 // Everyone has a turn before anyone has two, as far as their languages and lengths allow.
@@ -91,7 +105,7 @@ fn Casting.cost(self, reader: Reader, version: Version) -> (Int, Int, Int) {
 
 // A pick that nobody may read is kept, without a reader.
 fn Casting.cast_pick(self, pick: Pick, feast: Feast) -> Reading {
-  claim result.honors(pick)
+  claim honors(result, pick, feast)
 
   passage = pick.passage
   readers = feast.readers.filter(reader => pick.reader is none or pick.reader == reader.name)

@@ -56,6 +56,12 @@ test "a named reader who hasn't accepted the pick is neither given it nor replac
   expect cast_alone(Feast { ..feast(picks), readers }) == "en:-"
 }
 
+test "a named reader who isn't at the Feast isn't given the pick" {
+  var picks = open_picks(["a"])
+  picks[0].reader = "Ben"
+  expect cast_alone(feast(picks)) == "en:-"
+}
+
 test "a host can go outside the Feast's languages" {
   var picks = open_picks(["a", "b"])
   picks[0].language = "es"

@@ -92,11 +92,14 @@ type Small = Int where 0 <= it <= 9
 data PassageSketch { first: (Language, Words), more: List<(Language, Words)>, themes: List<Theme> }
 data ReaderSketch { languages: List<Language>, limit: Words? }
 
+// Each number chooses among the passages, the passage's versions or the community's readers.
+data PickSketch { passage: Small, language: Small?, reader: Small? }
+
 data FeastSketch {
   themes: List<Theme>,
   languages: List<Language>,
   absent: Small,
-  picks: List<Small>,
+  picks: List<PickSketch>,
 }
 
 fn sketched_passage(number: Int, sketch: PassageSketch) -> Frozen<Passage> {
@@ -108,6 +111,31 @@ fn sketched_passage(number: Int, sketch: PassageSketch) -> Frozen<Passage> {
   }
 
   passage("p{number}", versions, sketch.themes.map(theme => "{theme.name}"))
+}
+
+fn sketched_picks(
+  sketches: [PickSketch],
+  passages: [Frozen<Passage>],
+  readers: [Frozen<Reader>],
+) -> List<Pick> {
+  var picks = List<Pick>()
+  for sketch in sketches {
+    if passages.is_empty() { break }
+    chosen = passages[sketch.passage % passages.size]
+    if picks.any(earlier => earlier.passage.id == chosen.id) { continue }
+    var pick = Pick { passage: chosen }
+    if sketch.language is some(number) {
+      pick.language = chosen.versions[number % chosen.versions.size].language
+    }
+
+    if sketch.reader is some(number) and not readers.is_empty() {
+      pick.reader = readers[number % readers.size].name
+    }
+
+    picks.push(pick)
+  }
+
+  picks
 }
 
 fn sketched_community(
@@ -128,9 +156,8 @@ fn sketched_community(
 
   var feasts = List<Feast>()
   for at, sketch in feast_sketches {
-    picked = Set.of(sketch.picks).keys().filter(number => number < passages.size)
     feasts.push(Feast {
-      ..on_day(at * 19, picked.map(number => Pick { passage: passages[number] })),
+      ..on_day(at * 19, sketched_picks(sketch.picks, passages, readers)),
       minutes: 2,
       themes: sketch.themes.map(theme => "{theme.name}"),
       languages: Set.of(sketch.languages).keys().map(language => "{language.name}"),
@@ -141,7 +168,7 @@ fn sketched_community(
   Community { passages, feasts, heard: [] }
 }
 
-// These three are written from the spec, and call none of the planner's rules.
+// These are written from the spec, and call none of the planner's rules.
 fn length_of(version: Version) -> Int { version.text.words().count() }
 
 fn would_read(person: Reader, version: Version) -> Bool {
@@ -157,6 +184,21 @@ fn could_fill(gathering: Feast, candidate: Passage, room: Int) -> Bool {
     gathering.languages.has(version.language)
       and length_of(version) <= room
       and gathering.readers.any(person => would_read(person, version))
+  })
+}
+
+// Returns the versions in which the pick could be read, and by someone who's there.
+fn readable_versions(gathering: Feast, pick: Pick) -> List<Version> {
+  versions = pick.passage.versions
+  is_outside = pick.language is not none
+    or pick.reader is not none
+    or not versions.any(version => gathering.languages.has(version.language))
+  versions.filter(version => {
+    (is_outside or gathering.languages.has(version.language))
+      and (pick.language else version.language) == version.language
+      and gathering.readers.any(person => {
+        (pick.reader else person.name) == person.name and would_read(person, version)
+      })
   })
 }
 
@@ -183,8 +225,20 @@ test "every program keeps the rules, and has no room for another passage" (
     for reading in program.readings {
       if reading.reader is some(person) {
         expect asked.readers.has(person) and would_read(person, reading.version)
+      }
+    }
+
+    for added in program.readings[asked.picks.size..] { expect added.reader is not none }
+    for place, pick in asked.picks {
+      reading = program.readings[place]
+      readable = readable_versions(asked, pick)
+      if pick.language is some(named) { expect reading.version.language == named }
+      if reading.reader is some(person) {
+        expect readable.has(reading.version) and (pick.reader else person.name) == person.name
       } else {
-        expect not asked.readers.any(person => would_read(person, reading.version))
+        expect readable.is_empty()
+        expect pick.reader is not none
+          or not asked.readers.any(person => would_read(person, reading.version))
       }
     }
   }

@@ -2,7 +2,7 @@
 // hold whatever the planner prefers.
 import ./feasts { Feast, Pick }
 import ./passages { Passage, Version }
-import ./readers { Reader }
+import ./readers { Reader, is_willing }
 import ./words { count_words }
 
 // Only a host's pick is ever left without a reader.
@@ -27,11 +27,39 @@ pub fn Reading.new(passage: Frozen<Passage>, version: Version, reader: Frozen<Re
   Reading { passage, version, reader }
 }
 
-// Says whether this is the host's passage, in the language and by the reader that they asked for.
-pub fn Reading.honors(self, pick: Pick) -> Bool {
-  @passage.id == pick.passage.id
-    and (pick.language is none or pick.language == @version.language)
-    and (pick.reader is none or @reader is none or pick.reader == @reader?.name)
+// This is the host's passage, in the language and by the reader that they asked for. It only goes
+// without a reader if nobody at the Feast is willing.
+pub spec fn honors(reading: Reading, pick: Pick, feast: Feast) -> Bool {
+  reading.passage == pick.passage
+    and is_open_to(pick, feast, reading.version)
+    and match reading.reader {
+      some(reader) => feast.readers.has(reader) and may_ask(pick, reader)
+      none => every version in pick.passage.versions {
+        not (is_open_to(pick, feast, version) and has_reader(pick, feast, version))
+      }
+    }
+    // Listeners aren't given a language that isn't theirs if one of their own would do.
+    and (feast.languages.has(reading.version.language)
+      or pick.language is not none
+      or every version in pick.passage.versions {
+        not (feast.languages.has(version.language) and has_reader(pick, feast, version))
+      })
+}
+
+// A pick keeps to the Feast's languages, unless the host's own choices lead outside them.
+spec fn is_open_to(pick: Pick, feast: Feast, version: Version) -> Bool {
+  if pick.language is some(named) { return version.language == named }
+  feast.languages.has(version.language)
+    or pick.reader is not none
+    or every other in pick.passage.versions { not feast.languages.has(other.language) }
+}
+
+spec fn may_ask(pick: Pick, reader: Reader) -> Bool {
+  pick.reader is none or pick.reader == reader.name
+}
+
+spec fn has_reader(pick: Pick, feast: Feast, version: Version) -> Bool {
+  any reader in feast.readers { may_ask(pick, reader) and is_willing(reader, version) }
 }
 
 pub type Program {
@@ -46,7 +74,11 @@ pub type Program {
   }
   // The host's picks are all there, first and in their order.
   claim @feast.picks.size <= @readings.size
-  claim every i in 0..@feast.picks.size { @readings[i].honors(@feast.picks[i]) }
+  claim every i in 0..@feast.picks.size { honors(@readings[i], @feast.picks[i], @feast) }
+  // Nobody is asked to read at a Feast that they aren't listed for.
+  claim every reading in @readings {
+    if reading.reader is some(reader) { @feast.readers.has(reader) }
+  }
   // Only the host's picks can make it run over.
   claim @readings.size == @feast.picks.size or @seconds <= @feast.minutes * 60
   claim every i in @feast.picks.size..@readings.size { belongs_at(@feast, @readings[i]) }
@@ -58,13 +90,13 @@ spec fn belongs_at(feast: Feast, reading: Reading) -> Bool {
   (feast.themes.size == 0 or themes.size == 0 or any theme in themes { feast.themes.has(theme) })
     and feast.languages.has(reading.version.language)
     and reading.reader is some(reader)
-    and any present in feast.readers { present.name == reader.name }
+    and feast.readers.has(reader)
 }
 
 // Starts a program with a reading for each of the host's picks.
 pub fn Program.new(take feast: Feast, take picked: List<Reading>) -> Program {
   proved require picked.size == feast.picks.size
-  proved require every i in 0..picked.size { picked[i].honors(feast.picks[i]) }
+  proved require every i in 0..picked.size { honors(picked[i], feast.picks[i], feast) }
 
   seconds = picked.sum(reading => reading.version.seconds)
   Program { feast, readings: picked, seconds }
@@ -90,7 +122,7 @@ pub fn Program.can_add(self, reading: Reading) -> Bool {
   reading.version.seconds <= @seconds_left()
     and @feast.suits(reading.passage)
     and @feast.languages.has(reading.version.language)
-    and @feast.readers.any(present => present.name == reader.name)
+    and @feast.readers.has(reader)
     and not @has(reading.passage)
 }
 

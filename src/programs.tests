@@ -30,6 +30,11 @@ test "what's added needs the Feast's theme or none, its language and one of its 
   expect not program.can_add(Reading(general, general.versions[0], none))
 }
 
+test "a reader is the Feast's own, and not a namesake who accepts more" {
+  program = Program(Feast { ..feast(), readers: [reader("Ana", ["en", "es"], :up_to(1))] }, [])
+  expect not program.can_add(read_by("Ana", passage("a", [("en", 5)])))
+}
+
 test "a host's pick may run over" {
   long = passage("a", [("en", 100)])
   program = Program(feast([Pick { passage: long }]), [read_by("Ana", long)])
