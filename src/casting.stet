@@ -21,9 +21,11 @@ pub fn Casting.start_feast(edit self, feast: Feast) -> List<Reading> {
   @turns_today.clear()
   @languages_today.clear()
 
-  // Whoever the host named has a turn coming, so the picks before theirs should go to others.
+  // Whoever the host named has a turn coming, if they're willing, so the picks before theirs should
+  // go to others.
   for pick in feast.picks {
-    if pick.reader is some(name) { @count_turn(name) }
+    name = pick.reader else continue
+    if @cast_pick(pick, feast).reader is not none { @count_turn(name) }
   }
 
   var readings = List<Reading>()

@@ -56,6 +56,13 @@ test "a named reader who hasn't accepted the pick is neither given it nor replac
   expect cast_alone(Feast { ..feast(picks), readers }) == "en:-"
 }
 
+test "a named reader who hasn't accepted the pick doesn't lose a turn by it" {
+  var picks = open_picks(["a"]) + [Pick { passage: passage("b", [("en", 1)]) }]
+  picks[0].reader = "Ana"
+  readers = [reader("Ana", ["en"], :up_to(9)), reader("Ben", ["en"])]
+  expect cast_alone(Feast { ..feast(picks), readers }) == "en:- en:Ana"
+}
+
 test "a named reader who isn't at the Feast isn't given the pick" {
   var picks = open_picks(["a"])
   picks[0].reader = "Ben"
