@@ -13,11 +13,27 @@ pub data Community { passages: List<Frozen<Passage>>, feasts: List<Feast>, heard
 
 // Planning such a Feast again would count passages as heard that never were.
 pub fn Community.was_held(self, feast: Feast) -> Bool {
+  claim result == any hearing in @heard { hearing.date == feast.date }
+
   @heard.any(hearing => hearing.date == feast.date)
 }
 
 // Returns a program for each Feast that's still to be held, in order of date.
 pub fn plan_year(community: Community) -> List<Program> {
+  // Each such Feast gets one program, and no other does. That program's copy of the Feast has the
+  // same picks, readers and all else, so its claims are about what the community asked for.
+  claim is_permutation(
+    result.map(program => program.feast),
+    community.feasts.filter(feast => not community.was_held(feast)),
+  )
+
+  claim every j in 0..result.size {
+    every i in 0..j { result[i].feast.date <= result[j].feast.date }
+  }
+
+  // Nothing is added that the community didn't supply.
+  claim every program in result { adds_only_from(program, community.passages) }
+
   to_plan = community.feasts.filter(feast => not community.was_held(feast))
   var rotation = Rotation(), casting = Casting(), year = List<Program>()
   for hearing in community.heard { rotation.record(hearing.id, hearing.date) }
@@ -25,7 +41,11 @@ pub fn plan_year(community: Community) -> List<Program> {
     for pick in feast.picks { rotation.record(pick.passage.id, feast.date) }
   }
 
-  for feast in to_plan.sorted_by(feast => feast.date) {
+  in_order = to_plan.sorted_by(feast => feast.date)
+  for at, feast in in_order {
+    invariant identical(year.map(program => program.feast), in_order[..at])
+    invariant every program in year { adds_only_from(program, community.passages) }
+
     program = plan_feast(feast, rotation.rank(community.passages, feast), edit casting)
     for added in program.readings[feast.picks.size..] {
       rotation.record(added.passage.id, feast.date)
@@ -37,7 +57,15 @@ pub fn plan_year(community: Community) -> List<Program> {
   year
 }
 
+spec fn adds_only_from(program: Program, passages: [Frozen<Passage>]) -> Bool {
+  every i in program.feast.picks.size..program.readings.size {
+    passages.has(program.readings[i].passage)
+  }
+}
+
 fn plan_feast(feast: Feast, ranked: [Frozen<Passage>], edit casting: Casting) -> Program {
+  claim identical(result.feast, feast) and adds_only_from(result, ranked)
+
   var program = Program(feast, casting.start_feast(feast))
   cover_themes_and_languages(edit program, ranked, edit casting)
   for passage in ranked {

@@ -23,6 +23,8 @@ fn Rotation.days_of_rest(self, id: Str, date: time.Date) -> Int? {
 
 // Returns the passages that suit the Feast, best first. Ties stay in the community's order.
 pub fn Rotation.rank(self, passages: [Frozen<Passage>], feast: Feast) -> List<Frozen<Passage>> {
+  claim is_permutation(result, passages.filter(passage => feast.suits(passage)))
+
   keyed = passages.filter(passage => feast.suits(passage)).map(passage => {
     is_general = not feast.is_on_theme(passage)
     rest = @days_of_rest(passage.id, feast.date) else Int.max_value()
