@@ -3,7 +3,8 @@ import time
 import ./casting { Casting }
 import ./feasts { Feast }
 import ./passages { Passage, Version }
-import ./programs { Program }
+import ./programs { Program, is_suitable }
+import ./readers { is_willing }
 import ./rotation { Rotation }
 
 // A passage that was read at an earlier gathering.
@@ -34,6 +35,9 @@ pub fn plan_year(community: Community) -> List<Program> {
   // Nothing is added that the community didn't supply.
   claim every program in result { adds_only_from(program, community.passages) }
 
+  // The time is filled.
+  claim every program in result { is_full(program, community.passages) }
+
   to_plan = community.feasts.filter(feast => not community.was_held(feast))
   var rotation = Rotation(), casting = Casting(), year = List<Program>()
   for hearing in community.heard { rotation.record(hearing.id, hearing.date) }
@@ -45,6 +49,7 @@ pub fn plan_year(community: Community) -> List<Program> {
   for at, feast in in_order {
     invariant identical(year.map(program => program.feast), in_order[..at])
     invariant every program in year { adds_only_from(program, community.passages) }
+    invariant every program in year { is_full(program, community.passages) }
 
     program = plan_feast(feast, rotation.rank(community.passages, feast), edit casting)
     for added in program.readings[feast.picks.size..] {
@@ -63,12 +68,33 @@ spec fn adds_only_from(program: Program, passages: [Frozen<Passage>]) -> Bool {
   }
 }
 
+spec fn is_full(program: Program, passages: [Frozen<Passage>]) -> Bool {
+  every passage in passages { not has_room_for(program, passage) }
+}
+
+// The passage suits the Feast and isn't in its program, and someone there would read it in one of
+// the Feast's languages in the time that's left.
+spec fn has_room_for(program: Program, passage: Passage) -> Bool {
+  feast = program.feast
+  is_suitable(feast, passage)
+    and (every reading in program.readings { reading.passage.id != passage.id })
+    and any version in passage.versions {
+      feast.languages.has(version.language)
+        and program.seconds + version.seconds <= feast.minutes * 60
+        and any reader in feast.readers { is_willing(reader, version) }
+    }
+}
+
 fn plan_feast(feast: Feast, ranked: [Frozen<Passage>], edit casting: Casting) -> Program {
   claim identical(result.feast, feast) and adds_only_from(result, ranked)
+  claim is_full(result, ranked)
 
   var program = Program(feast, casting.start_feast(feast))
   cover_themes_and_languages(edit program, ranked, edit casting)
-  for passage in ranked {
+  for at, passage in ranked {
+    invariant identical(program.feast, feast) and adds_only_from(program, ranked)
+    invariant is_full(program, ranked[..at])
+
     _ = add_if_possible(edit program, passage, edit casting, _ => true)
   }
 
@@ -82,6 +108,9 @@ fn cover_themes_and_languages(
   ranked: [Frozen<Passage>],
   edit casting: Casting,
 ) {
+  claim identical(program.feast, old program.feast)
+  claim if adds_only_from(old program, ranked) { adds_only_from(program, ranked) }
+
   themes = program.feast.themes
   languages = program.feast.languages
   for keeps_to_share in [true, false] {

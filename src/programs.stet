@@ -86,11 +86,15 @@ pub type Program {
 // What's added is on the theme or general, in one of the Feast's languages, and has a reader who
 // will be there.
 spec fn belongs_at(feast: Feast, reading: Reading) -> Bool {
-  themes = reading.passage.themes
-  (feast.themes.size == 0 or themes.size == 0 or any theme in themes { feast.themes.has(theme) })
+  is_suitable(feast, reading.passage)
     and feast.languages.has(reading.version.language)
     and reading.reader is some(reader)
     and feast.readers.has(reader)
+}
+
+pub spec fn is_suitable(feast: Feast, passage: Passage) -> Bool {
+  themes = passage.themes
+  feast.themes.size == 0 or themes.size == 0 or any theme in themes { feast.themes.has(theme) }
 }
 
 // Starts a program with a reading for each of the host's picks.
