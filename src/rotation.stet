@@ -11,12 +11,22 @@ pub type Rotation { dates_by_id: Map<Text, List<time.Date>> = Map() }
 pub fn Rotation.new() -> Rotation { Rotation {} }
 
 pub fn Rotation.record(edit self, id: Str, date: time.Date) {
+  claim @hearings(id) == (old self).hearings(id) + [date]
+  claim every other: Text {
+    other == id or @hearings(other) == (old self).hearings(other)
+  }
+
   @dates_by_id.get_or_insert(id, []).push(date)
 }
 
 // Returns the days to the nearest hearing, or none if there isn't one. A later one counts too, so
 // that a passage isn't used just before the Feast whose host has picked it.
 fn Rotation.days_of_rest(self, id: Str, date: time.Date) -> Int? {
+  claim every heard in @hearings(id) { result is some(days) and days <= days_apart(heard, date) }
+  claim if result is some(days) {
+    any heard in @hearings(id) { days == days_apart(heard, date) }
+  }
+
   dates = try @dates_by_id.get(id)
   dates.map(heard => time.days_between(heard, date).abs()).min()
 }
@@ -24,6 +34,14 @@ fn Rotation.days_of_rest(self, id: Str, date: time.Date) -> Int? {
 // Returns the passages that suit the Feast, best first. Ties stay in the community's order.
 pub fn Rotation.rank(self, passages: [Frozen<Passage>], feast: Feast) -> List<Frozen<Passage>> {
   claim is_permutation(result, passages.filter(passage => feast.suits(passage)))
+
+  // Of two that are both on the theme or both general, the one that has rested longer is first.
+  claim every j in 0..result.size {
+    every i in 0..j {
+      feast.is_on_theme(result[i]) != feast.is_on_theme(result[j])
+        or @has_rested_as_long(result[i].id, result[j].id, feast.date)
+    }
+  }
 
   keyed = passages.filter(passage => feast.suits(passage)).map(passage => {
     is_general = not feast.is_on_theme(passage)
@@ -35,4 +53,17 @@ pub fn Rotation.rank(self, passages: [Frozen<Passage>], feast: Feast) -> List<Fr
   })
 
   keyed.sorted_by(((key, _)) => key).map(((_, passage)) => passage)
+}
+
+// Whenever `id` is heard, `other` is heard at least as near to the date.
+spec fn Rotation.has_rested_as_long(self, id: Str, other: Str, date: time.Date) -> Bool {
+  every heard in @hearings(id) {
+    any rival in @hearings(other) { days_apart(rival, date) <= days_apart(heard, date) }
+  }
+}
+
+spec fn Rotation.hearings(self, id: Str) -> [time.Date] { @dates_by_id.get(id) else [] }
+
+spec fn days_apart(a: time.Date, b: time.Date) -> Int {
+  max(time.days_between(a, b), time.days_between(b, a))
 }
