@@ -1,4 +1,5 @@
 import ./feasts { Pick }
+import ./model { Entry, could_fill, length_of, readable_versions, would_read }
 import ./programs { Reading }
 import ./readers { Reader }
 import ./samples { day, feast, passage, reader }
@@ -168,40 +169,6 @@ fn sketched_community(
   Community { passages, feasts, heard: [] }
 }
 
-// These are written from the spec, and call none of the planner's rules.
-fn length_of(version: Version) -> Int { version.text.words().count() }
-
-fn would_read(person: Reader, version: Version) -> Bool {
-  length = person.accepted.get(version.language) else return false
-  if length is :up_to(limit) { length_of(version) <= limit } else { true }
-}
-
-fn could_fill(gathering: Feast, candidate: Passage, room: Int) -> Bool {
-  is_for_other_themes = gathering.themes.size > 0
-    and candidate.themes.size > 0
-    and not Set.of(candidate.themes).has_any(Set.of(gathering.themes))
-  not is_for_other_themes and candidate.versions.any(version => {
-    gathering.languages.has(version.language)
-      and length_of(version) <= room
-      and gathering.readers.any(person => would_read(person, version))
-  })
-}
-
-// Returns the versions in which the pick could be read, and by someone who's there.
-fn readable_versions(gathering: Feast, pick: Pick) -> List<Version> {
-  versions = pick.passage.versions
-  is_outside = pick.language is not none
-    or pick.reader is not none
-    or not versions.any(version => gathering.languages.has(version.language))
-  versions.filter(version => {
-    (is_outside or gathering.languages.has(version.language))
-      and (pick.language else version.language) == version.language
-      and gathering.readers.any(person => {
-        (pick.reader else person.name) == person.name and would_read(person, version)
-      })
-  })
-}
-
 test "every program keeps the rules, and has no room for another passage" (
   passages: List<PassageSketch>,
   readers: List<ReaderSketch>,
@@ -274,4 +241,65 @@ test "with one language, the year matches a plain model" (
 
   expect outline(passages, [0, 19, 38, 57].map(number => on_day(number)), heard)
     == expected.join(" / ")
+}
+
+// Some of these days are Feasts, which were then held, and some are after the last Feast.
+type Day = Int where -60 <= it <= 200
+
+fn sketched_history(sketches: [(Small, Day)]) -> List<Hearing> {
+  sketches.map(((number, when)) => Hearing { date: day(when), id: "p{number}" })
+}
+
+fn schedule_of(year: [Program]) -> List<Entry> {
+  year.flat_map(program => program.readings.map(reading => Entry {
+    date: program.feast.date,
+    id: reading.passage.id,
+    language: reading.version.language,
+    reader: reading.reader?.name,
+  }))
+}
+
+test "with languages, themes, picks and a history, the year matches a plain model" (
+  passages: List<PassageSketch>,
+  readers: List<ReaderSketch>,
+  feasts: List<FeastSketch>,
+  heard: List<(Small, Day)>,
+) {
+  var community = sketched_community(passages, readers, feasts)
+  community.feasts.reverse()
+  community.heard = sketched_history(heard)
+  expect schedule_of(plan_year(community)) == model.schedule_for(community)
+}
+
+// This knows nothing of how passages are ranked or how the time is shared out.
+test "a passage is never added while its twin, which has rested longer, is left out" (
+  passages: List<PassageSketch>,
+  readers: List<ReaderSketch>,
+  feasts: List<FeastSketch>,
+  heard: List<(Small, Day)>,
+) {
+  var community = sketched_community(passages + passages, readers, feasts)
+  community.heard = sketched_history(heard)
+  year = plan_year(community)
+  var known = community.heard + year.flat_map(program => {
+    program.feast.picks.map(pick => Hearing { date: program.feast.date, id: pick.passage.id })
+  })
+
+  for program in year {
+    date = program.feast.date
+    ids = program.readings.map(reading => reading.passage.id)
+    added = program.readings[program.feast.picks.size..].map(reading => reading.passage)
+    for chosen in added {
+      for twin in community.passages {
+        if twin.themes != chosen.themes or twin.versions != chosen.versions or ids.has(twin.id) {
+          continue
+        }
+
+        expect model.days_of_rest(known, twin.id, date)
+          <= model.days_of_rest(known, chosen.id, date)
+      }
+    }
+
+    known += added.map(chosen => Hearing { date, id: chosen.id })
+  }
 }

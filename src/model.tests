@@ -1,0 +1,203 @@
+// A slow, plain planner, written from README.md and NOTES.md. It calls none of the real one's
+// rules, and takes a word to last a second, as the samples do.
+import time
+import ./feasts { Feast, Pick }
+import ./passages { Passage, Version }
+import ./planner { Community, Hearing }
+import ./readers { Reader }
+
+pub fn length_of(version: Version) -> Int { version.text.words().count() }
+
+pub fn would_read(person: Reader, version: Version) -> Bool {
+  length = person.accepted.get(version.language) else return false
+  if length is :up_to(limit) { length_of(version) <= limit } else { true }
+}
+
+pub fn could_fill(gathering: Feast, candidate: Passage, room: Int) -> Bool {
+  is_for_other_themes = gathering.themes.size > 0
+    and candidate.themes.size > 0
+    and not Set.of(candidate.themes).has_any(Set.of(gathering.themes))
+  not is_for_other_themes and candidate.versions.any(version => {
+    gathering.languages.has(version.language)
+      and length_of(version) <= room
+      and gathering.readers.any(person => would_read(person, version))
+  })
+}
+
+// Returns the versions in which the pick could be read, and by someone who's there.
+pub fn readable_versions(gathering: Feast, pick: Pick) -> List<Version> {
+  versions = pick.passage.versions
+  is_outside = pick.language is not none
+    or pick.reader is not none
+    or not versions.any(version => gathering.languages.has(version.language))
+  versions.filter(version => {
+    (is_outside or gathering.languages.has(version.language))
+      and (pick.language else version.language) == version.language
+      and gathering.readers.any(person => {
+        (pick.reader else person.name) == person.name and would_read(person, version)
+      })
+  })
+}
+
+pub data Entry { date: time.Date, id: Text, language: Text, reader: Text? }
+
+type Model {
+  passages: List<Frozen<Passage>>,
+  heard: List<Hearing>,
+  schedule: List<Entry> = [],
+  turns: List<(time.Date, Text)> = [],
+}
+
+// Returns every reading of the year, in order.
+pub fn schedule_for(community: Community) -> List<Entry> {
+  held = community.heard.map(hearing => hearing.date)
+  coming = community.feasts.filter(gathering => not held.has(gathering.date))
+  picked = coming.flat_map(gathering => {
+    gathering.picks.map(pick => Hearing { date: gathering.date, id: pick.passage.id })
+  })
+
+  var model = Model { passages: community.passages, heard: community.heard + picked }
+  for gathering in coming.sorted_by(gathering => gathering.date) {
+    model.keep_picks(gathering)
+    model.cover(gathering, true)
+    model.cover(gathering, false)
+    while model.add_best(gathering, (_, _) => true) {}
+  }
+
+  model.schedule
+}
+
+fn Model.keep_picks(edit self, gathering: Feast) {
+  for pick in gathering.picks {
+    if pick.reader is some(name) and not readable_versions(gathering, pick).is_empty() {
+      @turns.push((gathering.date, name))
+    }
+  }
+
+  for pick in gathering.picks {
+    var versions = readable_versions(gathering, pick)
+    if versions.is_empty() {
+      versions = pick.passage.versions.filter(it => (pick.language else it.language) == it.language)
+      language = understood_if_any(gathering, versions)[0].language
+      @schedule.push(Entry { date: gathering.date, id: pick.passage.id, language, reader: none })
+    } else {
+      @assign(gathering, pick.passage.id, understood_if_any(gathering, versions), pick.reader)
+    }
+  }
+}
+
+fn understood_if_any(gathering: Feast, versions: [Version]) -> List<Version> {
+  understood = versions.filter(version => gathering.languages.has(version.language))
+  if understood.is_empty() { copy versions } else { understood }
+}
+
+fn Model.assign(edit self, gathering: Feast, id: Str, versions: [Version], named: Text?) {
+  date = gathering.date
+  var options = List<Entry>()
+  for version in versions {
+    for person in gathering.readers {
+      if would_read(person, version) and (named else person.name) == person.name {
+        options.push(Entry { date, id, language: version.language, reader: person.name })
+      }
+    }
+  }
+
+  best = options.min_by(
+    option => (
+      @turns.count(((day, name)) => day == date and option.reader == name),
+      @schedule.count(entry => entry.date == date and entry.language == option.language),
+      @turns.count(((_, name)) => option.reader == name),
+    )
+  ) else panic("someone is willing")
+  if named is none and best.reader is some(name) { @turns.push((date, name)) }
+  @schedule.push(best)
+}
+
+fn Model.cover(edit self, gathering: Feast, keeps_to_share: Bool) {
+  for theme in gathering.themes {
+    if not @lacks_theme(gathering, theme) { continue }
+    limit = if keeps_to_share { @share(gathering) } else { @room(gathering) }
+    _ = @add_best(gathering, (it, version) => it.themes.has(theme) and length_of(version) <= limit)
+  }
+
+  for language in gathering.languages {
+    if not @lacks_language(gathering, language) { continue }
+    limit = if keeps_to_share { @share(gathering) } else { @room(gathering) }
+    _ = @add_best(
+      gathering,
+      (_, version) => version.language == language and length_of(version) <= limit,
+    )
+  }
+}
+
+// Returns false if no passage that's wanted can be added.
+fn Model.add_best(edit self, gathering: Feast, is_wanted: fn(Passage, Version) -> Bool) -> Bool {
+  room = @room(gathering)
+  used = @so_far(gathering).map(((candidate, _)) => candidate.id)
+  var open = List<(Frozen<Passage>, List<Version>)>()
+  for candidate in @passages {
+    versions = candidate.versions.filter(version => {
+      is_wanted(candidate, version)
+        and could_fill(gathering, Passage { ..candidate.value, versions: [version] }, room)
+    })
+
+    if not versions.is_empty() and not used.has(candidate.id) { open.push((candidate, versions)) }
+  }
+
+  (best, versions) =
+    open.min_by(((candidate, _)) => @preference(gathering, candidate)) else return false
+  @assign(gathering, best.id, versions, none)
+  @heard.push(Hearing { date: gathering.date, id: best.id })
+  true
+}
+
+// The least goes first.
+fn Model.preference(self, gathering: Feast, candidate: Passage) -> (Bool, Bool, Int, Int) {
+  rest = days_of_rest(@heard, candidate.id, gathering.date)
+  is_general = candidate.themes.is_empty() and not gathering.themes.is_empty()
+  translations = candidate.versions.count(version => gathering.languages.has(version.language))
+  (rest <= 45, is_general, -rest, -translations)
+}
+
+// A passage that's never heard has rested for longer than any two dates are apart.
+pub fn days_of_rest(heard: [Hearing], id: Str, date: time.Date) -> Int {
+  var rest = 99_999_999
+  for hearing in heard {
+    if hearing.id == id {
+      rest = min(rest, time.days_between(hearing.date, date).abs())
+    }
+  }
+
+  rest
+}
+
+fn Model.so_far(self, gathering: Feast) -> List<(Frozen<Passage>, Version)> {
+  var found = List<(Frozen<Passage>, Version)>()
+  for entry in @schedule.filter(entry => entry.date == gathering.date) {
+    for candidate in @passages.filter(candidate => candidate.id == entry.id) {
+      for version in candidate.versions {
+        if version.language == entry.language { found.push((candidate, version)) }
+      }
+    }
+  }
+
+  found
+}
+
+fn Model.room(self, gathering: Feast) -> Int {
+  gathering.minutes * 60 - @so_far(gathering).sum(((_, version)) => length_of(version))
+}
+
+fn Model.share(self, gathering: Feast) -> Int {
+  themes = gathering.themes.count(theme => @lacks_theme(gathering, theme))
+  languages = gathering.languages.count(language => @lacks_language(gathering, language))
+  @room(gathering) / max(themes, languages)
+}
+
+fn Model.lacks_theme(self, gathering: Feast, theme: Str) -> Bool {
+  @so_far(gathering).all(((candidate, _)) => not candidate.themes.has(theme))
+}
+
+fn Model.lacks_language(self, gathering: Feast, language: Str) -> Bool {
+  @so_far(gathering).all(((_, version)) => version.language != language)
+}
