@@ -3,24 +3,37 @@ import markup
 import zone
 import ./feasts { Feast }
 import ./passages { Version }
+import ./printing { has_one_each, joined, prints, quoted }
 import ./programs { Program, Reading }
 
 const style: Html = embed "style.html"
 
+pub spec fn read_aloud(program: Program) -> [Version] {
+  program.readings.map(reading => reading.version)
+}
+
 // What everyone at the Feast is handed.
 pub fn program_page(program: Program) -> Html {
+  claim prints(result.text().bytes, read_aloud(program))
+
   var sections = List<Html>()
   for at, reading in program.readings {
+    invariant has_one_each(sections, read_aloud(program)[..at])
+
     sections.push("<section>{heading(at, reading)}{quotation(reading.version)}</section>\n")
   }
 
-  document("program", program.feast, "{masthead(program.feast)}{sections}")
+  document("{opening("program", program.feast)}{masthead(program.feast)}", sections)
 }
 
 // Each reading starts a page of its own, in large print.
 pub fn cards_page(program: Program) -> Html {
+  claim prints(result.text().bytes, read_aloud(program))
+
   var cards = List<Html>()
   for at, reading in program.readings {
+    invariant has_one_each(cards, read_aloud(program)[..at])
+
     cue: Html = if at == 0 {
       "You begin."
     } else {
@@ -37,7 +50,7 @@ pub fn cards_page(program: Program) -> Html {
       """)
   }
 
-  document("cards", program.feast, "{cards}")
+  document(opening("cards", program.feast), cards)
 }
 
 // Sets each reading's translations side by side, with a column for each of the Feast's languages.
@@ -52,7 +65,7 @@ pub fn translations_page(program: Program) -> Html {
     )
   }
 
-  document("translations", program.feast, "{masthead(program.feast)}{sections}")
+  document("{opening("translations", program.feast)}{masthead(program.feast)}", sections)
 }
 
 fn column(reading: Reading, language: Str) -> Html {
@@ -68,6 +81,8 @@ fn column(reading: Reading, language: Str) -> Html {
 
 // Every page prints a passage through here, so none appears without its source.
 fn quotation(version: Version) -> Html {
+  claim result.text().bytes == quoted(version)
+
   "<blockquote dir='auto'>{version.text}</blockquote><cite dir='auto'>{version.source}</cite>"
 }
 
@@ -87,7 +102,7 @@ fn masthead(feast: Feast) -> Html {
 
 fn long_date(feast: Feast) -> Text { zone.format("%-d %B %Y", feast.date.start_of_day()) }
 
-fn document(kind: Str, feast: Feast, body: Html) -> Html {
+fn opening(kind: Str, feast: Feast) -> Html {
   """
     <!doctype html>
     <html><head><meta charset="utf-8">
@@ -95,7 +110,19 @@ fn document(kind: Str, feast: Feast, body: Html) -> Html {
     <title>{feast.name}, {long_date(feast)}: {kind}</title>
     {style}</head>
     <body class="{kind}">
-    {body}</body></html>
 
     """
+}
+
+fn document(top: Html, sections: [Html]) -> Html {
+  claim every versions: List<Version> {
+    if has_one_each(sections, versions) { prints(result.text().bytes, versions) }
+  } by {
+    prove result.text().bytes == top.text().bytes + joined(sections) + "</body></html>\n"
+    prove appears_at(result.text().bytes, joined(sections), top.text().size)
+    printing.prints_joined(sections, versions)
+    printing.prints_within(result.text().bytes, joined(sections), versions)
+  }
+
+  "{top}{sections}</body></html>\n"
 }
