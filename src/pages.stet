@@ -3,7 +3,7 @@ import markup
 import zone
 import ./feasts { Feast }
 import ./passages { Version }
-import ./printing { has_one_each, joined, prints, quoted }
+import ./printing { has_one_each, has_translations, joined, prints, quoted }
 import ./programs { Program, Reading }
 
 const style: Html = embed "style.html"
@@ -55,20 +55,75 @@ pub fn cards_page(program: Program) -> Html {
 
 // Sets each reading's translations side by side, with a column for each of the Feast's languages.
 pub fn translations_page(program: Program) -> Html {
+  claim prints(result.text().bytes, read_aloud(program))
+  claim every reading in program.readings {
+    has_translations(result.text().bytes, reading.passage, program.feast.languages)
+  }
+
   var sections = List<Html>()
   for at, reading in program.readings {
-    var languages = copy program.feast.languages
-    languages.push_unique(reading.version.language)
-    columns = languages.map(language => column(reading, language))
-    sections.push(
-      "<section>{heading(at, reading)}<div class='columns'>\n{columns}</div></section>\n"
+    invariant has_one_each(sections, read_aloud(program)[..at])
+    invariant every i in 0..at {
+      has_translations(
+        sections[i].text().bytes,
+        program.readings[i].passage,
+        program.feast.languages,
+      )
+    }
+
+    sections.push(side_by_side(at, reading, program.feast))
+  }
+
+  page = document("{opening("translations", program.feast)}{masthead(program.feast)}", sections)
+  prove every i in 0..sections.size {
+    has_translations(page.text().bytes, program.readings[i].passage, program.feast.languages)
+  } by {
+    printing.translations_within(
+      page.text().bytes,
+      sections,
+      i,
+      program.readings[i].passage,
+      program.feast.languages,
     )
   }
 
-  document("{opening("translations", program.feast)}{masthead(program.feast)}", sections)
+  page
+}
+
+fn side_by_side(at: Size, reading: Reading, feast: Feast) -> Html {
+  claim result.text().bytes.contains(quoted(reading.version))
+  claim has_translations(result.text().bytes, reading.passage, feast.languages)
+
+  var languages = copy feast.languages
+  languages.push_unique(reading.version.language)
+  columns = languages.map(language => column(reading, language))
+  section = row(heading(at, reading), columns)
+  prove every i in 0..languages.size {
+    has_translations(section.text().bytes, reading.passage, [languages[i]])
+  } by {
+    printing.translations_within(section.text().bytes, columns, i, reading.passage, [languages[i]])
+  }
+
+  section
+}
+
+fn row(top: Html, columns: [Html]) -> Html {
+  claim result.text().bytes.contains(joined(columns)) by {
+    printing.contains_middle(
+      "<section>{top.text()}<div class='columns'>\n".bytes,
+      joined(columns),
+      "</div></section>\n",
+    )
+  }
+
+  "<section>{top}<div class='columns'>\n{columns}</div></section>\n"
 }
 
 fn column(reading: Reading, language: Str) -> Html {
+  claim every version in reading.passage.versions {
+    if version.language == language { result.text().bytes.contains(quoted(version)) }
+  }
+
   mark = if language == reading.version.language { " · read aloud" } else { "" }
   body: Html = if reading.passage.version_in(language) is some(version) {
     quotation(version)
@@ -115,11 +170,13 @@ fn opening(kind: Str, feast: Feast) -> Html {
 }
 
 fn document(top: Html, sections: [Html]) -> Html {
+  claim result.text().bytes.contains(joined(sections)) by {
+    printing.contains_middle(top.text().bytes, joined(sections), "</body></html>\n")
+  }
+
   claim every versions: List<Version> {
     if has_one_each(sections, versions) { prints(result.text().bytes, versions) }
   } by {
-    prove result.text().bytes == top.text().bytes + joined(sections) + "</body></html>\n"
-    prove appears_at(result.text().bytes, joined(sections), top.text().size)
     printing.prints_joined(sections, versions)
     printing.prints_within(result.text().bytes, joined(sections), versions)
   }

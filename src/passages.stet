@@ -27,9 +27,12 @@ pub type Version {
 
 pub Version is Equal
 
-// A passage with no themes suits any Feast.
+// A passage with no themes suits any Feast. It has at most one text in each language.
 pub data Passage { id: Text, themes: List<Text>, versions: List<Version> }
-  where not versions.is_empty()
+  where not versions.is_empty(),
+    every i in 0..versions.size {
+      every j in 0..i { versions[j].language != versions[i].language }
+    }
 
 // `timed` is how long the community says that it takes, as for a prayer that's chanted.
 pub fn Version.new(

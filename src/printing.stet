@@ -3,7 +3,7 @@
 part proofs/printing
 
 import markup
-import ./passages { Version }
+import ./passages { Passage, Version }
 
 // The whole text, and straight after it the source.
 pub spec fn quoted(version: Version) -> [u8] {
@@ -27,6 +27,13 @@ pub spec fn prints(page: [u8], versions: [Version]) -> Bool {
   last = versions.last() else return true
   any at in 0..=page.size {
     prints(page[..at], versions[..versions.size - 1]) and page[at..].contains(quoted(last))
+  }
+}
+
+// The page has each text that the passage has in any of these languages.
+pub spec fn has_translations(page: [u8], passage: Passage, languages: [Text]) -> Bool {
+  every version in passage.versions {
+    if languages.has(version.language) { page.contains(quoted(version)) }
   }
 }
 
