@@ -15,6 +15,13 @@ claim before file_trees.save_tree_with(replaced, _, _) {
   output.check_replaceable(replaced) returned _
 }
 
+// What's saved has the pages of every program that was planned from the community's sheets.
+claim before output.replace_folder(_, files) {
+  last loading.read_community returned community and any planner.plan_year(planned) returned year {
+    identical(planned, community) and every program in year { output.has_pages(files, program) }
+  }
+}
+
 claim never uses files except [
   files.read,
   file_trees.save_tree_with,

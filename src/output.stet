@@ -6,7 +6,8 @@ import file_trees
 import io
 import sha256
 import system
-import ./pages
+import ./pages { read_aloud }
+import ./printing { has_translations, prints }
 import ./programs { Program }
 
 pub data File { name: Text, text: Text }
@@ -20,17 +21,45 @@ const manifest_name = ".feast-programs"
 // A file manager leaves these in any folder that it shows.
 const desktop_litter: List<Text> = [".DS_Store", "Thumbs.db", "desktop.ini"]
 
+// The Feast has all three pages, and each prints its readings.
+pub spec fn has_pages(files: [File], program: Program) -> Bool {
+  (any file in files { is_page(file, program, "program") })
+    and (any file in files { is_page(file, program, "cards") })
+    and any file in files {
+      is_page(file, program, "translations") and every reading in program.readings {
+        has_translations(file.text.bytes, reading.passage, program.feast.languages)
+      }
+    }
+}
+
+spec fn is_page(file: File, program: Program, kind: Str) -> Bool {
+  file.name == page_name(program, kind) and prints(file.text.bytes, read_aloud(program))
+}
+
+fn page_name(program: Program, kind: Str) -> Text { "{program.feast.date}-{kind}.html" }
+
 pub fn files_for(year: [Program], plan: Str) -> List<File> {
+  claim every program in year { has_pages(result, program) }
+
   var files: List<File> = [
     File { name: "plan.txt", text: plan },
     File { name: "schedule.csv", text: schedule(year) },
   ]
-  for program in year {
-    date = program.feast.date
-    files.push(File { name: "{date}-program.html", text: pages.program_page(program).into_text() })
-    files.push(File { name: "{date}-cards.html", text: pages.cards_page(program).into_text() })
+  for at, program in year {
+    invariant every earlier in year[..at] { has_pages(files, earlier) }
+
     files.push(File {
-      name: "{date}-translations.html",
+      name: page_name(program, "program"),
+      text: pages.program_page(program).into_text(),
+    })
+
+    files.push(File {
+      name: page_name(program, "cards"),
+      text: pages.cards_page(program).into_text(),
+    })
+
+    files.push(File {
+      name: page_name(program, "translations"),
       text: pages.translations_page(program).into_text(),
     })
   }
