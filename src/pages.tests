@@ -1,3 +1,4 @@
+import ./browser { Medium }
 import ./feasts { Pick }
 import ./passages { Passage }
 import ./planner { Community }
@@ -7,21 +8,8 @@ fn plan(take gathering: Feast) -> Program {
   planner.plan_year(Community { passages: [], feasts: [gathering], heard: [] })[0]
 }
 
-// Returns what a browser would show in each element that begins with `opening`.
-fn contents(page: Html, opening: Str) -> List<Text> {
-  page.text().split_text(opening).list()[1..].map(rest => {
-    rest.cut('<').0
-      .replace("&lt;", "<")
-      .replace("&gt;", ">")
-      .replace("&quot;", "\"")
-      .replace("&#39;", "'")
-      .replace("&#13;", "\r")
-      .replace("&amp;", "&")
-  })
-}
-
-fn texts(page: Html) -> List<Text> { contents(page, "<blockquote dir='auto'>") }
-fn sources(page: Html) -> List<Text> { contents(page, "<cite dir='auto'>") }
+fn texts(page: Html) -> List<Text> { browser.open(page.text()).texts("blockquote") }
+fn sources(page: Html) -> List<Text> { browser.open(page.text()).texts("blockquote + cite") }
 
 fn expect_printed_exactly(text: Text, source: Text, translated: Text, translated_source: Text) {
   versions = [Version("en", source, text), Version("es", translated_source, translated)]
@@ -78,4 +66,86 @@ test "listeners see what's read aloud, and where a translation is missing" {
   expect texts(page) == ["a ", "a a "]
   expect page.text().contains("<bdi>en</bdi></h3><p class='missing'>")
   expect page.text().contains("<bdi>fa</bdi> · read aloud")
+}
+
+fn three_readings() -> Program {
+  picks = ["a", "b", "c"].map(id => Pick { passage: passage(id, [("en", 1), ("es", 1)]) })
+  plan(Feast { ..feast(picks), languages: ["en", "es"] })
+}
+
+fn any_page() -> browser.Page {
+  program = three_readings()
+  html = each(program_page(program), cards_page(program), translations_page(program))
+  browser.open(html.text(), each(Medium.all))
+}
+
+test "a card's passage is in 24-point type, and nothing on it is under 18" {
+  page = browser.open(cards_page(three_readings()).text(), each(Medium.all))
+  expect page.find("blockquote").map(at => page.font_points(at)) == [24.0, 24.0, 24.0]
+  for at, element in page.elements {
+    if ["h1", "h2", "h3", "p", "bdi", "cite"].has(element.tag) {
+      expect page.font_points(at) >= 18.0
+    }
+  }
+}
+
+test "each card after the first starts a new sheet" {
+  page = browser.open(cards_page(three_readings()).text())
+  expect page.find("body > section").map(at => page.style(at, "break-before") else "auto")
+    == ["auto", "page", "page"]
+  expect page.find("body > section > blockquote").size == 3
+}
+
+test "a text and its source keep their line breaks, spaces and direction, and wrap at the margin" {
+  page = any_page()
+  quoted = page.find("blockquote") + page.find("cite")
+  expect quoted.size >= 6
+  for at in quoted {
+    expect page.style(at, "white-space") == "pre-wrap"
+    expect page.style(at, "overflow-wrap") == "anywhere"
+    expect page.style(at, "unicode-bidi") == "plaintext"
+    expect page.font_points(at) >= 10.0
+  }
+
+  for at in page.find("cite") { expect page.style(at, "break-before") == "avoid" }
+}
+
+// Before you add to these, make sure that it can't hide, clip or alter a text, as `height`,
+// `overflow` and `text-transform` can.
+const harmless_properties = """
+  font font-size font-style font-weight text-align unicode-bidi white-space overflow-wrap
+  margin margin-top margin-bottom padding max-width border border-bottom gap grid-template-columns
+  page size break-before break-inside break-after orphans widows
+  """
+
+const harmless_settings = "display:block display:grid color:#000 background:#fff"
+
+test "no rule of the style can hide, clip or alter a text" {
+  for rule in any_page().rules {
+    expect harmless_properties.words().has(rule.property)
+      or harmless_settings.words().has("{rule.property}:{rule.value}")
+    expect not rule.value.words().any(word => word.starts_with("-"))
+  }
+}
+
+test "every page tells the browser that it's UTF-8" {
+  program = three_readings()
+  html = each(program_page(program), cards_page(program), translations_page(program))
+  expect html.text().starts_with("<!doctype html>\n<html><head><meta charset=\"utf-8\">")
+}
+
+test "translations stand side by side, on a sheet that's turned sideways" {
+  page = browser.open(translations_page(three_readings()).text())
+  expect page.find("section > .columns > div > blockquote").size == 6
+  for at in page.find(".columns") {
+    expect page.style(at, "display") == "grid"
+    expect page.style(at, "grid-template-columns") == "repeat(auto-fit, minmax(14em, 1fr))"
+  }
+
+  expect page.style(page.find("body")[0], "page") == "wide"
+  expect page.rules.has(browser.Rule {
+    selector: ["@page", "wide"],
+    property: "size",
+    value: "landscape",
+  })
 }
