@@ -149,6 +149,22 @@ test "the community's own folder is never replaced, but a file manager's litter 
   })
 }
 
+test "a file that's named as the output folder is left alone" with scenarios {
+  with_community(() => {
+    write_file("o", "mine")
+    expect run_command("c --out o").exit_code == 3 and read_file("o") == "mine"
+  })
+}
+
+test "a person's copy of a page, under another name, is never replaced" with scenarios {
+  with_community(() => {
+    expect run_command("c --out o").exit_code == 0
+    page = read_file("o/2027-03-21-cards.html") else panic("the cards were written")
+    write_file("o/keep.html", page)
+    expect run_command("c --out o").exit_code == 3 and read_file("o/keep.html") == page
+  })
+}
+
 test "whatever fails, the folder has the old plan or the new one" with scenarios {
   with_community(() => {
     expect run_command("c --out o --pace 1").exit_code == 0

@@ -104,16 +104,47 @@ pub fn replace_folder(folder: Path, files: [File]) {
 
 // Fails unless the folder is missing, or has only what an earlier run wrote, unchanged.
 fn check_replaceable(folder: Path) {
+  claim if succeeds {
+    io.list_names(folder) returned _
+      or io.list_names(folder) failed io.Error { reason: :missing, .. }
+  }
+
+  claim after io.list_names(_) returned names {
+    if succeeds {
+      every name in names { may_be_discarded(folder, name) }
+    }
+  }
+
   names = io.list_names(folder) catch io.Error { reason: :missing, .. } { return }
-  manifest = if names.has(manifest_name) { io.read_text("{folder}/{manifest_name}") } else { "" }
+  manifest = if names.has(manifest_name) {
+    io.read_text(path_in(folder, manifest_name))
+  } else {
+    ""
+  }
+
   written = Set.of(manifest.lines())
-  for name in names {
-    path: Path = "{folder}/{name}"
+  for at, name in names {
+    invariant every earlier in names[..at] { may_be_discarded(folder, earlier) }
+
+    path = path_in(folder, name)
     if io.stat(path)?.kind != :file { fail NotOurs { name } }
     if name == manifest_name or desktop_litter.has(name) { continue }
     if not written.has(manifest_line(name, io.read(path))) { fail NotOurs { name } }
   }
 }
+
+// Any other file has to have been read, and found in the folder's manifest by its name and hash.
+spec fn may_be_discarded(folder: Path, name: Str) -> Bool {
+  name == manifest_name
+    or desktop_litter.has(name)
+    or any io.read_text(listing, _) returned manifest {
+      listing == path_in(folder, manifest_name) and any io.read(path, _) returned contents {
+        path == path_in(folder, name) and manifest.lines().has(manifest_line(name, contents))
+      }
+    }
+}
+
+fn path_in(folder: Path, name: Str) -> Path { "{folder}/{name}" }
 
 fn manifest_line(name: Str, contents: [u8]) -> Text {
   "{codec.hex(sha256.sha256(contents))}  {name}"
