@@ -3,6 +3,7 @@ import server/scenarios {
   CommandResult, check_all_or_nothing, check_concurrent, read_file, remove_file, run_command,
   start_command, write_file,
 }
+import ./browser
 
 fn with_community(scene: fn()) {
   files = [
@@ -107,6 +108,71 @@ test "--out writes each Feast's pages, the plan and the schedule" with scenarios
       page = read_file("o/2027-03-21-{kind}.html") else ""
       expect page.contains("<body class=\"{kind}\">")
         and page.contains("La lámpara está encendida.")
+    }
+  })
+}
+
+// These are what a spreadsheet, a CSV reader or a browser is most likely to change.
+const awkward_pieces: List<Text> = [
+  " ",
+  "\t",
+  "\n",
+  "\r\n",
+  "\"",
+  "'",
+  ",",
+  ";",
+  "=",
+  "\\",
+  "<!--",
+  "</blockquote>",
+  "&amp;",
+  "--",
+  "’",
+  "e\u{301}",
+  "É",
+  "ﬁ",
+  "\u{a0}",
+  "\u{200b}",
+  "\u{200f}",
+  "\u{feff}",
+  "\u{2028}",
+  "می",
+  "🌹",
+]
+
+// It has a letter somewhere, since a blank cell is refused.
+data Wording { before: List<u8>, after: List<u8> }
+
+fn Wording.written(self, letter: Str) -> Text {
+  [before, after] = [@before, @after].map(numbers => {
+    numbers.map(number => awkward_pieces[Int(number) % awkward_pieces.size]).join("")
+  }) else panic("there are two sides")
+
+  "{before}{letter}{after}"
+}
+
+fn csv_cell(text: Str) -> Text { "\"{text.replace("\"", "\"\"")}\"" }
+
+test "what's in passages.csv is what's in the saved pages" (
+  english: (Wording, Wording),
+  spanish: (Wording, Wording),
+) with scenarios {
+  texts = [english.0.written("a"), spanish.0.written("b")]
+  sources = [english.1.written("c"), spanish.1.written("d")]
+  with_community(() => {
+    var sheet = "id,language,source,text\r\n"
+    for at, language in ["English", "Español"] {
+      sheet.add("well,{language},{csv_cell(sources[at])},{csv_cell(texts[at])}\r\n")
+    }
+
+    write_file("c/passages.csv", sheet)
+    write_file("c/picks.csv", "date,passage,language\n2027-03-21,well,English")
+    expect run_command("c --out o").exit_code == 0
+    for (kind, count) in [("program", 1), ("cards", 1), ("translations", 2)] {
+      page = browser.open(read_file("o/2027-03-21-{kind}.html") else panic("it was written"))
+      expect page.texts("blockquote") == texts[..count]
+      expect page.texts("blockquote + cite") == sources[..count]
     }
   })
 }

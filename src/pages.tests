@@ -61,6 +61,45 @@ test "a card tells its reader when to read" {
     .contains("Reading 2 of 2. You follow <bdi>A &amp; B</bdi>.")
 }
 
+type ReaderName = ana | ben | cy
+
+// A name over the wrong text would have someone read what they haven't accepted.
+test "each text is under its own reader's name, and its own language" (
+  wishes: List<(ReaderName?, Bool)>,
+) {
+  var picks = List<Pick>()
+  for at, (name, is_spanish) in wishes {
+    versions = ["en", "es"].map(language => Version(language, "Book", "{language} {at}"))
+    picks.push(Pick {
+      passage: Frozen.of(Passage { id: "p{at}", themes: [], versions }),
+      language: if is_spanish { "es" } else { "en" },
+      reader: name?.name else "someone absent",
+    })
+  }
+
+  readers = ReaderName.all.map(name => reader(name.name, ["en", "es"]))
+  program = plan(Feast { ..feast(picks), languages: ["en", "es"], readers })
+  names = wishes.map(((name, _)) => "{name?.name else "(reader to be arranged)"}")
+  numbered = List.filled_by(names.size, at => "{at + 1}. {names[at]}")
+  aloud = List.filled_by(picks.size, at => "{picks[at].language else ""} {at}")
+
+  handout = browser.open(program_page(program).text())
+  expect handout.texts("section > h2") == numbered and handout.texts("h2 + blockquote") == aloud
+  cards = browser.open(cards_page(program).text())
+  expect cards.texts("header > h2") == names and cards.texts("header + blockquote") == aloud
+
+  parallel = browser.open(translations_page(program).text())
+  expect parallel.texts("section > h2") == numbered
+  expect parallel.texts("h3").join("|")
+    == wishes
+      .map(((_, is_spanish)) => {
+        if is_spanish { "en|es · read aloud" } else { "en · read aloud|es" }
+      })
+      .join("|")
+  expect parallel.texts("h3 + blockquote")
+    == picks.flat_map(pick => pick.passage.versions.map(version => version.text))
+}
+
 test "listeners see what's read aloud, and where a translation is missing" {
   page = translations_page(two_readings())
   expect texts(page) == ["a ", "a a "]

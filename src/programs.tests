@@ -1,6 +1,8 @@
 import ./samples { feast, passage, reader }
 
 fn read_by(name: Str, chosen: Frozen<Passage>) -> Reading {
+  require ["en", "es"].has(chosen.versions[0].language)
+
   Reading(chosen, chosen.versions[0], reader(name, ["en", "es"]))
 }
 

@@ -47,6 +47,12 @@ test "a text isn't cut short at a stray comma or quote" {
   expect read("tags,text\nx,\"one\n") == ["a.csv, line 2: a quote isn't closed"]
 }
 
+// The proof that a page reads back as it was supplied relies on this.
+test "a NUL is refused" {
+  expect read("text\na\u{0}b")
+    == [`a.csv, row 2: "text" has the character U+0000, which can't be printed`]
+}
+
 test "a line break that a browser wouldn't show is refused" {
   expect read("text\n\"a\rb\"")
     == [`a.csv, row 2: "text" has the character U+000D, which can't be printed`]
