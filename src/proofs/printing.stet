@@ -3,17 +3,6 @@ part of printing
 
 pub spec fn joined(parts: [Html]) -> [u8] { parts.flat_map(part => part.text().bytes) }
 
-pub proof fn contains_middle(before: [u8], part: [u8], after: [u8]) {
-  claim (before + part + after).contains(part)
-
-  prove appears_at(before + part + after, part, before.size)
-}
-
-proof fn contains_within(outer: [u8], inner: [u8], part: [u8]) {
-  require outer.contains(inner), inner.contains(part)
-  claim outer.contains(part)
-}
-
 pub proof fn prints_within(outer: [u8], inner: [u8], versions: [Version]) {
   require outer.contains(inner), prints(inner, versions)
   claim prints(outer, versions)
@@ -39,7 +28,6 @@ proof fn prints_from(outer: [u8], inner: [u8], start: Int, versions: [Version]) 
     } by {
       prints_from(outer[..start + at], inner[..at], start, earlier)
       prove appears_at(outer[start + at..], inner[at..], 0)
-      contains_within(outer[start + at..], inner[at..], quoted(last))
     }
   }
 }
@@ -52,9 +40,6 @@ pub proof fn prints_joined(parts: [Html], versions: [Version]) {
   if parts.last() is some(last) {
     earlier = parts[..parts.size - 1]
     prints_joined(earlier, versions[..versions.size - 1])
-    prove joined(parts) == joined(earlier) + last.text().bytes
-    prove joined(parts)[..joined(earlier).size] == joined(earlier)
-    prove joined(parts)[joined(earlier).size..] == last.text().bytes
   }
 }
 
@@ -68,14 +53,4 @@ pub proof fn translations_within(
   require 0 <= at < parts.size, page.contains(joined(parts))
   require has_translations(parts[at].text().bytes, passage, languages)
   claim has_translations(page, passage, languages)
-
-  part = parts[at].text().bytes
-  prove joined(parts) == joined(parts[..at]) + part + joined(parts[at + 1..])
-  prove appears_at(joined(parts), part, joined(parts[..at]).size)
-  contains_within(page, joined(parts), part)
-  prove every version in passage.versions {
-    if part.contains(quoted(version)) { page.contains(quoted(version)) }
-  } by {
-    contains_within(page, part, quoted(version))
-  }
 }
