@@ -52,7 +52,23 @@ pub fn Rotation.rank(self, passages: [Frozen<Passage>], feast: Feast) -> List<Fr
     )
   })
 
-  keyed.sorted_by(((key, _)) => key).map(((_, passage)) => passage)
+  in_order = keyed.sorted_by(((key, _)) => key)
+
+  // This step and the next keep the proof quick: each key holds its own passage's rest.
+  prove every (key, passage) in in_order {
+    key.1 != feast.is_on_theme(passage)
+      and key.0 == (-key.2 <= days_counted_as_lately)
+      and -key.2 == (@days_of_rest(passage.id, feast.date) else Int.max_value())
+  }
+
+  // So sorting the keys sorts the rests.
+  prove every j in 0..in_order.size {
+    every i in 0..j {
+      in_order[i].0.1 != in_order[j].0.1 or in_order[i].0.2 <= in_order[j].0.2
+    }
+  }
+
+  in_order.map(((_, passage)) => passage)
 }
 
 // Whenever `id` is heard, `other` is heard at least as near to the date.
