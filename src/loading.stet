@@ -85,6 +85,7 @@ fn Loader.add_version(edit self, id: Str, version: Version, themes: [Text]) {
       fail BadRow { message: "\"{earlier.id}\" already has a text in {version.language}" }
     }
 
+    // allow(slow-guard): it only compares this passage's few languages.
     passage = Passage {
       id: earlier.id,
       themes: earlier.themes + themes.filter(theme => not earlier.themes.has(theme)),

@@ -17,6 +17,7 @@ type Role = letter | hyphen | accent | gap
 // Whatever isn't known to belong in a word is a gap, since editions part words in so many ways.
 fn role_of(c: Char) -> Role {
   match c {
+    'a'..='z' => :letter  // These are so common that it pays not to look them up.
     '-' | '\u{2010}' | '\u{2011}' => :hyphen
     '\'' | '‘' | '’' => :accent
     '\u{55a}'..='\u{55c}' | '\u{55e}' | '\u{5f3}' | '\u{5f4}' => :accent  // Armenian and Hebrew
@@ -39,7 +40,7 @@ type Place = between_words | in_word | after_hyphen | in_unspaced_word(room: Int
 pub fn count_words(text: Str) -> Size {
   var words: Size = 0, place = Place.between_words
   for c in text.chars {
-    if characters_per_word(unicode.script(c)) is some(size) {
+    if c > '\u{7f}' and characters_per_word(unicode.script(c)) is some(size) {
       if place is :in_unspaced_word(room) and 0 < room < size {
         place = :in_unspaced_word(room - 1)
       } else {
