@@ -70,6 +70,17 @@ test "a reader's limit is never guessed" {
   ]
 }
 
+test "a limit of no words is refused" {
+  expect reader_mistakes("Ben,English,0")
+    == [`readers.csv, row 5: "max_words" should be a number of words, or "any", and not "0"`]
+}
+
+test "a name is the same with any apostrophe, so a reader can't get two limits" {
+  apostrophe = each("'", "‘", "’")
+  expect reader_mistakes("Rúḥu{apostrophe}lláh,English,5")
+    == [`readers.csv, row 5: "Rúḥu’lláh" already has a row for english`]
+}
+
 fn all_sheets() -> Sheets {
   Sheets {
     passages: passages_csv,
@@ -102,6 +113,16 @@ test "Feasts, picks and history refer to the other sheets in any case" {
   expect second.readers.size == 2 and second.picks.is_empty() and second.host is none
   expect community.heard
     == [Hearing { date: day(-1), id: "Lamp" }, Hearing { date: day(-2), id: "retired" }]
+}
+
+test "an id that the schedule marks as not a formula is still found" {
+  var texts = all_sheets()
+  texts.passages += "\n=one,English,,Book,Another text,"
+  texts.picks = "date,passage\n2027-03-21,'=one"
+  texts.heard = "date,passage\n2027-03-20,'=one"
+  community = read_community(texts, Pace {})
+  expect community.feasts[0].picks == [Pick { passage: community.passages[2] }]
+  expect community.heard == [Hearing { date: day(-1), id: "=one" }]
 }
 
 test "a Feast needs its own date, a length and known readers" {

@@ -194,7 +194,8 @@ test "the schedule can be used as picks, or as history" with scenarios {
 }
 
 test "a file that a person added or changed is never replaced" with scenarios {
-  name = each("printed.pdf", "2027-03-21-program.html", "drafts/a.txt")
+  name =
+    each("printed.pdf", "2027-03-21-program.html", "drafts/a.txt", "notes.txt", ".DS_Store/a.txt")
   with_community(() => {
     expect run_command("c --out o").exit_code == 0
     write_file("o/{name}", "mine")

@@ -47,6 +47,14 @@ test "a text isn't cut short at a stray comma or quote" {
   expect read("tags,text\nx,\"one\n") == ["a.csv, line 2: a quote isn't closed"]
 }
 
+test "every control character is refused, but for a tab and a line break" {
+  for code in 0..=0xa0 {
+    c = Char(u8(code))
+    is_control = unicode.category(c) == :control and c != '\t' and c != '\n'
+    expect read("text\n\"a{c}{c}b\"")[0].ends_with("can't be printed") == is_control
+  }
+}
+
 // The proof that a page reads back as it was supplied relies on this.
 test "a NUL is refused" {
   expect read("text\na\u{0}b")
