@@ -25,6 +25,8 @@ pub data Feast {
 
 // A Feast with no theme is open to every passage.
 pub fn Feast.is_on_theme(self, passage: Passage) -> Bool {
+  claim result == (@themes.size == 0 or any theme in @themes { passage.themes.has(theme) })
+
   @themes.is_empty() or passage.themes.any(theme => @themes.has(theme))
 }
 
