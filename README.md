@@ -35,13 +35,37 @@ Write dates as 2027-03-21, and separate the items of a list by semicolons. Name 
 3. The rest is filled until nothing more fits. Passages that aren't heard within 45 days go first. After that, those on the theme go before general ones, and then the one that has rested longest goes first.
 
 ## What's proved, and what's tested
-Proved, for every program that's planned:
-- A reader is never given a language that they haven't listed, or more words than their limit. Counting the words is only tested.
-- No passage id appears twice. Refusing one text under two ids is only tested.
+The proofs start from the community as it was read from the sheets, and end at the files that are handed over to be saved. They're about runs that finish. Reading the sheets and saving the files are only tested.
+
+### Proved
+**The pages**
+- Each planned Feast has its three pages among those files. Each page has every reading, in order, with its whole text and then its source. The listeners' page also has each translation that was supplied in one of the Feast's languages.
+- Those texts and sources are escaped so that an HTML parser reads them back exactly, unless one has a NUL. Refusing a NUL is only tested.
+- These proofs stop at the HTML. That each file has the right name and layout, that nothing else is quoted, that the right reader's name and language stand over each text, and that the style hides nothing are only tested.
+
+**The year**
+- Each Feast on whose date nothing has been heard gets exactly one program, in order of date, and no other Feast does. That program is planned for the picks, readers, languages, themes and minutes that the Feast has.
+
+**Each program**
 - The host's picks are all there, first and in order, in any language that the host named. A pick with a named reader never goes to anyone else.
-- If anything is added, the estimated time is within the Feast's. Whatever is added is on the theme or general, is in one of the Feast's languages, and has one of its readers.
+- A pick only goes without a reader if nobody who's there, and whom the host left it open to, has accepted it in a language that it may be read in. NOTES.md says which languages those are.
+- Every reader is one of that Feast's, and is never given a language that they haven't listed, or more words than their limit. Counting the words is only tested.
+- No passage id appears twice. Refusing one text under two ids is only tested.
 - Each reading holds one of its passage's own texts, with that text's source.
+- Whatever is added is one of the community's passages, is on the theme or general, is in one of the Feast's languages, and has a reader. If anything is added, the estimated time is within the Feast's. The estimates are only tested.
+- The time is filled: no other such passage would still fit.
 
-It's also proved that the output folder is only replaced after a check has passed, on every run, that it holds nothing of yours. The check itself is tested.
+**Rest**
+- Of two passages that are both on the theme or both general, the one that has rested longer is ranked first. That the planner records every hearing, and follows that ranking, is only tested.
 
-Only tested: reading the sheets, that each Feast gets its program, that the time is filled, which passages and readers are preferred, the time estimates, the warnings, that the pages show each text and source exactly, and that a crash leaves the old folder or the new one. A script plans 95 Feasts from 10,000 passages, which takes about a second, and reads the pages back with another HTML parser. How the pages look in a browser hasn't been checked.
+### Checked on every run
+- The output folder is only replaced after a check has passed. It's proved that this check is made, and that it passes only if the folder is missing, or if every name in it is the folder's list of hashes, a file manager's litter, or a file that was read and found in that list. Hashing a file and refusing a subfolder are only tested. A file that's added between the check and the replacement isn't noticed.
+- A passage has at least one text and at most one in each language, no Feast has the same pick twice, and a language that a pick names is one of its passage's.
+
+### Only tested
+- **Reading and saving.** Drawn texts, full of awkward characters, go from passages.csv through the whole command, and are read back from the saved pages. A crash or a second run leaves the old folder or the new one.
+- **The style.** The tests work out which of its rules reach each part of the pages. They check the cards' large print and page breaks, that texts keep their line breaks, and that no rule could hide or clip one. How the pages look in a real browser hasn't been checked.
+- **Counting words,** on drawn texts and on Unicode's spaces, signs and punctuation marks. In a script without spaces, the count is an estimate.
+- **Which passages and readers are preferred.** Drawn years, with several languages, themes, picks and a history, have to match a plain model reading for reading.
+- **The warnings,** the plan as it's shown, and schedule.csv.
+- **A large community.** A script plans 95 Feasts from 10,000 passages, which takes about a second, and reads the pages back with another HTML parser.
