@@ -40,6 +40,15 @@ pub proof fn prints_joined(parts: [Html], versions: [Version]) {
   if parts.last() is some(last) {
     earlier = parts[..parts.size - 1]
     prints_joined(earlier, versions[..versions.size - 1])
+
+    // The last part comes straight after the earlier ones,
+    prove joined(parts) == joined(earlier) + last.text().bytes
+
+    // so a cut at the start of it leaves those on one side,
+    prove joined(parts)[..joined(earlier).size] == joined(earlier)
+
+    // and it on the other.
+    prove joined(parts)[joined(earlier).size..] == last.text().bytes
   }
 }
 
