@@ -13,5 +13,11 @@ cp -R printed first
 "$PROGRAM" "$example" --out printed > /dev/null
 diff -r first printed
 
+# A held Feast's rows can be pasted into the example's heard.csv, as README.md says.
+cp -R "$example" ours
+grep '^2027-03-21,' printed/schedule.csv >> ours/heard.csv
+"$PROGRAM" ours > later
+grep -qF 'Feast of Bahá  already held' later
+
 "$PROGRAM" --help > help
 grep -qF usage help
