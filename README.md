@@ -23,7 +23,7 @@ Copy example/, and edit its five files in a spreadsheet, saving each as "CSV UTF
 | readers.csv | reader. Add rows if their limit differs by language | `name`, `languages`, `max_words` (a number, or `any`) | |
 | feasts.csv | Feast | `date`, `name`, `minutes`, `languages` | `host`; `themes`; `readers` (blank for everyone) |
 | picks.csv | host's pick, in the order to be read | `date`, `passage` | `language`; `reader` |
-| heard.csv | passage read at an earlier gathering | `date`, `passage` | |
+| heard.csv | passage read at an earlier gathering | `date`, `passage` | `language`; `reader` |
 
 Write dates as 2027-03-21, and separate the items of a list by semicolons. Name languages and themes as you want them printed, in the same way in every sheet. A passage with no themes is general, and suits any Feast. Any sheet may have a `notes` column, and the last two may have just their headings.
 

@@ -1,3 +1,3 @@
-﻿date,passage
-2027-03-02,choir
-2027-03-02,stillness
+﻿date,passage,language,reader
+2027-03-02,choir,,
+2027-03-02,stillness,,
