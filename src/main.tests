@@ -193,6 +193,27 @@ test "the schedule can be used as picks, or as history" with scenarios {
   })
 }
 
+// Returns the rows of the schedule that was last written, without its headings.
+fn scheduled_rows() -> List<Text> {
+  schedule = read_file("o/schedule.csv") else panic("a schedule was written")
+  schedule.lines()[1..].map(row => "{row}")
+}
+
+fn record_as_heard(rows: [Text]) {
+  write_file("c/heard.csv", "date,passage,language,reader\n{rows.join("\n")}")
+}
+
+test "someone who read at a held Feast has had their turn" with scenarios {
+  with_community(() => {
+    write_file("c/readers.csv", "name,languages,max_words\nAna,English,any\nBen,English,any")
+    write_file("c/picks.csv", "date,passage")
+    record_as_heard(["2027-03-02,well,English,ANA"])
+    run = run_command("c --out o --pause 50")
+    expect scheduled_rows() == ["2027-03-21,lamp,English,Ben"]
+    expect not run.stdout.contains("has no reading")
+  })
+}
+
 test "a file that a person added or changed is never replaced" with scenarios {
   name =
     each("printed.pdf", "2027-03-21-program.html", "drafts/a.txt", "notes.txt", ".DS_Store/a.txt")
