@@ -214,6 +214,46 @@ test "someone who read at a held Feast has had their turn" with scenarios {
   })
 }
 
+type Words = Int where 1 <= it <= 60
+type Small = Int where 0 <= it <= 3
+
+test "recording Feasts that went as planned changes nothing about the rest of the year" (
+  lengths: [Words; 6],
+  limits: [Words; 4],
+  picks: [(Small, Small?)?; 4],
+  held: Small,
+) with scenarios {
+  dates = ["2027-03-21", "2027-04-09", "2027-04-28", "2027-05-17"]
+  var passages_csv = "id,language,source,text", readers_csv = "name,languages,max_words"
+  var feasts_csv = "date,name,minutes,languages", picks_csv = "date,passage,reader"
+  for at, words in lengths {
+    passages_csv.add("\np{at},English,Book,{"w{at} ".repeat(words)}")
+  }
+
+  for at, limit in limits { readers_csv.add("\nr{at},English,{limit}") }
+  for at, date in dates {
+    feasts_csv.add("\n{date},Feast,1,English")
+    (passage, reader) = picks[at] else continue
+    picks_csv.add("\n{date},p{passage},{reader.map(number => "r{number}") else ""}")
+  }
+
+  with_community(() => {
+    write_file("c/passages.csv", passages_csv)
+    write_file("c/readers.csv", readers_csv)
+    write_file("c/feasts.csv", feasts_csv)
+    write_file("c/picks.csv", picks_csv)
+    record_as_heard([])
+    before = run_command("c --out o").stdout.lines().filter(line => line.starts_with("! "))
+    planned = scheduled_rows()
+
+    past = planned.filter(row => dates[..held].has(row.cut(',').0))
+    record_as_heard(past)
+    after = run_command("c --out o").stdout.lines().filter(line => line.starts_with("! "))
+    expect past + scheduled_rows() == planned
+    expect after == before
+  })
+}
+
 test "a file that a person added or changed is never replaced" with scenarios {
   name =
     each("printed.pdf", "2027-03-21-program.html", "drafts/a.txt", "notes.txt", ".DS_Store/a.txt")
