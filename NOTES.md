@@ -23,7 +23,7 @@
 - A host's pick at a later Feast counts as a hearing, so the Feasts just before it avoid that passage. Ties go to the passage with the most of the Feast's translations, and then to the earlier row.
 - A passage that lacks a translation may still be used. The listeners' page says so, and there's a warning.
 - A pick is read outside the Feast's languages only if the host named that language, named a reader who can't take it in the Feast's own, or picked a passage that has none of them.
-- A reading goes to the willing reader with the fewest turns at that Feast, then to the language that's been heard least there, and then to the reader with the fewest turns in this plan. A pick that names a willing reader counts as their turn from the start of that Feast.
+- A reading goes to the willing reader with the fewest turns at that Feast, then to the language that's been heard least there, and then to the reader with the fewest turns this year. That includes their readings in heard.csv at the Feasts that feasts.csv lists, and a name there that isn't in readers.csv is ignored. A pick that names a willing reader counts as their turn from the start of that Feast.
 - Any space (even of no width), sign or punctuation mark parts two words, except an apostrophe or a single hyphen. So `well-being` is one word, and `five--six` and `1,000` are two each.
 - In Chinese, Japanese and Yi each character counts as a word. In Thai, Lao, Khmer, Burmese, Tibetan, and the Tai, Javanese, Balinese and Buginese scripts, every four do.
 - There's a warning if picks run over, over a fifth of the time is unused, a theme or a language gets no reading, a reader gets none all year, or heard.csv names an unknown passage.

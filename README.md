@@ -27,7 +27,7 @@ Copy example/, and edit its five files in a spreadsheet, saving each as "CSV UTF
 
 Write dates as 2027-03-21, and separate the items of a list by semicolons. Name languages and themes as you want them printed, in the same way in every sheet. A passage with no themes is general, and suits any Feast. Any sheet may have a `notes` column, and the last two may have just their headings.
 
-**During the year,** a change to the sheets can change any program. Once a Feast has been held, paste its rows from schedule.csv into heard.csv, and it won't be planned again. To keep the readings of a program that you've already handed out, put its rows in picks.csv, in place of that Feast's picks.
+**During the year,** a change to the sheets can change any program. Once a Feast has been held, paste its rows from schedule.csv into heard.csv, and it won't be planned again. Leave it in feasts.csv, so that its readers' turns still count. To keep the readings of a program that you've already handed out, put its rows in picks.csv, in place of that Feast's picks.
 
 ## How a program is made
 1. The host's picks come first. One that nobody may read is kept, with "reader to be arranged" and a warning.

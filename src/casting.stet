@@ -11,7 +11,12 @@ pub type Casting {
   languages_today: Map<Text, Int> = Map(),
 }
 
-pub fn Casting.new() -> Casting { Casting {} }
+// `turns_taken` has a name for each reading that's already been given this year.
+pub fn Casting.new(turns_taken: [Text] = []) -> Casting {
+  var casting = Casting {}
+  for name in turns_taken { casting.turns_this_year.increment(name) }
+  casting
+}
 
 // Starts a Feast, and returns a reading for each of its host's picks.
 pub fn Casting.start_feast(edit self, feast: Feast) -> List<Reading> {

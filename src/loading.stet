@@ -207,12 +207,18 @@ fn Loader.read_pick(self, row: Row, feast: Feast) -> Pick {
   pick
 }
 
-// An id that isn't known is kept, since the history may be of a passage that has been retired.
+// An id that isn't known is kept, since the history may be of a passage that has been retired. A
+// reader who isn't known may have left or been a guest, and has no turns to share.
 fn Loader.read_heard(self, text: Str) -> List<Hearing> {
   var heard = List<Hearing>()
   sheets.each_row(schedule_layout("heard.csv"), text, row => {
     typed = csv.unescape_formula(row.required("passage"))
-    heard.push(Hearing { date: row.date("date"), id: @passages.get(key(typed))?.id else typed })
+    name = csv.unescape_formula(row.optional("reader") else "")
+    heard.push(Hearing {
+      date: row.date("date"),
+      id: @passages.get(key(typed))?.id else typed,
+      reader: @readers.get(key(name))?.name,
+    })
   })
 
   heard

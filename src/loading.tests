@@ -115,6 +115,15 @@ test "Feasts, picks and history refer to the other sheets in any case" {
     == [Hearing { date: day(-1), id: "Lamp" }, Hearing { date: day(-2), id: "retired" }]
 }
 
+test "the history's readers are found however they're typed, and a stranger is no mistake" {
+  var texts = all_sheets()
+  texts.readers += "\n=Cy,English,any"
+  texts.heard =
+    "date,passage,reader\n2027-03-21,a,ANA\n2027-03-21,b,'=Cy\n2027-03-21,c,Zed\n2027-03-21,d,"
+  heard = read_community(texts, Pace {}).heard
+  expect heard.map(hearing => hearing.reader else "-").join(" ") == "Ana =Cy - -"
+}
+
 test "an id that the schedule marks as not a formula is still found" {
   var texts = all_sheets()
   texts.passages += "\n=one,English,,Book,Another text,"

@@ -57,6 +57,13 @@ pub fn schedule_for(community: Community) -> List<Entry> {
   })
 
   var model = Model { passages: community.passages, heard: community.heard + picked }
+  for hearing in community.heard {
+    name = hearing.reader else continue
+    if community.feasts.any(gathering => gathering.date == hearing.date) {
+      model.turns.push((hearing.date, name))
+    }
+  }
+
   for gathering in coming.sorted_by(gathering => gathering.date) {
     model.keep_picks(gathering)
     model.cover(gathering, true)

@@ -8,7 +8,7 @@ import ./readers { is_willing }
 import ./rotation { Rotation }
 
 // A passage that was read at an earlier gathering.
-pub data Hearing { date: time.Date, id: Text }
+pub data Hearing { date: time.Date, id: Text, reader: Text? = none }
 
 pub data Community { passages: List<Frozen<Passage>>, feasts: List<Feast>, heard: List<Hearing> }
 
@@ -17,6 +17,13 @@ pub fn Community.was_held(self, feast: Feast) -> Bool {
   claim result == any hearing in @heard { hearing.date == feast.date }
 
   @heard.any(hearing => hearing.date == feast.date)
+}
+
+// Returns the reader's name for each reading at a Feast that was held. Other gatherings don't
+// count, or a newcomer would be first in line until they'd caught up with years of history.
+pub fn Community.turns_taken(self) -> List<Text> {
+  dates = Set.of(@feasts.map(feast => feast.date))
+  @heard.filter(hearing => dates.has(hearing.date)).filter_map(hearing => hearing.reader)
 }
 
 // Returns a program for each Feast that's still to be held, in order of date.
@@ -39,7 +46,7 @@ pub fn plan_year(community: Community) -> List<Program> {
   claim every program in result { is_full(program, community.passages) }
 
   to_plan = community.feasts.filter(feast => not community.was_held(feast))
-  var rotation = Rotation(), casting = Casting(), year = List<Program>()
+  var rotation = Rotation(), casting = Casting(community.turns_taken()), year = List<Program>()
   for hearing in community.heard { rotation.record(hearing.id, hearing.date) }
   for feast in to_plan {
     for pick in feast.picks { rotation.record(pick.passage.id, feast.date) }

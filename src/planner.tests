@@ -50,6 +50,18 @@ test "a Feast that was held isn't planned again, and only what was heard there c
   expect outline(library, feasts, [Hearing { date: day(0), id: "a" }]) == "b:en c:en"
 }
 
+test "a turn counts if it was at one of the year's Feasts, and not at another gathering" {
+  (when, expected) = each((0, "Ben"), (-19, "Ana"))
+  readers = [reader("Ana", ["en"]), reader("Ben", ["en"])]
+  year = plan_year(Community {
+    passages: half_minutes(["a"]),
+    feasts: [0, 19].map(number => Feast { ..on_day(number), readers }),
+    heard: [Hearing { date: day(0), id: "a" }, Hearing { date: day(when), id: "b", reader: "Ana" }],
+  })
+
+  expect year[0].readings[0].reader?.name == expected
+}
+
 test "a long passage doesn't crowd out a language" {
   library = [passage("long", [("en", 55)]), passage("a", [("en", 20)]), passage("b", [("es", 35)])]
   expect outline(library, [Feast { ..feast(), languages: ["en", "es"] }]) == "a:en b:es"
@@ -247,7 +259,11 @@ test "with one language, the year matches a plain model" (
 type Day = Int where -60 <= it <= 200
 
 fn sketched_history(sketches: [(Small, Day)]) -> List<Hearing> {
-  sketches.map(((number, when)) => Hearing { date: day(when), id: "p{number}" })
+  sketches.map(((number, when)) => Hearing {
+    date: day(when),
+    id: "p{number}",
+    reader: "r{number}",
+  })
 }
 
 fn schedule_of(year: [Program]) -> List<Entry> {

@@ -46,7 +46,7 @@ fn no_reader(pick: Pick, reading: Reading) -> Text {
 pub fn for_year(community: Community, year: [Program]) -> List<Text> {
   known = Set.of(community.passages.map(passage => passage.id))
   unknown = Set.of(community.heard.map(hearing => hearing.id)).difference(known)
-  var listed = Set<Text>(), given_a_turn = Set<Text>()
+  var listed = Set<Text>(), given_a_turn = Set.of(community.turns_taken())
   for program in year {
     for reader in program.feast.readers { listed.add(reader.name) }
     for reading in program.readings {
