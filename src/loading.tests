@@ -115,6 +115,15 @@ test "Feasts, picks and history refer to the other sheets in any case" {
     == [Hearing { date: day(-1), id: "Lamp" }, Hearing { date: day(-2), id: "retired" }]
 }
 
+test "a passage is on its Feast's theme, whichever keyboard or web page each was typed from" {
+  (tagged, asked) = each(("Baháʼuʼlláh", "Bahá’u’lláh"), ("\u{200f}شادی", "شادی"), ("شادي", "شادی"))
+  var texts = all_sheets()
+  texts.passages += "\nx,English,{tagged},Book,Another text,"
+  texts.feasts += "\n2027-04-28,Jamál,,{asked},5,English,"
+  community = read_community(texts, Pace {})
+  expect community.feasts[2].is_on_theme(community.passages[2])
+}
+
 test "the history's readers are found however they're typed, and a stranger is no mistake" {
   var texts = all_sheets()
   texts.readers += "\n=Cy,English,any"
