@@ -124,6 +124,64 @@ test "a passage is on its Feast's theme, whichever keyboard or web page each was
   expect community.feasts[2].is_on_theme(community.passages[2])
 }
 
+// Each row has some ways in which one piece of a name gets typed.
+table Piece  | spellings: Str {
+  plain      | "a|A"
+  accented   | "á|Á|a\u{301}|a\u{200d}\u{301}"
+  apostrophe | "'|‘|’|‛|ʼ|ʻ|ʽ|ʾ|ʿ|ʹ|′|`|´|＇"
+  hyphen     | "-|\u{2010}|\u{2011}"
+  space      | " x|  x|\u{a0}x|\nx| \u{200f} x"
+  yeh        | "ی|ي|ى"
+  kaf        | "ک|ك"
+}
+
+const unseen = "||\u{ad}|\u{61c}|\u{200b}|\u{200c}|\u{200e}|\u{202b}|\u{2060}|\u{2067}|\u{feff}"
+
+fn one_of(choices: Str, number: u8) -> Text {
+  all = choices.split('|').list()
+  all[Int(number) % all.size]
+}
+
+// Returns a cell with the pieces, spelled as the numbers choose.
+fn typed(pieces: [Piece], numbers: [u8; 16]) -> Text {
+  var name = "{one_of(unseen, numbers[0])}n"
+  for at, piece in pieces {
+    name.add(one_of(piece.spellings, numbers[at % 8]) + one_of(unseen, numbers[8 + at % 8]))
+  }
+
+  "\"{name}\""
+}
+
+test "a name that's typed in two ways is one id, language, theme or reader" (
+  pieces: List<Piece>,
+  first: [u8; 16],
+  second: [u8; 16],
+) {
+  a = typed(pieces, first)
+  b = typed(pieces, second)
+  texts = Sheets {
+    passages: "id,language,themes,source,text\n{a},{a},{a},Book,Text",
+    readers: "name,languages,max_words\n{b},{b},any",
+    feasts: "date,name,minutes,languages,themes,readers\n2027-03-21,Bahá,1,{b},{b},{a}",
+    picks: "date,passage,language,reader\n2027-03-21,{b},{b},{a}",
+    heard: "date,passage\n2027-03-02,{b}",
+  }
+
+  community = read_community(texts, Pace {})
+  program = planner.plan_year(community)[0]
+  expect program.readings[0].reader is not none
+  expect program.has_theme(program.feast.themes[0])
+  expect program.has_language(program.feast.languages[0])
+  expect community.heard[0].id == community.passages[0].id
+}
+
+test "names that differ in what's seen are different" (pieces: List<Piece>, others: List<Piece>) {
+  var texts = all_sheets()
+  texts.passages += "\n{typed(pieces, [0; 16])},English,,Book,One,"
+  texts.passages += "\n{typed(others, [0; 16])},Español,,Libro,Uno,"
+  expect read_community(texts, Pace {}).passages.size == if pieces == others { 3 } else { 4 }
+}
+
 test "the history's readers are found however they're typed, and a stranger is no mistake" {
   var texts = all_sheets()
   texts.readers += "\n=Cy,English,any"
