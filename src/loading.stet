@@ -1,12 +1,12 @@
 // Turns the community's sheets into the values that the planner works with.
 import csv
 import time
-import unicode
 import ./feasts { Feast, Pick }
 import ./passages { Pace, Passage, Seconds, Version, minutes_in_a_day }
 import ./planner { Community, Hearing }
 import ./readers { Length, Reader }
 import ./sheets { BadRow, Layout, Row }
+import ./spelling { name_key }
 
 // The text of each CSV file.
 pub data Sheets { passages: Text, readers: Text, feasts: Text, picks: Text, heard: Text }
@@ -28,7 +28,7 @@ pub fn read_community(texts: Sheets, pace: Pace) -> Community {
 // Gives each name of one kind the spelling that it had first, so that other modules can use `==`.
 type Names { by_key: Map<Text, Text> = Map() }
 
-fn Names.add(edit self, typed: Str) -> Text { @by_key.get_or_insert(key(typed), typed) }
+fn Names.add(edit self, typed: Str) -> Text { @by_key.get_or_insert(name_key(typed), typed) }
 
 fn Names.add_all(edit self, typed: [Text]) -> List<Text> {
   var names = List<Text>()
@@ -36,12 +36,7 @@ fn Names.add_all(edit self, typed: [Text]) -> List<Text> {
   names
 }
 
-// Spreadsheets curl apostrophes as people type, and names such as Bahá’í are full of them.
-fn key(typed: Str) -> Text {
-  unicode.name_key(unicode.words(typed).join(" ").replace("’", "'").replace("‘", "'"))
-}
-
-// The maps of passages and readers are by `key`.
+// The maps of passages and readers are by `name_key`.
 type Loader {
   languages: Names = Names {},
   themes: Names = Names {},
@@ -64,8 +59,8 @@ fn Loader.read_passages(edit self, text: Str, pace: Pace) {
     version = Version(language, row.exact("source"), row.exact("text"), pace, timing(row))
 
     // One text under two ids could appear twice in a program.
-    first_id = ids_by_wording.get_or_insert(key(version.text), id)
-    if key(first_id) != key(id) {
+    first_id = ids_by_wording.get_or_insert(name_key(version.text), id)
+    if name_key(first_id) != name_key(id) {
       fail BadRow { message: "this is the same text as the passage \"{first_id}\"" }
     }
 
@@ -80,7 +75,7 @@ fn timing(row: Row) -> Seconds? {
 
 fn Loader.add_version(edit self, id: Str, version: Version, themes: [Text]) {
   var passage = Passage { id, themes: copy themes, versions: [version] }
-  if @passages.get(key(id)) is some(earlier) {
+  if @passages.get(name_key(id)) is some(earlier) {
     if earlier.version_in(version.language) is not none {
       fail BadRow { message: "\"{earlier.id}\" already has a text in {version.language}" }
     }
@@ -93,7 +88,7 @@ fn Loader.add_version(edit self, id: Str, version: Version, themes: [Text]) {
     }
   }
 
-  @passages[key(id)] = Frozen.of(passage)
+  @passages[name_key(id)] = Frozen.of(passage)
 }
 
 fn Loader.read_readers(edit self, text: Str) {
@@ -106,7 +101,7 @@ fn Loader.read_readers(edit self, text: Str) {
   sheets.each_row(layout, text, row => {
     name = row.required("name")
     length = accepted_length(row)
-    var reader = @readers.get(key(name))?.value else Reader { name, accepted: Map() }
+    var reader = @readers.get(name_key(name))?.value else Reader { name, accepted: Map() }
     for language in @languages.add_all(row.required_list("languages")) {
       if reader.accepted.has(language) {
         fail BadRow { message: "\"{reader.name}\" already has a row for {language}" }
@@ -115,7 +110,7 @@ fn Loader.read_readers(edit self, text: Str) {
       reader.accepted[language] = length
     }
 
-    @readers[key(name)] = Frozen.of(reader)
+    @readers[name_key(name)] = Frozen.of(reader)
   })
 }
 
@@ -154,7 +149,7 @@ fn Loader.read_feasts(edit self, text: Str) {
 }
 
 fn Loader.reader(self, name: Str) -> Frozen<Reader> {
-  @readers.get(key(name)) else fail BadRow { message: "\"{name}\" isn't in readers.csv" }
+  @readers.get(name_key(name)) else fail BadRow { message: "\"{name}\" isn't in readers.csv" }
 }
 
 // Rows of the schedule that this program writes can be pasted into either of these sheets.
@@ -184,12 +179,14 @@ fn Loader.read_picks(edit self, text: Str) {
 
 fn Loader.read_pick(self, row: Row, feast: Feast) -> Pick {
   id = csv.unescape_formula(row.required("passage"))
-  passage = @passages.get(key(id)) else fail BadRow { message: "\"{id}\" isn't in passages.csv" }
+  passage = @passages.get(name_key(id))
+    else fail BadRow { message: "\"{id}\" isn't in passages.csv" }
   var pick = Pick { passage }
   if row.optional("language") is some(cell) {
     language = csv.unescape_formula(cell)
-    version = passage.versions.first_where(version => key(version.language) == key(language))
-      else fail BadRow { message: "\"{id}\" has no text in {language}" }
+    version = passage.versions.first_where(
+      version => name_key(version.language) == name_key(language)
+    ) else fail BadRow { message: "\"{id}\" has no text in {language}" }
     pick.language = version.language
   }
 
@@ -216,8 +213,8 @@ fn Loader.read_heard(self, text: Str) -> List<Hearing> {
     name = csv.unescape_formula(row.optional("reader") else "")
     heard.push(Hearing {
       date: row.date("date"),
-      id: @passages.get(key(typed))?.id else typed,
-      reader: @readers.get(key(name))?.name,
+      id: @passages.get(name_key(typed))?.id else typed,
+      reader: @readers.get(name_key(name))?.name,
     })
   })
 
