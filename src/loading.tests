@@ -48,6 +48,13 @@ test "a passage needs a source, one text in each language, and a text of its own
     == [`passages.csv, row 5: "seconds" should be a whole number from 1 to 86400, and not "86401"`]
 }
 
+test "a passage that's entered again from another edition is refused" {
+  first = `x,English,,Book,"He said, ""Come--it is Bahá's day.""",`
+  again = "y,English,,Other book,He said: “Come—it is Baha’s day”,"
+  expect passage_mistakes("{first}\n{again}")
+    == [`passages.csv, row 6: this is the same text as the passage "x"`]
+}
+
 test "a reader has a limit for each language, spelled as the passages spell it" {
   var loader = Loader {}
   loader.read_passages(passages_csv, Pace {})
