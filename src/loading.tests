@@ -55,6 +55,53 @@ test "a passage that's entered again from another edition is refused" {
     == [`passages.csv, row 6: this is the same text as the passage "x"`]
 }
 
+// Each row has some ways in which editions print one word.
+table Word | spellings: Str {
+  fire     | "fire|Fire|FIRE|ﬁre|ｆｉｒｅ"
+  bahai    | "Bahá’í|Baha'i|Baháʼí|BAHA\u{301}´I\u{301}"
+  today    | "today|to-day|to\u{ad}day|to day"
+  number   | "19|１９"
+  book     | "کتاب|كِتَاب|کتـــاب|\u{fedb}\u{fe98}\u{fe8e}\u{fe8f}"
+  joy      | "شادی|شادي"
+  light    | "光"
+  work     | "काम"
+  less     | "कम"
+}
+
+const between_words = " |  |\r\n|, |. |: “|” |\" |--|—|…|، |。| \u{200f}|\u{3164}| * "
+
+// Returns a cell with the words, printed as the numbers choose.
+fn edition(words: [Word], numbers: [u8; 16]) -> Text {
+  var text = "O"
+  for at, word in words {
+    text.add(one_of(between_words, numbers[at % 8]) + one_of(word.spellings, numbers[8 + at % 8]))
+  }
+
+  text.add(one_of(between_words, numbers[7]))
+  "\"{text.replace("\"", "\"\"")}\""
+}
+
+test "two ids are refused if their texts have the same words, and only then" (
+  words: List<Word>,
+  others: List<Word>?,
+  first: [u8; 16],
+  second: [u8; 16],
+) {
+  again = others else words
+  rows = "x,English,,Book,{edition(words, first)},\ny,English,,Book,{edition(again, second)},"
+  expect passage_mistakes(rows).join("")
+    == if again == words {
+      `passages.csv, row 6: this is the same text as the passage "x"`
+    } else {
+      ""
+    }
+}
+
+test "texts that have no words, or differ only by a vowel sign, aren't taken for each other" {
+  (one, other) = each(("♪", "* * *"), ("काम", "कम"), ("Psalm 1", "Psalm 2"))
+  expect passage_mistakes("x,English,,Book,{one},\ny,English,,Book,{other},").is_empty()
+}
+
 test "a reader has a limit for each language, spelled as the passages spell it" {
   var loader = Loader {}
   loader.read_passages(passages_csv, Pace {})
