@@ -28,6 +28,7 @@
 - In Chinese, Japanese and Yi each character counts as a word. In Thai, Lao, Khmer, Burmese, Tibetan, and the Tai, Javanese, Balinese and Buginese scripts, every four do.
 - There's a warning if picks run over, over a fifth of the time is unused, a theme or a language gets no reading, a reader gets none all year, or heard.csv names an unknown passage.
 - These are refused, and nothing is written: an unknown column; a control character other than a tab or a line break; one text under two ids; the same pick twice at a Feast; and a pick whose Feast, passage, language or reader doesn't exist, or whose reader isn't listed for that Feast.
+- Two texts are one if they have the same letters and digits, whatever their case, spacing, punctuation, accents or Arabic vowel marks.
 - The output folder is replaced whole, so a held Feast's pages go. It's refused if it holds a file that someone added or changed, apart from .DS_Store, Thumbs.db and desktop.ini, which are discarded. That's checked just before the new folder is written.
 - Each card starts a new sheet. Its passage is in 24-point type, and nothing on it is under 18. On every page, a text and its source keep their own spaces and line breaks.
 - The pages' own few words, such as "Hosted by" and the months, are in English.

@@ -6,7 +6,7 @@ import ./passages { Pace, Passage, Seconds, Version, minutes_in_a_day }
 import ./planner { Community, Hearing }
 import ./readers { Length, Reader }
 import ./sheets { BadRow, Layout, Row }
-import ./spelling { name_key }
+import ./spelling { name_key, wording_key }
 
 // The text of each CSV file.
 pub data Sheets { passages: Text, readers: Text, feasts: Text, picks: Text, heard: Text }
@@ -59,7 +59,7 @@ fn Loader.read_passages(edit self, text: Str, pace: Pace) {
     version = Version(language, row.exact("source"), row.exact("text"), pace, timing(row))
 
     // One text under two ids could appear twice in a program.
-    first_id = ids_by_wording.get_or_insert(name_key(version.text), id)
+    first_id = ids_by_wording.get_or_insert(wording_key(version.text), id)
     if name_key(first_id) != name_key(id) {
       fail BadRow { message: "this is the same text as the passage \"{first_id}\"" }
     }
