@@ -48,6 +48,10 @@ test "a passage needs a source, one text in each language, and a text of its own
     == [`passages.csv, row 5: "seconds" should be a whole number from 1 to 86400, and not "86401"`]
 }
 
+test "a source that can't be seen is no source" {
+  expect passage_mistakes("x,English,,\u{200f},Text,") == [`passages.csv, row 5: "source" is blank`]
+}
+
 test "a passage that's entered again from another edition is refused" {
   first = `x,English,,Book,"He said, ""Come--it is Bahá's day.""",`
   again = "y,English,,Other book,He said: “Come—it is Baha’s day”,"
