@@ -35,6 +35,15 @@ test "every bad row is reported, by the number that a spreadsheet shows" {
     ]
 }
 
+test "whatever can't be seen is blank: in a cell, a list, a spare column or a whole row" {
+  for code in 0x20..0xe1000 {
+    c = Char.of(u32(code)) else continue
+    if not (c.is_space() or unicode.is_default_ignorable(c)) or is_unprintable(c) { continue }
+    expect read("text,tags,size,\na,x;{c}; {c}{c},{c},{c}\n{c},{c},{c},{c}") == ["a|x"]
+    expect read("text,tags\n{c} {c},x") == [`a.csv, row 2: "text" is blank`]
+  }
+}
+
 test "a missing or misspelled column is refused" {
   expect read("") == [`a.csv: the column "text" is missing`]
   expect read("text,tag\n")
