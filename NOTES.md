@@ -19,6 +19,7 @@
 ## Other rules
 - Dates and names come from the community. The calendar isn't worked out, and there may be any number of Feasts, but only one on a date, of up to 1,440 minutes.
 - Ids, names, languages and themes match whatever their case, spacing, invisible marks or style of apostrophe or hyphen, and whether their yeh and kaf are Arabic or Persian. They're printed as they were first spelled.
+- A cell with nothing but spaces and invisible marks is blank.
 - A passage has the themes of all its rows. A Feast with no theme may get any passage.
 - A host's pick at a later Feast counts as a hearing, so the Feasts just before it avoid that passage. Ties go to the passage with the most of the Feast's translations, and then to the earlier row.
 - A passage that lacks a translation may still be used. The listeners' page says so, and there's a warning.

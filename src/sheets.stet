@@ -20,7 +20,7 @@ pub fn each_row(layout: Layout, text: Str, handle: fn(Row) fails BadRow) {
     cells.rename_columns(name => name.trim().lower_ascii())
     check_columns(layout, cells.names)
     while cells.next() {
-      if cells.row.all(cell => cell.is_blank()) { continue }
+      if cells.row.all(cell => looks_blank(cell)) { continue }
       {
         check_cells(cells)
         handle(Row { cells })
@@ -56,7 +56,7 @@ fn check_columns(layout: Layout, names: [Text]) {
 fn check_cells(cells: csv.Reader) {
   for at, cell in cells.row {
     column = cells.names[at]
-    if column.is_empty() and not cell.is_blank() {
+    if column.is_empty() and not looks_blank(cell) {
       fail BadRow { message: "column {at + 1} has no heading" }
     }
 
@@ -75,6 +75,15 @@ fn is_unprintable(c: Char) -> Bool {
   c is '\u{0}'..='\u{1f}' | '\u{7f}'..='\u{9f}' and c is not '\t' | '\n'
 }
 
+// Pasted text can leave a direction mark, or a space of no width, in a cell that looks empty.
+fn looks_blank(cell: Str) -> Bool {
+  for c in cell.chars {
+    if not (c.is_space() or unicode.is_default_ignorable(c)) { return false }
+  }
+
+  true
+}
+
 // Returns the cell exactly as it is, with any spaces around it.
 pub fn Row.exact(self, column: Str) -> Text {
   if @optional(column) is none { fail blank(column) }
@@ -83,7 +92,7 @@ pub fn Row.exact(self, column: Str) -> Text {
 
 pub fn Row.optional(self, column: Str) -> Text? {
   cell = unicode.trim(try @cells.get(column))
-  if cell.is_empty() { none } else { cell }
+  if looks_blank(cell) { none } else { cell }
 }
 
 pub fn Row.required(self, column: Str) -> Text { @optional(column) else fail blank(column) }
@@ -93,7 +102,7 @@ pub fn Row.list(self, column: Str) -> List<Text> {
   cell = @optional(column) else return []
   var items = List<Text>()
   for item in cell.replace("؛", ";").replace("；", ";").split(';') {
-    if not unicode.trim(item).is_empty() { items.push(unicode.trim(item)) }
+    if not looks_blank(item) { items.push(unicode.trim(item)) }
   }
 
   items
