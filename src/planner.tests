@@ -72,6 +72,16 @@ test "a language takes more than its share if the others leave room" {
   expect outline(library, [Feast { ..feast(), languages: ["en", "es"] }]) == "a:es c:en"
 }
 
+test "general passages don't crowd out the theme, when there's room for it and every language" {
+  library = [
+    passage("joyful", [("en", 36)], ["joy"]),
+    passage("a", [("en", 26)]),
+    passage("b", [("es", 22)]),
+  ]
+  expect outline(library, [Feast { ..feast(), themes: ["joy"], languages: ["en", "es"] }])
+    == "joyful:en b:es"
+}
+
 test "a theme that was heard lately still gets one reading, and general passages the rest" {
   library = ["a", "b"].map(id => passage(id, [("en", 30)], ["joy"])) + half_minutes(["c", "d"])
   feasts = [0, 19].map(number => Feast { ..on_day(number), themes: ["joy"] })
