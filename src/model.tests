@@ -39,6 +39,53 @@ pub fn readable_versions(gathering: Feast, pick: Pick) -> List<Version> {
   })
 }
 
+// Each reading is a position in a list of passages, and a language.
+pub data Selection { readings: List<(Int, Text)>, seconds: Int, unmet: Int }
+
+// Tries every way of giving readings to these themes and languages, or to some of them.
+pub fn selections(
+  gathering: Feast,
+  candidates: [Frozen<Passage>],
+  room: Int,
+  themes: [Text],
+  languages: [Text],
+  taken: [(Int, Text)] = [],
+) -> List<Selection> {
+  if themes.is_empty() and languages.is_empty() {
+    return [Selection { readings: taken.sorted(), seconds: 0, unmet: 0 }]
+  }
+
+  // The first of them either goes without, or gets one of the readings that would do.
+  without = if themes.is_empty() {
+    selections(gathering, candidates, room, themes, languages[1..], taken)
+  } else {
+    selections(gathering, candidates, room, themes[1..], languages, taken)
+  }
+
+  var found = without.map(rest => Selection { ..rest, unmet: rest.unmet + 1 })
+  for at, candidate in candidates {
+    if taken.any(((earlier, _)) => earlier == at) { continue }
+    if themes.first() is some(theme) and not candidate.themes.has(theme) { continue }
+    for version in candidate.versions {
+      if themes.is_empty() and version.language != languages[0] { continue }
+      if not could_fill(gathering, Passage { ..candidate.value, versions: [version] }, room) {
+        continue
+      }
+
+      found += selections(
+        gathering,
+        candidates,
+        room - length_of(version),
+        themes.filter(theme => not candidate.themes.has(theme)),
+        languages.filter(language => language != version.language),
+        taken + [(at, version.language)],
+      ).map(rest => Selection { ..rest, seconds: rest.seconds + length_of(version) })
+    }
+  }
+
+  found
+}
+
 pub data Entry { date: time.Date, id: Text, language: Text, reader: Text? }
 
 type Model {

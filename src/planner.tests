@@ -329,3 +329,50 @@ test "a passage is never added while its twin, which has rested longer, is left 
     known += added.map(chosen => Hearing { date, id: chosen.id })
   }
 }
+
+// Returns the Feast's themes, and its languages, that none of the readings has.
+fn unmet_by(readings: [Reading], gathering: Feast) -> (List<Text>, List<Text>) {
+  (
+    gathering.themes.filter(theme => readings.all(it => not it.passage.themes.has(theme))),
+    gathering.languages.filter(language => readings.all(it => it.version.language != language)),
+  )
+}
+
+// Time is short here: two Feasts each ask for every theme and language within two minutes.
+fn crowded_community(
+  passages: [PassageSketch],
+  limits: [Words; 3],
+  picks: [PickSketch?; 2],
+) -> Community {
+  readers = List.filled_by(3, at => ReaderSketch {
+    languages: [Language.all[at]],
+    limit: max(limits[at], 71 - limits[at]),
+  })
+
+  feasts = picks.map(pick => FeastSketch {
+    themes: copy Theme.all,
+    languages: copy Language.all,
+    absent: 9,
+    picks: if pick is some(one) { [one] } else { [] },
+  })
+
+  sketched_community(passages, readers, feasts)
+}
+
+test "no other choice of passages would give more of a Feast's themes and languages a reading" (
+  passages: [PassageSketch; 7],
+  limits: [Words; 3],
+  picks: [PickSketch?; 2],
+) {
+  community = crowded_community(passages, limits, picks)
+  for program in plan_year(community) {
+    asked = program.feast
+    picked = program.readings[..asked.picks.size]
+    open = community.passages.filter(it => picked.all(reading => reading.passage.id != it.id))
+    room = 120 - picked.sum(reading => length_of(reading.version))
+    (themes, languages) = unmet_by(picked, asked)
+    fewest = model.selections(asked, open, room, themes, languages).map(it => it.unmet).min()
+    left = unmet_by(program.readings, asked)
+    expect left.0.size + left.1.size == fewest
+  }
+}
