@@ -22,6 +22,7 @@
 - A cell with nothing but spaces and invisible marks is blank.
 - A passage has the themes of all its rows. A Feast with no theme may get any passage.
 - A host's pick at a later Feast counts as a hearing, so the Feasts just before it avoid that passage. Ties go to the passage with the most of the Feast's translations, and then to the earlier row.
+- A theme or a language with no reading yet gets the best-ranked passage that fits its share of the time left, or else the best that fits at all. If some other choice would serve more of them, the shortest such choice is taken instead, however lately it was heard. That's only looked for if the picks leave at most ten to serve.
 - A passage that lacks a translation may still be used. The listeners' page says so, and there's a warning.
 - A pick is read outside the Feast's languages only if the host named that language, named a reader who can't take it in the Feast's own, or picked a passage that has none of them.
 - A reading goes to the willing reader with the fewest turns at that Feast, then to the language that's been heard least there, and then to the reader with the fewest turns this year. That includes their readings in heard.csv at the Feasts that feasts.csv lists, and a name there that isn't in readers.csv is ignored. A pick that names a willing reader counts as their turn from the start of that Feast.

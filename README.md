@@ -31,7 +31,7 @@ Write dates as 2027-03-21, and separate the items of a list by semicolons. Name 
 
 ## How a program is made
 1. The host's picks come first. One that nobody may read is kept, with "reader to be arranged" and a warning.
-2. Each of the Feast's themes and languages gets a reading, if one fits.
+2. Each of the Feast's themes and languages gets a reading, or as many of them as there's room for, even if that takes a passage that was heard lately.
 3. The rest is filled until nothing more fits. Passages that aren't heard within 45 days go first. After that, those on the theme go before general ones, and then the one that has rested longest goes first.
 
 ## What's proved, and what's tested

@@ -113,8 +113,7 @@ pub fn schedule_for(community: Community) -> List<Entry> {
 
   for gathering in coming.sorted_by(gathering => gathering.date) {
     model.keep_picks(gathering)
-    model.cover(gathering, true)
-    model.cover(gathering, false)
+    model.cover_all(gathering)
     while model.add_best(gathering, (_, _) => true) {}
   }
 
@@ -165,6 +164,38 @@ fn Model.assign(edit self, gathering: Feast, id: Str, versions: [Version], named
   ) else panic("someone is willing")
   if named is none and best.reader is some(name) { @turns.push((date, name)) }
   @schedule.push(best)
+}
+
+fn Model.cover_all(edit self, gathering: Feast) {
+  themes = gathering.themes.filter(theme => @lacks_theme(gathering, theme))
+  languages = gathering.languages.filter(language => @lacks_language(gathering, language))
+  var by_rank = self
+  by_rank.cover(gathering, true)
+  by_rank.cover(gathering, false)
+  unmet = themes.count(theme => by_rank.lacks_theme(gathering, theme))
+    + languages.count(language => by_rank.lacks_language(gathering, language))
+
+  if unmet > 0 and themes.size + languages.size <= 10 {
+    used = @so_far(gathering).map(((candidate, _)) => candidate.id)
+    open = @passages
+      .filter(candidate => not used.has(candidate.id))
+      .sorted_by(candidate => @preference(gathering, candidate))
+    best = selections(gathering, open, @room(gathering), themes, languages)
+        .min_by(it => (it.unmet, it.seconds, it.readings))
+      else panic("adding nothing is one way")
+    if best.unmet < unmet {
+      for (at, language) in best.readings {
+        _ = @add_best(
+          gathering,
+          (it, version) => it.id == open[at].id and version.language == language,
+        )
+      }
+
+      return
+    }
+  }
+
+  self = by_rank
 }
 
 fn Model.cover(edit self, gathering: Feast, keeps_to_share: Bool) {

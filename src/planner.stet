@@ -1,6 +1,7 @@
 // Plans a year: each Feast keeps its host's picks, and the time that's left is filled.
 import time
 import ./casting { Casting }
+import ./covering
 import ./feasts { Feast }
 import ./passages { Passage, Version }
 import ./programs { Program, is_suitable }
@@ -108,13 +109,34 @@ fn plan_feast(feast: Feast, ranked: [Frozen<Passage>], edit casting: Casting) ->
   program
 }
 
-// Gives each of the Feast's themes and languages one reading. At first, each may take only its
-// share of the time, so that one long passage doesn't crowd out the others.
+// Gives each of the Feast's themes and languages one reading. The search prefers short passages to
+// rested ones, so its answer is only used if following the ranking would leave more without.
 fn cover_themes_and_languages(
   edit program: Program,
   ranked: [Frozen<Passage>],
   edit casting: Casting,
 ) {
+  claim identical(program.feast, old program.feast)
+  claim if adds_only_from(old program, ranked) { adds_only_from(program, ranked) }
+
+  var by_rank = program, casting_by_rank = casting
+  cover_by_rank(edit by_rank, ranked, edit casting_by_rank)
+  unmet = by_rank.unheard_themes().size + by_rank.unheard_languages().size
+  if unmet > 0 and covering.best_cover(program, ranked) is some(cover) and cover.unmet < unmet {
+    for (at, language) in cover.readings {
+      was_added =
+        add_if_possible(edit program, ranked[at], edit casting, it => it.language == language)
+      if not was_added { panic("a cover's readings all fit") }
+    }
+  } else {
+    program = by_rank
+    casting = casting_by_rank
+  }
+}
+
+// At first, each theme and language may take only its share of the time, so that one long passage
+// doesn't crowd out the others.
+fn cover_by_rank(edit program: Program, ranked: [Frozen<Passage>], edit casting: Casting) {
   claim identical(program.feast, old program.feast)
   claim if adds_only_from(old program, ranked) { adds_only_from(program, ranked) }
 
@@ -140,9 +162,7 @@ fn cover_themes_and_languages(
 
 // One reading can cover both a theme and a language. Some theme or language has to be missing.
 fn fair_share(program: Program) -> Int {
-  themes = program.feast.themes.count(theme => not program.has_theme(theme))
-  languages = program.feast.languages.count(language => not program.has_language(language))
-  program.seconds_left() / max(themes, languages)
+  program.seconds_left() / max(program.unheard_themes().size, program.unheard_languages().size)
 }
 
 fn add_first(

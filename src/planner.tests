@@ -82,6 +82,13 @@ test "general passages don't crowd out the theme, when there's room for it and e
     == "joyful:en b:es"
 }
 
+test "a language's only passage is kept for it, among up to ten themes and languages" {
+  (count, expected) = each((8, "both:es other:en"), (9, "both:en other:en"))
+  library = [passage("both", [("en", 5), ("es", 5)]), passage("other", [("en", 5)])]
+  themes = List.filled_by(count, at => "theme {at}")
+  expect outline(library, [Feast { ..feast(), themes, languages: ["en", "es"] }]) == expected
+}
+
 test "a theme that was heard lately still gets one reading, and general passages the rest" {
   library = ["a", "b"].map(id => passage(id, [("en", 30)], ["joy"])) + half_minutes(["c", "d"])
   feasts = [0, 19].map(number => Feast { ..on_day(number), themes: ["joy"] })
@@ -375,4 +382,13 @@ test "no other choice of passages would give more of a Feast's themes and langua
     left = unmet_by(program.readings, asked)
     expect left.0.size + left.1.size == fewest
   }
+}
+
+test "when time is short, the year still matches the plain model" (
+  passages: [PassageSketch; 7],
+  limits: [Words; 3],
+  picks: [PickSketch?; 2],
+) {
+  community = crowded_community(passages, limits, picks)
+  expect schedule_of(plan_year(community)) == model.schedule_for(community)
 }

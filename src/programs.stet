@@ -121,6 +121,14 @@ pub fn Program.has_language(self, language: Str) -> Bool {
   @readings.any(reading => reading.version.language == language)
 }
 
+pub fn Program.unheard_themes(self) -> List<Text> {
+  @feast.themes.filter(theme => not @has_theme(theme))
+}
+
+pub fn Program.unheard_languages(self) -> List<Text> {
+  @feast.languages.filter(language => not @has_language(language))
+}
+
 pub fn Program.can_add(self, reading: Reading) -> Bool {
   reader = reading.reader else return false
   reading.version.seconds <= @seconds_left()

@@ -19,13 +19,8 @@ pub fn for_program(program: Program) -> List<Text> {
     warnings.push("It's {minutes_and_seconds(left)} short, as no other suitable passage fits.")
   }
 
-  for theme in feast.themes {
-    if not program.has_theme(theme) { warnings.push("Nothing is on the theme \"{theme}\".") }
-  }
-
-  for language in feast.languages {
-    if not program.has_language(language) { warnings.push("Nothing is read in {language}.") }
-  }
+  for theme in program.unheard_themes() { warnings.push("Nothing is on the theme \"{theme}\".") }
+  for language in program.unheard_languages() { warnings.push("Nothing is read in {language}.") }
 
   for reading in program.readings {
     missing = feast.missing_languages(reading.passage)
