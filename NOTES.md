@@ -6,6 +6,13 @@
 - **Which matters more, the theme or a rest?** Each theme gets one reading even if that was heard lately. Beyond that, a rested general passage goes before one on the theme that was heard within 45 days.
 - **Is a translation the same passage?** It's taken to be, so a program never has one passage in two languages, and hearing it in one counts for all.
 - **What's a word, for a reader's limit?** SPEC.md doesn't say. Where there's doubt the count is the higher one, so it can be a little above a word processor's. The rule is below.
+- **Should the last seconds be filled with a passage that was just heard?** They are, so a very short passage keeps coming back. With one among 300 longer ones, it was heard at 9 Feasts of 19, while about half were never heard. The program could stop a little short instead.
+- **Is an excerpt the same passage?** It isn't taken to be, so a prayer and a few lines from it, under two ids, can be in one program.
+- **Does any hearing on a Feast's date mean that it was held?** It does. So recording another gathering on that day, such as Naw-Rúz, drops the Feast's program, picks and pages. The plan says "already held", but doesn't warn. There could be a warning when the host's picks aren't among what was heard.
+- **May a named reader take a pick in a language that isn't the Feast's?** They do, with no warning, if it's over their limit in the Feast's own. It could be left without a reader instead.
+- **Should a theme that no Feast has get a warning?** It doesn't, since some passages are kept for other occasions. So one that's tagged `jyo`, or `joy, hope` with a comma, is never added to a Feast that has a theme, and nothing says so.
+- **Which dates should be read?** Only those like 2027-03-21. A spreadsheet may save that as 3/21/2027, which is refused. To read it, we'd need to be told whether the day or the month is first.
+- **Is replacing the whole output folder worth its risks?** It keeps two plans from being mixed. But a held Feast's pages go, and a file that's saved there during the moment that a run is writing is lost, which breaks rule 7 below. Writing one file at a time would keep an added file, but a crash could then leave a program beside another plan's cards.
 
 ## Rules that must always hold
 1. Every passage is printed whole, exactly as we supplied it, and with its source.

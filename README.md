@@ -50,13 +50,13 @@ The proofs start from the community as it was read from the sheets, and end at t
 - The host's picks are all there, first and in order, in any language that the host named. A pick with a named reader never goes to anyone else.
 - A pick only goes without a reader if nobody who's there, and whom the host left it open to, has accepted it in a language that it may be read in. NOTES.md says which languages those are.
 - Every reader is one of that Feast's, and is never given a language that they haven't listed, or more words than their limit. Counting the words is only tested.
-- No passage id appears twice. Refusing one text under two ids is only tested.
+- No passage id appears twice. Refusing one text under two ids is only tested, and an excerpt counts as another passage.
 - Each reading holds one of its passage's own texts, with that text's source.
 - Whatever is added is one of the community's passages, is on the theme or general, is in one of the Feast's languages, and has a reader. If anything is added, the estimated time is within the Feast's. The estimates are only tested.
 - The time is filled: no other such passage would still fit.
 
 **Rest**
-- Of two passages that are both on the theme or both general, the one that has rested longer is ranked first. That the planner records every hearing, and follows that ranking, is only tested.
+- Of two passages that are both on the theme or both general, the one that has rested longer is ranked first. That the planner records every hearing, and follows that ranking, is only tested. It may leave the ranking to give a theme or a language its reading.
 
 ### Checked on every run
 - The output folder is only replaced after a check has passed. It's proved that this check is made, and that it passes only if the folder is missing, or if every name in it is the folder's list of hashes, a file manager's litter, or a file that was read and found in that list. Hashing a file and refusing a subfolder are only tested. A file that's added between the check and the replacement isn't noticed.
@@ -66,6 +66,9 @@ The proofs start from the community as it was read from the sheets, and end at t
 - **Reading and saving.** Drawn texts, full of awkward characters, go from passages.csv through the whole command, and are read back from the saved pages. A crash or a second run leaves the old folder or the new one.
 - **The style.** The tests work out which of its rules reach each part of the pages. They check the cards' large print and page breaks, that texts keep their line breaks, and that no rule could hide or clip one. How the pages look in a real browser hasn't been checked.
 - **Counting words,** on drawn texts and on Unicode's spaces, signs and punctuation marks. In a script without spaces, the count is an estimate.
+- **That each theme and language gets a reading.** Drawn Feasts are compared with every other choice of passages. If the picks leave more than ten themes and languages without one, a choice that serves more can be missed.
+- **Telling names and texts apart,** on drawn ones that are typed in different ways.
+- **Recording a held Feast.** If it went as planned, the rest of a drawn year stays the same.
 - **Which passages and readers are preferred.** Drawn years, with several languages, themes, picks and a history, have to match a plain model reading for reading.
 - **The warnings,** the plan as it's shown, and schedule.csv.
 - **A large community.** A script plans 95 Feasts from 10,000 passages, which takes about a second, and reads the pages back with another HTML parser.
