@@ -1,18 +1,10 @@
 # Notes
 
 ## Open questions
-- **What if nobody may read a host's pick?** SPEC.md keeps the pick, and also holds readers to what they've accepted. The pick stays, with no reader and a warning. The same goes when the host named a reader who hasn't accepted it: nobody else is put in their place.
-- **What if a theme has too few passages?** Passages with no theme fill the rest, and then the program is left short, with a warning. One that's meant for other themes is never added, since a prayer for the departed shouldn't turn up by chance.
-- **Which matters more, the theme or a rest?** Each theme gets one reading even if that was heard lately. Beyond that, a rested general passage goes before one on the theme that was heard within 45 days.
-- **Is a translation the same passage?** It's taken to be, so a program never has one passage in two languages, and hearing it in one counts for all.
-- **What's a word, for a reader's limit?** SPEC.md doesn't say. Where there's doubt the count is the higher one, so it can be a little above a word processor's. The rule is below.
 - **Should the last seconds be filled with a passage that was just heard?** They are, so a very short passage keeps coming back. With one among 300 longer ones, it was heard at 9 Feasts of 19, while about half were never heard. The program could stop a little short instead.
-- **Is an excerpt the same passage?** It isn't taken to be, so a prayer and a few lines from it, under two ids, can be in one program.
 - **Does any hearing on a Feast's date mean that it was held?** It does. So recording another gathering on that day, such as Naw-Rúz, drops the Feast's program, picks and pages. The plan says "already held", but doesn't warn. There could be a warning when the host's picks aren't among what was heard.
-- **May a named reader take a pick in a language that isn't the Feast's?** They do, with no warning, if it's over their limit in the Feast's own. It could be left without a reader instead.
 - **Should a theme that no Feast has get a warning?** It doesn't, since some passages are kept for other occasions. So one that's tagged `jyo`, or `joy, hope` with a comma, is never added to a Feast that has a theme, and nothing says so.
 - **Which dates should be read?** Only those like 2027-03-21. A spreadsheet may save that as 3/21/2027, which is refused. To read it, we'd need to be told whether the day or the month is first.
-- **Is replacing the whole output folder worth its risks?** It keeps two plans from being mixed. But a held Feast's pages go, and a file that's saved there during the moment that a run is writing is lost, which breaks rule 7 below. Writing one file at a time would keep an added file, but a crash could then leave a program beside another plan's cards.
 
 ## Rules that must always hold
 1. Every passage is printed whole, exactly as we supplied it, and with its source.
@@ -21,23 +13,27 @@
 4. My picks as host are all in the program, in my order, however long they take.
 5. What's added suits the Feast's theme, languages and readers, and never makes it run over.
 6. Other things being equal, we hear the passage that has rested longest.
-7. Writing the programs never destroys a file of ours.
+7. Writing the programs never destroys a file of ours that's there when the run starts.
 
 ## Other rules
 - Dates and names come from the community. The calendar isn't worked out, and there may be any number of Feasts, but only one on a date, of up to 1,440 minutes.
 - Ids, names, languages and themes match whatever their case, spacing, invisible marks or style of apostrophe or hyphen, and whether their yeh and kaf are Arabic or Persian. They're printed as they were first spelled.
 - A cell with nothing but spaces and invisible marks is blank.
 - A passage has the themes of all its rows. A Feast with no theme may get any passage.
+- A translation is the same passage, so a program never has one passage in two languages, and hearing it in one counts for all. An excerpt under its own id is another passage, and can be in one program with the whole.
+- A pick that nobody may read stays, with no reader and a warning. So does one whose named reader hasn't accepted it: nobody else is put in their place.
+- If a theme has too few passages, those with no theme fill the rest, and then the program is left short. One that's meant for other themes is never added.
+- Each theme gets one reading even if that was heard lately. Beyond that, a rested general passage goes before one on the theme that was heard within 45 days.
 - A host's pick at a later Feast counts as a hearing, so the Feasts just before it avoid that passage. Ties go to the passage with the most of the Feast's translations, and then to the earlier row.
 - A theme or a language with no reading yet gets the best-ranked passage that fits its share of the time left, or else the best that fits at all. If some other choice would serve more of them, the shortest such choice is taken instead, however lately it was heard. That's only looked for if the picks leave at most ten to serve.
 - A passage that lacks a translation may still be used. The listeners' page says so, and there's a warning.
-- A pick is read outside the Feast's languages only if the host named that language, named a reader who can't take it in the Feast's own, or picked a passage that has none of them.
+- A pick is read outside the Feast's languages only if the host named that language, named a reader who can't take it in the Feast's own, or picked a passage that has none of them. A named reader takes it in that other language with no warning.
 - A reading goes to the willing reader with the fewest turns at that Feast, then to the language that's been heard least there, and then to the reader with the fewest turns this year. That includes their readings in heard.csv at the Feasts that feasts.csv lists, and a name there that isn't in readers.csv is ignored. A pick that names a willing reader counts as their turn from the start of that Feast.
-- Any space (even of no width), sign or punctuation mark parts two words, except an apostrophe or a single hyphen. So `well-being` is one word, and `five--six` and `1,000` are two each.
+- Where there's doubt, the word count is the higher one, so it can be a little above a word processor's. Any space (even of no width), sign or punctuation mark parts two words, except an apostrophe or a single hyphen. So `well-being` is one word, and `five--six` and `1,000` are two each.
 - In Chinese, Japanese and Yi each character counts as a word. In Thai, Lao, Khmer, Burmese, Tibetan, and the Tai, Javanese, Balinese and Buginese scripts, every four do.
 - There's a warning if picks run over, over a fifth of the time is unused, a theme or a language gets no reading, a reader gets none all year, or heard.csv names an unknown passage.
 - These are refused, and nothing is written: an unknown column; a control character other than a tab or a line break; one text under two ids; the same pick twice at a Feast; and a pick whose Feast, passage, language or reader doesn't exist, or whose reader isn't listed for that Feast.
 - Two texts are one if they have the same letters and digits, whatever their case, spacing, punctuation, accents or Arabic vowel marks.
-- The output folder is replaced whole, so a held Feast's pages go. It's refused if it holds a file that someone added or changed, apart from .DS_Store, Thumbs.db and desktop.ini, which are discarded. That's checked just before the new folder is written.
+- The output folder is replaced whole, so a held Feast's pages go. It's refused if it holds a file that someone added or changed, apart from .DS_Store, Thumbs.db and desktop.ini, which are discarded. That's checked just before the new folder is written, so a file that's saved there during a run can be lost.
 - Each card starts a new sheet. Its passage is in 24-point type, and nothing on it is under 18. On every page, a text and its source keep their own spaces and line breaks.
 - The pages' own few words, such as "Hosted by" and the months, are in English.

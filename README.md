@@ -6,7 +6,7 @@ Plans a year of devotional programs for a Bahá'í community's Feasts. It keeps 
     ./feast-programs example                  # shows the plan and its warnings
     ./feast-programs example --out printed    # also writes the pages
 
-For each Feast, `printed` gets three pages to open in a browser and print: the program, the readers' large-print cards, and the translations side by side. It also gets the plan, in plan.txt, and every reading in schedule.csv.
+For each Feast, `printed` gets three pages to open in a browser and print: the program, the readers' large-print cards, and the translations side by side. It also gets the plan, in plan.txt, and every reading in schedule.csv. Each run replaces that folder whole, so don't save anything into it during a run. Once a Feast has been held, its pages go.
 
 Times assume 120 words a minute, and 10 seconds after each reading. To change those:
 
