@@ -254,6 +254,113 @@ test "recording Feasts that went as planned changes nothing about the rest of th
   })
 }
 
+// Runs the command on a community where Ana reads anything in English. Each sheet is given as its
+// rows, and a passage as its id, its themes and its seconds.
+fn run_on(
+  passages: [(Str, Str, Int)],
+  feasts: [Str],
+  picks: [Str] = [],
+  heard: [Str] = [],
+  options: Str = "",
+) -> CommandResult {
+  rows =
+    passages.map(((id, themes, seconds)) => "{id},English,{themes},Book,Words of {id}.,{seconds}")
+  write_file("c/passages.csv", "id,language,themes,source,text,seconds\n{rows.join("\n")}")
+  write_file("c/readers.csv", "name,languages,max_words\nAna,English,any")
+  write_file("c/feasts.csv", "date,name,themes,minutes,languages\n{feasts.join("\n")}")
+  write_file("c/picks.csv", "date,passage\n{picks.join("\n")}")
+  write_file("c/heard.csv", "date,passage\n{heard.join("\n")}")
+  run_command("c {options}")
+}
+
+test "with a fifth of the time left, a passage that was just heard isn't added" with scenarios {
+  with_community(() => {
+    expect run_on(
+      [("long", "", 230), ("tiny", "", 10)],
+      feasts: ["2027-03-21,Bahá,,5,English"],
+      heard: ["2027-03-02,tiny"],
+    )
+      == CommandResult {
+        stdout: """
+          2027-03-21  Bahá  4:00 of 5:00
+            1.  long  4:00  English  Ana
+
+          1 program, 0 warnings.
+
+          """,
+      }
+  })
+}
+
+test "with a second more than a fifth left, one that was heard lately is added" with scenarios {
+  with_community(() => {
+    expect run_on(
+      [("long", "", 229), ("tiny", "", 10), ("wisp", "", 10)],
+      feasts: ["2027-03-21,Bahá,,5,English"],
+      heard: ["2027-03-02,tiny", "2027-02-07,wisp"],
+    )
+      == CommandResult {
+        stdout: """
+          2027-03-21  Bahá  4:19 of 5:00
+            1.  long  3:59  English  Ana
+            2.  wisp  0:20  English  Ana
+
+          1 program, 0 warnings.
+
+          """,
+      }
+  })
+}
+
+test "day 180 is too near for the last fifth, and so is a later pick, but day 181 isn't"
+    with scenarios {
+  with_community(() => {
+    expect run_on(
+      [("long", "", 230), ("tiny", "", 5), ("wisp", "", 5), ("next", "", 5)],
+      feasts: ["2027-03-21,Bahá,,5,English", "2027-06-05,Núr,,1,English"],
+      picks: ["2027-06-05,next"],
+      heard: ["2026-09-22,tiny", "2026-09-21,wisp"],
+    )
+      == CommandResult {
+        stdout: """
+          2027-03-21  Bahá  4:15 of 5:00
+            1.  long  4:00  English  Ana
+            2.  wisp  0:15  English  Ana
+
+          2027-06-05  Núr  0:45 of 1:00
+            1.  next  0:15  English  Ana  host's pick
+            2.  tiny  0:15  English  Ana
+            3.  wisp  0:15  English  Ana
+            ! It's 0:15 short, as no other suitable passage fits.
+
+          2 programs, 1 warning.
+
+          """,
+      }
+  })
+}
+
+test "a theme gets its reading in the last fifth, even if that was just heard" with scenarios {
+  with_community(() => {
+    expect run_on(
+      [("long", "", 230), ("tiny", "joy", 10)],
+      feasts: ["2027-03-21,Bahá,joy,5,English"],
+      picks: ["2027-03-21,long"],
+      heard: ["2027-03-02,tiny"],
+    )
+      == CommandResult {
+        stdout: """
+          2027-03-21  Bahá  4:20 of 5:00
+            1.  long  4:00  English  Ana  host's pick
+            2.  tiny  0:20  English  Ana
+
+          1 program, 0 warnings.
+
+          """,
+      }
+  })
+}
+
 test "a file that a person added or changed is never replaced" with scenarios {
   name =
     each("printed.pdf", "2027-03-21-program.html", "drafts/a.txt", "notes.txt", ".DS_Store/a.txt")
