@@ -43,6 +43,21 @@ pub fn plan_year(community: Community) -> List<Program> {
   // Nothing is added that the community didn't supply.
   claim every program in result { adds_only_from(program, community.passages) }
 
+  // With a fifth of the time or less left, nothing that's heard within 180 days is added just to
+  // fill it.
+  claim every i in 0..result.size {
+    every at in result[i].feast.picks.size..result[i].readings.size {
+      if only_fills_last_fifth(result[i], at) {
+        not is_heard_near(
+          community,
+          result[..i],
+          result[i].readings[at].passage.id,
+          result[i].feast.date,
+        )
+      }
+    }
+  }
+
   // The time is filled.
   claim every program in result { is_full(program, community.passages) }
 
@@ -74,6 +89,39 @@ spec fn adds_only_from(program: Program, passages: [Frozen<Passage>]) -> Bool {
   every i in program.feast.picks.size..program.readings.size {
     passages.has(program.readings[i].passage)
   }
+}
+
+// A fifth of the time or less was left for this reading, and it isn't the first on any of the
+// Feast's themes, or in its language.
+spec fn only_fills_last_fifth(program: Program, at: Int) -> Bool {
+  earlier = program.readings[..at]
+  added = program.readings[at]
+  earlier.sum(reading => reading.version.seconds) * 5 >= program.feast.minutes * 60 * 4
+    and (any reading in earlier { reading.version.language == added.version.language })
+    and every theme in program.feast.themes {
+      not added.passage.themes.has(theme)
+        or any reading in earlier { reading.passage.themes.has(theme) }
+    }
+}
+
+spec fn is_heard_near(community: Community, earlier: [Program], id: Str, date: time.Date) -> Bool {
+  any heard: time.Date {
+    is_heard_on(community, earlier, id, heard) and -180 <= time.days_between(heard, date) <= 180
+  }
+}
+
+// It's in the history, or is picked for a Feast that's still to be held, or is in one of the
+// programs that were planned earlier.
+spec fn is_heard_on(community: Community, earlier: [Program], id: Str, date: time.Date) -> Bool {
+  (any hearing in community.heard { hearing.id == id and hearing.date == date })
+    or (any feast in community.feasts {
+      feast.date == date
+        and not community.was_held(feast)
+        and any pick in feast.picks { pick.passage.id == id }
+    })
+    or any program in earlier {
+      program.feast.date == date and any reading in program.readings { reading.passage.id == id }
+    }
 }
 
 spec fn is_full(program: Program, passages: [Frozen<Passage>]) -> Bool {

@@ -1,3 +1,4 @@
+import random
 import ./feasts { Pick }
 import ./model { Entry, could_fill, length_of, readable_versions, would_read }
 import ./programs { Reading }
@@ -343,6 +344,57 @@ fn unmet_by(readings: [Reading], gathering: Feast) -> (List<Text>, List<Text>) {
     gathering.themes.filter(theme => readings.all(it => not it.passage.themes.has(theme))),
     gathering.languages.filter(language => readings.all(it => it.version.language != language)),
   )
+}
+
+// These reach beyond 180 days from the first Feasts, both ways.
+type DistantDay = Int where -200 <= it <= 260
+
+test "the last fifth is filled with what isn't heard within 180 days, and with nothing else" (
+  passages: List<PassageSketch>,
+  feasts: List<FeastSketch>,
+  heard: List<(Small, DistantDay)>,
+) {
+  anyone = ReaderSketch { languages: copy Language.all, limit: none }
+  var community = sketched_community(passages, [anyone, anyone], feasts)
+  community.heard = heard.map(((number, when)) => Hearing { date: day(when), id: "p{number}" })
+  year = plan_year(community)
+  var known = community.heard + year.flat_map(program => {
+    program.feast.picks.map(pick => Hearing { date: program.feast.date, id: pick.passage.id })
+  })
+
+  for program in year {
+    asked = program.feast
+    var room = 120
+    for at, reading in program.readings {
+      only_fills_time = at >= asked.picks.size
+        and unmet_by(program.readings[..at], asked) == unmet_by(program.readings[..at + 1], asked)
+      if only_fills_time and room <= 24 {
+        expect model.days_of_rest(known, reading.passage.id, asked.date) > 180
+      }
+
+      room -= length_of(reading.version)
+    }
+
+    ids = program.readings.map(reading => reading.passage.id)
+    for left in community.passages {
+      if ids.has(left.id) or not could_fill(asked, left, room) { continue }
+      expect room <= 24 and model.days_of_rest(known, left.id, asked.date) <= 180
+    }
+
+    known += ids.map(id => Hearing { date: asked.date, id })
+  }
+}
+
+test "one very short passage among 300 isn't heard twice within 180 days" {
+  // At 120 words a minute, with a pause, these take as long as 80 to 260 words, and as 8.
+  var rng = random.new(each(1, 2, 3))
+  passages = List.filled_by(300, at => passage("p{at}", [("en", 50 + rng.below(91))]))
+    + [passage("tiny", [("en", 14)])]
+  feasts = List.filled_by(19, at => Feast { ..on_day(at * 19), minutes: 12 })
+  dates = plan_year(Community { passages, feasts, heard: [] })
+    .filter(program => program.has(passages[300]))
+    .map(program => program.feast.date)
+  for at in 1..dates.size { expect time.days_between(dates[at - 1], dates[at]) > 180 }
 }
 
 // Time is short here: two Feasts each ask for every theme and language within two minutes.
