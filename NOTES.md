@@ -1,7 +1,6 @@
 # Notes
 
 ## Open questions
-- **Should the last seconds be filled with a passage that was just heard?** They are, so a very short passage keeps coming back. With one among 300 longer ones, it was heard at 9 Feasts of 19, while about half were never heard. The program could stop a little short instead.
 - **Does any hearing on a Feast's date mean that it was held?** It does. So recording another gathering on that day, such as Naw-Rúz, drops the Feast's program, picks and pages. The plan says "already held", but doesn't warn. There could be a warning when the host's picks aren't among what was heard.
 - **Should a theme that no Feast has get a warning?** It doesn't, since some passages are kept for other occasions. So one that's tagged `jyo`, or `joy, hope` with a comma, is never added to a Feast that has a theme, and nothing says so.
 - **Which dates should be read?** Only those like 2027-03-21. A spreadsheet may save that as 3/21/2027, which is refused. To read it, we'd need to be told whether the day or the month is first.
@@ -14,6 +13,7 @@
 5. What's added suits the Feast's theme, languages and readers, and never makes it run over.
 6. Other things being equal, we hear the passage that has rested longest.
 7. Writing the programs never destroys a file of ours that's there when the run starts.
+8. With a fifth of the time or less left, nothing heard within 180 days is added just to fill it.
 
 ## Other rules
 - Dates and names come from the community. The calendar isn't worked out, and there may be any number of Feasts, but only one on a date, of up to 1,440 minutes.
@@ -25,6 +25,7 @@
 - If a theme has too few passages, those with no theme fill the rest, and then the program is left short. One that's meant for other themes is never added.
 - Each theme gets one reading even if that was heard lately. Beyond that, a rested general passage goes before one on the theme that was heard within 45 days.
 - A host's pick at a later Feast counts as a hearing, so the Feasts just before it avoid that passage. Ties go to the passage with the most of the Feast's translations, and then to the earlier row.
+- The 45 days and the 180 run either way from the Feast, and include their last day. They count heard.csv, the picks of every Feast that's still to be held, and what was added to earlier programs. So a passage that ended one Feast can still be added to the next, while more than a fifth of that one is left.
 - A theme or a language with no reading yet gets the best-ranked passage that fits its share of the time left, or else the best that fits at all. If some other choice would serve more of them, the shortest such choice is taken instead, however lately it was heard. That's only looked for if the picks leave at most ten to serve.
 - A passage that lacks a translation may still be used. The listeners' page says so, and there's a warning.
 - A pick is read outside the Feast's languages only if the host named that language, named a reader who can't take it in the Feast's own, or picked a passage that has none of them. A named reader takes it in that other language with no warning.

@@ -32,7 +32,8 @@ Write dates as 2027-03-21, and separate the items of a list by semicolons. Name 
 ## How a program is made
 1. The host's picks come first. One that nobody may read is kept, with "reader to be arranged" and a warning.
 2. Each of the Feast's themes and languages gets a reading, or as many of them as there's room for, even if that takes a passage that was heard lately.
-3. The rest is filled until nothing more fits. Passages that aren't heard within 45 days go first. After that, those on the theme go before general ones, and then the one that has rested longest goes first.
+3. The rest is filled. Passages that aren't heard within 45 days go first. After that, those on the theme go before general ones, and then the one that has rested longest goes first.
+4. Once a fifth of the time or less is left, only passages that aren't heard within 180 days are used to fill it. So a Feast may end a little early.
 
 ## What's proved, and what's tested
 The proofs start from the community as it was read from the sheets, and end at the files that are handed over to be saved. They're about runs that finish. Reading the sheets and saving the files are only tested.
@@ -53,13 +54,15 @@ The proofs start from the community as it was read from the sheets, and end at t
 - No passage id appears twice. Refusing one text under two ids is only tested, and an excerpt counts as another passage.
 - Each reading holds one of its passage's own texts, with that text's source.
 - Whatever is added is one of the community's passages, is on the theme or general, is in one of the Feast's languages, and has a reader. If anything is added, the estimated time is within the Feast's. The estimates are only tested.
-- The time is filled: no other such passage would still fit.
+- The time is filled: no other such passage would still fit, unless a fifth of the time or less is left and that passage is heard within 180 days.
+- With a fifth or less left, a passage that's heard within 180 days is only added if it's the first reading on one of the Feast's themes, or in its language. Here and above, "heard" means in heard.csv, picked for a Feast that's still to be held, or added to an earlier program.
 
 **Rest**
-- Of two passages that are both on the theme or both general, the one that has rested longer is ranked first. That the planner records every hearing, and follows that ranking, is only tested. It may leave the ranking to give a theme or a language its reading.
+- Of two passages that are both on the theme or both general, the one that has rested longer is ranked first. That the planner follows that ranking is only tested. It may leave the ranking to give a theme or a language its reading.
 
 ### Checked on every run
 - The output folder is only replaced after a check has passed. It's proved that this check is made, and that it passes only if the folder is missing, or if every name in it is the folder's list of hashes, a file manager's litter, or a file that was read and found in that list. Hashing a file and refusing a subfolder are only tested. A file that's added between the check and the replacement isn't noticed.
+- Each reading that the search for themes and languages chooses fits, and serves one that had none. The proof about the last fifth relies on this.
 - A passage has at least one text and at most one in each language, no Feast has the same pick twice, and a language that a pick names is one of its passage's.
 
 ### Only tested

@@ -114,7 +114,7 @@ pub fn schedule_for(community: Community) -> List<Entry> {
   for gathering in coming.sorted_by(gathering => gathering.date) {
     model.keep_picks(gathering)
     model.cover_all(gathering)
-    while model.add_best(gathering, (_, _) => true) {}
+    model.fill(gathering)
   }
 
   model.schedule
@@ -213,6 +213,16 @@ fn Model.cover(edit self, gathering: Feast, keeps_to_share: Bool) {
       (_, version) => version.language == language and length_of(version) <= limit,
     )
   }
+}
+
+fn Model.fill(edit self, gathering: Feast) {
+  while @room(gathering) * 5 > gathering.minutes * 60 {
+    if not @add_best(gathering, (_, _) => true) { return }
+  }
+
+  rested =
+    @passages.filter(it => days_of_rest(@heard, it.id, gathering.date) > 180).map(it => it.id)
+  while @add_best(gathering, (it, _) => rested.has(it.id)) {}
 }
 
 // Returns false if no passage that's wanted can be added.

@@ -1,10 +1,12 @@
 // Plans a year: each Feast keeps its host's picks, and the time that's left is filled.
+part filling, proofs/filling
+
 import time
 import ./casting { Casting }
 import ./covering
 import ./feasts { Feast }
 import ./passages { Passage, Version }
-import ./programs { Program, is_suitable }
+import ./programs { Program, Reading, is_suitable }
 import ./readers { is_willing }
 import ./rotation { Rotation }
 
@@ -45,44 +47,65 @@ pub fn plan_year(community: Community) -> List<Program> {
 
   // With a fifth of the time or less left, nothing that's heard within 180 days is added just to
   // fill it.
-  claim every i in 0..result.size {
-    every at in result[i].feast.picks.size..result[i].readings.size {
-      if only_fills_last_fifth(result[i], at) {
-        not is_heard_near(
-          community,
-          result[..i],
-          result[i].readings[at].passage.id,
-          result[i].feast.date,
-        )
-      }
-    }
-  }
+  claim every i in 0..result.size { repeats_no_filler(community, result[..i], result[i]) }
 
-  // The time is filled.
-  claim every program in result { is_full(program, community.passages) }
+  // The time is filled, apart from that.
+  claim every i in 0..result.size { is_full(community, result[..i], result[i]) }
 
   to_plan = community.feasts.filter(feast => not community.was_held(feast))
-  var rotation = Rotation(), casting = Casting(community.turns_taken()), year = List<Program>()
-  for hearing in community.heard { rotation.record(hearing.id, hearing.date) }
-  for feast in to_plan {
-    for pick in feast.picks { rotation.record(pick.passage.id, feast.date) }
-  }
-
+  var rotation = first_rotation(community), casting = Casting(community.turns_taken())
+  var year = List<Program>()
   in_order = to_plan.sorted_by(feast => feast.date)
   for at, feast in in_order {
     invariant identical(year.map(program => program.feast), in_order[..at])
     invariant every program in year { adds_only_from(program, community.passages) }
-    invariant every program in year { is_full(program, community.passages) }
+    invariant has_every_hearing(rotation, community, year)
+    invariant every i in 0..year.size { repeats_no_filler(community, year[..i], year[i]) }
+    invariant every i in 0..year.size { is_full(community, year[..i], year[i]) }
 
-    program = plan_feast(feast, rotation.rank(community.passages, feast), edit casting)
-    for added in program.readings[feast.picks.size..] {
-      rotation.record(added.passage.id, feast.date)
+    program = plan_feast(feast, rotation.rank(community.passages, feast), rotation, edit casting)
+    prove every id: Text {
+      rotation.is_well_rested(id, feast.date) != is_heard_near(community, year, id, feast.date)
     }
 
+    prove repeats_no_filler(community, year, program)
+    prove is_full(community, year, program)
+    rotation.record_all(
+      program.readings[feast.picks.size..].map(added => added.passage),
+      feast.date,
+    )
     year.push(program)
   }
 
   year
+}
+
+// Returns the hearings that are known before anything is planned.
+fn first_rotation(community: Community) -> Rotation {
+  claim has_every_hearing(result, community, [])
+
+  var rotation = Rotation()
+  for at, hearing in community.heard {
+    invariant every id: Text, date: time.Date {
+      rotation.hearings(id).has(date) == is_in_history(community.heard[..at], id, date)
+    }
+
+    rotation.record(hearing.id, hearing.date)
+  }
+
+  for at, feast in community.feasts {
+    invariant every id: Text, date: time.Date {
+      rotation.hearings(id).has(date)
+        == (is_in_history(community.heard, id, date)
+          or is_picked(community, community.feasts[..at], id, date))
+    }
+
+    if not community.was_held(feast) {
+      rotation.record_all(feast.picks.map(pick => pick.passage), feast.date)
+    }
+  }
+
+  rotation
 }
 
 spec fn adds_only_from(program: Program, passages: [Frozen<Passage>]) -> Bool {
@@ -91,66 +114,23 @@ spec fn adds_only_from(program: Program, passages: [Frozen<Passage>]) -> Bool {
   }
 }
 
-// A fifth of the time or less was left for this reading, and it isn't the first on any of the
-// Feast's themes, or in its language.
-spec fn only_fills_last_fifth(program: Program, at: Int) -> Bool {
-  earlier = program.readings[..at]
-  added = program.readings[at]
-  earlier.sum(reading => reading.version.seconds) * 5 >= program.feast.minutes * 60 * 4
-    and (any reading in earlier { reading.version.language == added.version.language })
-    and every theme in program.feast.themes {
-      not added.passage.themes.has(theme)
-        or any reading in earlier { reading.passage.themes.has(theme) }
-    }
-}
-
-spec fn is_heard_near(community: Community, earlier: [Program], id: Str, date: time.Date) -> Bool {
-  any heard: time.Date {
-    is_heard_on(community, earlier, id, heard) and -180 <= time.days_between(heard, date) <= 180
-  }
-}
-
-// It's in the history, or is picked for a Feast that's still to be held, or is in one of the
-// programs that were planned earlier.
-spec fn is_heard_on(community: Community, earlier: [Program], id: Str, date: time.Date) -> Bool {
-  (any hearing in community.heard { hearing.id == id and hearing.date == date })
-    or (any feast in community.feasts {
-      feast.date == date
-        and not community.was_held(feast)
-        and any pick in feast.picks { pick.passage.id == id }
-    })
-    or any program in earlier {
-      program.feast.date == date and any reading in program.readings { reading.passage.id == id }
-    }
-}
-
-spec fn is_full(program: Program, passages: [Frozen<Passage>]) -> Bool {
-  every passage in passages { not has_room_for(program, passage) }
-}
-
-// The passage suits the Feast and isn't in its program, and someone there would read it in one of
-// the Feast's languages in the time that's left.
-spec fn has_room_for(program: Program, passage: Passage) -> Bool {
-  feast = program.feast
-  is_suitable(feast, passage)
-    and (every reading in program.readings { reading.passage.id != passage.id })
-    and any version in passage.versions {
-      feast.languages.has(version.language)
-        and program.seconds + version.seconds <= feast.minutes * 60
-        and any reader in feast.readers { is_willing(reader, version) }
-    }
-}
-
-fn plan_feast(feast: Feast, ranked: [Frozen<Passage>], edit casting: Casting) -> Program {
+fn plan_feast(
+  feast: Feast,
+  ranked: [Frozen<Passage>],
+  rotation: Rotation,
+  edit casting: Casting,
+) -> Program {
   claim identical(result.feast, feast) and adds_only_from(result, ranked)
-  claim is_full(result, ranked)
+  claim has_rested_filler(result, rotation) and is_filled_from(result, ranked, rotation)
 
   var program = Program(feast, casting.start_feast(feast))
   cover_themes_and_languages(edit program, ranked, edit casting)
   for at, passage in ranked {
     invariant identical(program.feast, feast) and adds_only_from(program, ranked)
-    invariant is_full(program, ranked[..at])
+    invariant has_rested_filler(program, rotation)
+    invariant is_filled_from(program, ranked[..at], rotation)
 
+    if program.is_nearly_full() and not rotation.is_well_rested(passage.id, feast.date) { continue }
     _ = add_if_possible(edit program, passage, edit casting, _ => true)
   }
 
@@ -166,15 +146,21 @@ fn cover_themes_and_languages(
 ) {
   claim identical(program.feast, old program.feast)
   claim if adds_only_from(old program, ranked) { adds_only_from(program, ranked) }
+  claim if has_no_filler(old program) { has_no_filler(program) }
 
   var by_rank = program, casting_by_rank = casting
   cover_by_rank(edit by_rank, ranked, edit casting_by_rank)
   unmet = by_rank.unheard_themes().size + by_rank.unheard_languages().size
   if unmet > 0 and covering.best_cover(program, ranked) is some(cover) and cover.unmet < unmet {
     for (at, language) in cover.readings {
+      passage = ranked[at]
+      serves = not program.has_language(language)
+        or program.unheard_themes().any(theme => passage.themes.has(theme))
       was_added =
-        add_if_possible(edit program, ranked[at], edit casting, it => it.language == language)
-      if not was_added { panic("a cover's readings all fit") }
+        add_if_possible(edit program, passage, edit casting, it => it.language == language)
+      if not (serves and was_added) {
+        panic("each of a cover's readings fits, and serves a theme or a language that had none")
+      }
     }
   } else {
     program = by_rank
@@ -187,11 +173,16 @@ fn cover_themes_and_languages(
 fn cover_by_rank(edit program: Program, ranked: [Frozen<Passage>], edit casting: Casting) {
   claim identical(program.feast, old program.feast)
   claim if adds_only_from(old program, ranked) { adds_only_from(program, ranked) }
+  claim if has_no_filler(old program) { has_no_filler(program) }
 
   themes = program.feast.themes
   languages = program.feast.languages
   for keeps_to_share in [true, false] {
+    invariant if has_no_filler(old program) { has_no_filler(program) }
+
     for theme in themes {
+      invariant if has_no_filler(old program) { has_no_filler(program) }
+
       if program.has_theme(theme) { continue }
       limit = if keeps_to_share { fair_share(program) } else { program.seconds_left() }
       on_theme = ranked.filter(passage => passage.themes.has(theme))
@@ -199,6 +190,8 @@ fn cover_by_rank(edit program: Program, ranked: [Frozen<Passage>], edit casting:
     }
 
     for language in languages {
+      invariant if has_no_filler(old program) { has_no_filler(program) }
+
       if program.has_language(language) { continue }
       limit = if keeps_to_share { fair_share(program) } else { program.seconds_left() }
       add_first(edit program, ranked, edit casting, version => {
@@ -219,6 +212,13 @@ fn add_first(
   edit casting: Casting,
   is_wanted: fn(Version) -> Bool,
 ) {
+  claim identical(program.feast, old program.feast)
+  claim identical(program, old program)
+    or (program.readings.last() is some(added)
+      and identical(program.readings, old program.readings + [added])
+      and ranked.has(added.passage)
+      and is_wanted(added.version))
+
   for passage in ranked {
     if add_if_possible(edit program, passage, edit casting, is_wanted) { return }
   }
@@ -230,6 +230,18 @@ fn add_if_possible(
   edit casting: Casting,
   is_wanted: fn(Version) -> Bool,
 ) -> Bool {
+  claim if not result { identical(program, old program) }
+  claim if result {
+    program.readings.last() is some(added)
+      and identical(program.readings, old program.readings + [added])
+      and added.passage == passage
+      and is_wanted(added.version)
+  }
+
+  claim every at in 0..old program.readings.size {
+    identical(program.readings[..at], (old program.readings)[..at])
+  }
+
   reading = casting.cast(passage, program.feast.readers, version => {
     is_wanted(version)
       and version.seconds <= program.seconds_left()

@@ -199,7 +199,13 @@ fn sketched_community(
   Community { passages, feasts, heard: [] }
 }
 
-test "every program keeps the rules, and has no room for another passage" (
+fn picks_as_hearings(year: [Program]) -> List<Hearing> {
+  year.flat_map(program => {
+    program.feast.picks.map(pick => Hearing { date: program.feast.date, id: pick.passage.id })
+  })
+}
+
+test "every program keeps the rules, and has no room for a passage that may fill it" (
   passages: List<PassageSketch>,
   readers: List<ReaderSketch>,
   feasts: List<FeastSketch>,
@@ -207,6 +213,7 @@ test "every program keeps the rules, and has no room for another passage" (
   community = sketched_community(passages, readers, feasts)
   year = plan_year(community)
   expect year.map(program => program.feast.date) == community.feasts.map(asked => asked.date)
+  var known = picks_as_hearings(year)
   for at, program in year {
     asked = community.feasts[at]
     ids = program.readings.map(reading => reading.passage.id)
@@ -214,7 +221,12 @@ test "every program keeps the rules, and has no room for another passage" (
     expect Set.of(ids).size == ids.size
     expect ids[..asked.picks.size] == asked.picks.map(pick => pick.passage.id)
     expect room >= 0 or ids.size == asked.picks.size
-    expect community.passages.all(left => ids.has(left.id) or not could_fill(asked, left, room))
+    for left in community.passages {
+      if ids.has(left.id) or not could_fill(asked, left, room) { continue }
+      expect room <= 24 and model.days_of_rest(known, left.id, asked.date) <= 180
+    }
+
+    known += ids.map(id => Hearing { date: asked.date, id })
     for added in program.readings[asked.picks.size..] {
       expect could_fill(asked, added.passage, 120)
     }
@@ -257,9 +269,10 @@ test "with one language, the year matches a plain model" (
   for today in [0, 19, 38, 57] {
     var room = 60, labels = List<Text>()
     loop {
+      rest_needed = if room <= 12 { 181 } else { 1 }
       open = List
         .filled_by(lengths.size, at => at)
-        .filter(at => last_heard[at] < today and lengths[at] <= room)
+        .filter(at => today - last_heard[at] >= rest_needed and lengths[at] <= room)
       next = open.min_by(at => (last_heard[at], at)) else break
       last_heard[next] = today
       room -= lengths[next]
@@ -315,10 +328,7 @@ test "a passage is never added while its twin, which has rested longer, is left 
   var community = sketched_community(passages + passages, readers, feasts)
   community.heard = sketched_history(heard)
   year = plan_year(community)
-  var known = community.heard + year.flat_map(program => {
-    program.feast.picks.map(pick => Hearing { date: program.feast.date, id: pick.passage.id })
-  })
-
+  var known = community.heard + picks_as_hearings(year)
   for program in year {
     date = program.feast.date
     ids = program.readings.map(reading => reading.passage.id)
@@ -358,10 +368,7 @@ test "the last fifth is filled with what isn't heard within 180 days, and with n
   var community = sketched_community(passages, [anyone, anyone], feasts)
   community.heard = heard.map(((number, when)) => Hearing { date: day(when), id: "p{number}" })
   year = plan_year(community)
-  var known = community.heard + year.flat_map(program => {
-    program.feast.picks.map(pick => Hearing { date: program.feast.date, id: pick.passage.id })
-  })
-
+  var known = community.heard + picks_as_hearings(year)
   for program in year {
     asked = program.feast
     var room = 120

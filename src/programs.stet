@@ -109,6 +109,9 @@ pub fn Program.new(take feast: Feast, take picked: List<Reading>) -> Program {
 // This is negative if the host's picks run over.
 pub fn Program.seconds_left(self) -> Int { @feast.minutes * 60 - @seconds }
 
+// A fifth of the time or less is left.
+pub fn Program.is_nearly_full(self) -> Bool { @seconds_left() <= @feast.minutes * 60 / 5 }
+
 pub fn Program.has(self, passage: Passage) -> Bool {
   @readings.any(reading => reading.passage.id == passage.id)
 }

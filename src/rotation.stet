@@ -6,6 +6,9 @@ import ./passages { Passage }
 // This reaches two Feasts either way, even across the intercalary days.
 const days_counted_as_lately = 45
 
+// We'd rather end a Feast a little early than fill it with what's heard this near to it.
+const days_too_near_to_fill = 180
+
 pub type Rotation { dates_by_id: Map<Text, List<time.Date>> = Map() }
 
 pub fn Rotation.new() -> Rotation { Rotation {} }
@@ -19,6 +22,24 @@ pub fn Rotation.record(edit self, id: Str, date: time.Date) {
   @dates_by_id.get_or_insert(id, []).push(date)
 }
 
+pub fn Rotation.record_all(edit self, passages: [Frozen<Passage>], date: time.Date) {
+  claim every id: Text, heard: time.Date {
+    @hearings(id).has(heard)
+      == ((old self).hearings(id).has(heard)
+        or (heard == date and any passage in passages { passage.id == id }))
+  }
+
+  for at, passage in passages {
+    invariant every id: Text, heard: time.Date {
+      @hearings(id).has(heard)
+        == ((old self).hearings(id).has(heard)
+          or (heard == date and any done in passages[..at] { done.id == id }))
+    }
+
+    @record(passage.id, date)
+  }
+}
+
 // Returns the days to the nearest hearing, or none if there isn't one. A later one counts too, so
 // that a passage isn't used just before the Feast whose host has picked it.
 fn Rotation.days_of_rest(self, id: Str, date: time.Date) -> Int? {
@@ -29,6 +50,13 @@ fn Rotation.days_of_rest(self, id: Str, date: time.Date) -> Int? {
 
   dates = try @dates_by_id.get(id)
   dates.map(heard => time.days_between(heard, date).abs()).min()
+}
+
+pub fn Rotation.is_well_rested(self, id: Str, date: time.Date) -> Bool {
+  claim result == every heard in @hearings(id) { days_apart(heard, date) > 180 }
+
+  days = @days_of_rest(id, date) else return true
+  days > days_too_near_to_fill
 }
 
 // Returns the passages that suit the Feast, best first. Ties stay in the community's order.
@@ -78,7 +106,7 @@ spec fn Rotation.has_rested_as_long(self, id: Str, other: Str, date: time.Date) 
   }
 }
 
-spec fn Rotation.hearings(self, id: Str) -> [time.Date] { @dates_by_id.get(id) else [] }
+pub spec fn Rotation.hearings(self, id: Str) -> [time.Date] { @dates_by_id.get(id) else [] }
 
 spec fn days_apart(a: time.Date, b: time.Date) -> Int {
   max(time.days_between(a, b), time.days_between(b, a))

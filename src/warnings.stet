@@ -15,7 +15,7 @@ pub fn for_program(program: Program) -> List<Text> {
   left = program.seconds_left()
   if left < 0 {
     warnings.push("The host's picks run {minutes_and_seconds(-left)} over. All are kept.")
-  } else if left > feast.minutes * 60 / 5 {
+  } else if not program.is_nearly_full() {
     warnings.push("It's {minutes_and_seconds(left)} short, as no other suitable passage fits.")
   }
 

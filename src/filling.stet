@@ -1,0 +1,77 @@
+// What it means for a Feast's time to be filled. This is only for claims, and works out when a
+// passage is heard from the sheets and the programs, and not from the planner's own record.
+part of planner
+
+// `earlier` has the programs that were planned before this one.
+spec fn repeats_no_filler(community: Community, earlier: [Program], program: Program) -> Bool {
+  every at in program.feast.picks.size..program.readings.size {
+    not only_fills_last_fifth(program.feast, program.readings[..at], program.readings[at])
+      or not is_heard_near(community, earlier, program.readings[at].passage.id, program.feast.date)
+  }
+}
+
+spec fn is_full(community: Community, earlier: [Program], program: Program) -> Bool {
+  every passage in community.passages {
+    not has_room_for(program, passage)
+      or (leave_a_fifth_or_less(program.readings, program.feast)
+        and is_heard_near(community, earlier, passage.id, program.feast.date))
+  }
+}
+
+// The passage suits the Feast and isn't in its program, and someone there would read it in one of
+// the Feast's languages in the time that's left.
+spec fn has_room_for(program: Program, passage: Passage) -> Bool {
+  feast = program.feast
+  is_suitable(feast, passage)
+    and (every reading in program.readings { reading.passage.id != passage.id })
+    and any version in passage.versions {
+      feast.languages.has(version.language)
+        and program.seconds + version.seconds <= feast.minutes * 60
+        and any reader in feast.readers { is_willing(reader, version) }
+    }
+}
+
+// The reading is added with a fifth of the time or less left, and it isn't the first in its
+// language or on any of the Feast's themes.
+spec fn only_fills_last_fifth(feast: Feast, before: [Reading], added: Reading) -> Bool {
+  leave_a_fifth_or_less(before, feast)
+    and (any reading in before { reading.version.language == added.version.language })
+    and every theme in feast.themes {
+      not added.passage.themes.has(theme)
+        or any reading in before { reading.passage.themes.has(theme) }
+    }
+}
+
+spec fn leave_a_fifth_or_less(readings: [Reading], feast: Feast) -> Bool {
+  readings.sum(reading => reading.version.seconds) * 5 >= feast.minutes * 60 * 4
+}
+
+spec fn is_heard_near(community: Community, earlier: [Program], id: Str, date: time.Date) -> Bool {
+  any heard: time.Date {
+    is_heard_on(community, earlier, id, heard) and -180 <= time.days_between(heard, date) <= 180
+  }
+}
+
+spec fn is_heard_on(community: Community, earlier: [Program], id: Str, date: time.Date) -> Bool {
+  is_in_history(community.heard, id, date)
+    or is_picked(community, community.feasts, id, date)
+    or any program in earlier { is_added(program, id, date) }
+}
+
+spec fn is_in_history(heard: [Hearing], id: Str, date: time.Date) -> Bool {
+  any hearing in heard { hearing.id == id and hearing.date == date }
+}
+
+// A held Feast's picks only count if they're in the history.
+spec fn is_picked(community: Community, feasts: [Feast], id: Str, date: time.Date) -> Bool {
+  any feast in feasts {
+    feast.date == date
+      and not community.was_held(feast)
+      and any pick in feast.picks { pick.passage.id == id }
+  }
+}
+
+spec fn is_added(program: Program, id: Str, date: time.Date) -> Bool {
+  program.feast.date == date
+    and any reading in program.readings[program.feast.picks.size..] { reading.passage.id == id }
+}

@@ -1,0 +1,29 @@
+// The rules for filling a Feast's time, in terms of the rotation that the planner keeps.
+part of planner
+
+spec fn has_every_hearing(rotation: Rotation, community: Community, earlier: [Program]) -> Bool {
+  every id: Text, date: time.Date {
+    rotation.hearings(id).has(date) == is_heard_on(community, earlier, id, date)
+  }
+}
+
+spec fn has_rested_filler(program: Program, rotation: Rotation) -> Bool {
+  every at in program.feast.picks.size..program.readings.size {
+    not only_fills_last_fifth(program.feast, program.readings[..at], program.readings[at])
+      or rotation.is_well_rested(program.readings[at].passage.id, program.feast.date)
+  }
+}
+
+spec fn is_filled_from(program: Program, passages: [Frozen<Passage>], rotation: Rotation) -> Bool {
+  every passage in passages {
+    not has_room_for(program, passage)
+      or (program.is_nearly_full() and not rotation.is_well_rested(passage.id, program.feast.date))
+  }
+}
+
+// Whatever has been added in the last fifth serves a theme or a language.
+spec fn has_no_filler(program: Program) -> Bool {
+  every at in program.feast.picks.size..program.readings.size {
+    not only_fills_last_fifth(program.feast, program.readings[..at], program.readings[at])
+  }
+}
