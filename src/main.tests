@@ -361,6 +361,27 @@ test "a theme gets its reading in the last fifth, even if that was just heard" w
   })
 }
 
+test "a held Feast's picks that weren't heard that day are pointed out" with scenarios {
+  with_community(() => {
+    expect run_on(
+      [("dawn", "", 50), ("lamp", "", 50), ("song", "", 50)],
+      feasts: ["2027-03-21,Bahá,,2,English"],
+      picks: ["2027-03-21,lamp", "2027-03-21,song", "2027-03-21,dawn"],
+      heard: ["2027-03-21,song", "2027-03-02,lamp"],
+    )
+      == CommandResult {
+        stdout: """
+          2027-03-21  Bahá  already held, according to heard.csv
+
+          ! "lamp" was picked for 2027-03-21, but heard.csv doesn't list it on that date.
+          ! "dawn" was picked for 2027-03-21, but heard.csv doesn't list it on that date.
+          0 programs, 2 warnings.
+
+          """,
+      }
+  })
+}
+
 test "a file that a person added or changed is never replaced" with scenarios {
   name =
     each("printed.pdf", "2027-03-21-program.html", "drafts/a.txt", "notes.txt", ".DS_Store/a.txt")
