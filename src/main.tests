@@ -258,9 +258,9 @@ test "recording Feasts that went as planned changes nothing about the rest of th
 // rows, and a passage as its id, its themes and its seconds.
 fn run_on(
   passages: [(Str, Str, Int)],
-  feasts: [Str],
-  picks: [Str] = [],
-  heard: [Str] = [],
+  feasts: [Text],
+  picks: [Text] = [],
+  heard: [Text] = [],
   options: Str = "",
 ) -> CommandResult {
   rows =
@@ -379,6 +379,37 @@ test "a held Feast's picks that weren't heard that day are pointed out" with sce
 
           """,
       }
+  })
+}
+
+// Each pair is one of the Feasts and one of the passages.
+test "every pick is in a program, or was heard that day, or is named in a warning" (
+  picks: List<(Small, Small)>,
+  heard: List<(Small, Small)>,
+) with scenarios {
+  dates = ["2027-04-28", "2027-03-21", "2027-05-17", "2027-04-09"]
+  picked = Set.of(picks).keys()
+  with_community(() => {
+    run = run_on(
+      [("p0", "", 20), ("p1", "", 20), ("p2", "", 20), ("p3", "", 20)],
+      feasts: dates.map(date => "{date},Feast,,1,English"),
+      picks: picked.map(((feast, passage)) => "{dates[feast]},p{passage}"),
+      heard: heard.map(((feast, passage)) => "{dates[feast]},P{passage}"),
+      options: "--out o",
+    )
+
+    scheduled = scheduled_rows()
+    var expected = List<Text>()
+    for (feast, passage) in picked.sorted_by(((feast, _)) => dates[feast]) {
+      date = dates[feast]
+      if scheduled.has("{date},p{passage},English,Ana") or heard.has((feast, passage)) { continue }
+      expected.push(
+        "! \"p{passage}\" was picked for {date}, but heard.csv doesn't list it on that date."
+      )
+    }
+
+    expect run.stdout.lines().filter(line => line.contains("was picked")).join("\n")
+      == expected.join("\n")
   })
 }
 

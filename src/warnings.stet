@@ -1,5 +1,5 @@
 // What a person should look at before the programs are handed out.
-import ./feasts { Pick }
+import ./feasts { Feast, Pick }
 import ./planner { Community }
 import ./programs { Program, Reading }
 
@@ -39,6 +39,17 @@ fn no_reader(pick: Pick, reading: Reading) -> Text {
 
 // These often come from a misspelled id or language.
 pub fn for_year(community: Community, year: [Program]) -> List<Text> {
+  // A held Feast has no program, so each of its picks was either heard that day or is pointed out.
+  claim every feast in community.feasts {
+    every pick in feast.picks {
+      not community.was_held(feast)
+        or (any hearing in community.heard {
+          hearing.date == feast.date and hearing.id == pick.passage.id
+        })
+        or result.has(unheard_pick(pick, feast))
+    }
+  }
+
   known = Set.of(community.passages.map(passage => passage.id))
   unknown = Set.of(community.heard.map(hearing => hearing.id)).difference(known)
   var listed = Set<Text>(), given_a_turn = Set.of(community.turns_taken())
@@ -51,4 +62,8 @@ pub fn for_year(community: Community, year: [Program]) -> List<Text> {
 
   unknown.map(id => "heard.csv names \"{id}\", which isn't in passages.csv.")
     + listed.difference(given_a_turn).map(name => "{name} has no reading at any Feast.")
+}
+
+fn unheard_pick(pick: Pick, feast: Feast) -> Text {
+  "\"{pick.passage.id}\" was picked for {feast.date}, but heard.csv doesn't list it on that date."
 }
