@@ -27,7 +27,7 @@ Copy example/, and edit its five files in a spreadsheet, saving each as "CSV UTF
 
 Write dates as 2027-03-21, and separate the items of a list by semicolons. Name languages and themes as you want them printed, in the same way in every sheet. A passage with no themes is general, and suits any Feast. Any sheet may have a `notes` column, and the last two may have just their headings.
 
-**During the year,** a change to the sheets can change any program. Once a Feast has been held, paste its rows from schedule.csv into heard.csv, and it won't be planned again. Leave it in feasts.csv, so that its readers' turns still count. To keep the readings of a program that you've already handed out, put its rows in picks.csv, in place of that Feast's picks.
+**During the year,** a change to the sheets can change any program. Once a Feast has been held, paste its rows from schedule.csv into heard.csv, and it won't be planned again. Leave it in feasts.csv, so that its readers' turns still count. Any hearing on a Feast's date means that it was held, so record another gathering on that date, such as Naw-Rúz, under the day before. To keep the readings of a program that you've already handed out, put its rows in picks.csv, in place of that Feast's picks.
 
 ## How a program is made
 1. The host's picks come first. One that nobody may read is kept, with "reader to be arranged" and a warning.
@@ -46,6 +46,7 @@ The proofs start from the community as it was read from the sheets, and end at t
 
 **The year**
 - Each Feast on whose date nothing has been heard gets exactly one program, in order of date, and no other Feast does. That program is planned for the picks, readers, languages, themes and minutes that the Feast has.
+- Each pick of any other Feast is in heard.csv on that date, or is named in one of the year's warnings. Showing the warnings is only tested.
 
 **Each program**
 - The host's picks are all there, first and in order, in any language that the host named. A pick with a named reader never goes to anyone else.

@@ -37,18 +37,10 @@ fn no_reader(pick: Pick, reading: Reading) -> Text {
   "\"{pick.passage.id}\" needs a reader: {who} accepted {length} in {reading.version.language}."
 }
 
-// These often come from a misspelled id or language.
+// These often come from a misspelled id or language, or a wrong date.
 pub fn for_year(community: Community, year: [Program]) -> List<Text> {
   // A held Feast has no program, so each of its picks was either heard that day or is pointed out.
-  claim every feast in community.feasts {
-    every pick in feast.picks {
-      not community.was_held(feast)
-        or (any hearing in community.heard {
-          hearing.date == feast.date and hearing.id == pick.passage.id
-        })
-        or result.has(unheard_pick(pick, feast))
-    }
-  }
+  claim accounts_for_picks(result, community, community.feasts)
 
   known = Set.of(community.passages.map(passage => passage.id))
   unknown = Set.of(community.heard.map(hearing => hearing.id)).difference(known)
@@ -62,6 +54,37 @@ pub fn for_year(community: Community, year: [Program]) -> List<Text> {
 
   unknown.map(id => "heard.csv names \"{id}\", which isn't in passages.csv.")
     + listed.difference(given_a_turn).map(name => "{name} has no reading at any Feast.")
+    + unheard_picks(community)
+}
+
+// Another gathering that's recorded on a Feast's date makes that Feast look held.
+fn unheard_picks(community: Community) -> List<Text> {
+  claim accounts_for_picks(result, community, community.feasts)
+
+  heard = Set.of(community.heard.map(hearing => (hearing.date, hearing.id)))
+  in_order = community.feasts.sorted_by(feast => feast.date)
+  var warnings = List<Text>()
+  for at, feast in in_order {
+    invariant accounts_for_picks(warnings, community, in_order[..at])
+
+    if not community.was_held(feast) { continue }
+    unheard = feast.picks.filter(pick => not heard.has((feast.date, pick.passage.id)))
+    warnings += unheard.map(pick => unheard_pick(pick, feast))
+  }
+
+  warnings
+}
+
+spec fn accounts_for_picks(warnings: [Text], community: Community, feasts: [Feast]) -> Bool {
+  every feast in feasts {
+    every pick in feast.picks {
+      not community.was_held(feast)
+        or (any hearing in community.heard {
+          hearing.date == feast.date and hearing.id == pick.passage.id
+        })
+        or warnings.has(unheard_pick(pick, feast))
+    }
+  }
 }
 
 fn unheard_pick(pick: Pick, feast: Feast) -> Text {
