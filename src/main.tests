@@ -413,6 +413,33 @@ test "every pick is in a program, or was heard that day, or is named in a warnin
   })
 }
 
+test "themes that no Feast has are pointed out" with scenarios {
+  with_community(() => {
+    expect run_on(
+      [
+        ("dawn", "Joy", 50),
+        ("lamp", "jyo", 50),
+        ("song", `"joy, hope"`, 50),
+        ("well", "unity; JYO", 50),
+      ],
+      feasts: ["2027-03-02,‘Alá’,unity,1,English", "2027-03-21,Bahá,joy,1,English"],
+      heard: ["2027-03-02,well"],
+    )
+      == CommandResult {
+        stdout: """
+          2027-03-02  ‘Alá’  already held, according to heard.csv
+
+          2027-03-21  Bahá  1:00 of 1:00
+            1.  dawn  1:00  English  Ana
+
+          ! No Feast has these themes from passages.csv: "jyo", "joy, hope".
+          1 program, 1 warning.
+
+          """,
+      }
+  })
+}
+
 test "a file that a person added or changed is never replaced" with scenarios {
   name =
     each("printed.pdf", "2027-03-21-program.html", "drafts/a.txt", "notes.txt", ".DS_Store/a.txt")
