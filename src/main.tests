@@ -440,6 +440,69 @@ test "themes that no Feast has are pointed out" with scenarios {
   })
 }
 
+// A theme is a number, and whether it's typed in capitals.
+fn themes_cell(themes: [(Small, Bool)]) -> Text {
+  themes.map(((number, is_upper)) => if is_upper { "T{number}" } else { "t{number}" }).join(";")
+}
+
+// The rows of one passage may be far apart. The first Feast has been held.
+test "each theme in passages.csv is some Feast's, or is listed once where it first appears" (
+  rows: [(Small, List<(Small, Bool)>); 4],
+  asked: [(Small, Bool)?; 2],
+) with scenarios {
+  var sheet = "id,language,themes,source,text"
+  for at, (passage, themes) in rows {
+    sheet.add("\np{passage},language {at},{themes_cell(themes.last_items(2))},Book,Text {at}")
+  }
+
+  wanted = asked.filter_map(theme => theme)
+  var seen = wanted.map(((number, _)) => number), listed = List<Text>()
+  for (_, themes) in rows {
+    for theme in themes.last_items(2) {
+      if not seen.has(theme.0) { listed.push("\"{themes_cell([theme])}\"") }
+      seen.push(theme.0)
+    }
+  }
+
+  cells = asked.map(theme => theme.map(it => themes_cell([it])) else "")
+  with_community(() => {
+    write_file("c/passages.csv", sheet)
+    write_file(
+      "c/feasts.csv",
+      "date,name,themes,minutes,languages\n2027-03-02,A,{cells[0]},1,English\n2027-03-21,B,{cells[1]},1,English",
+    )
+    write_file("c/picks.csv", "date,passage")
+    run = run_command("c")
+    expect run.exit_code == 0
+    expect run.stdout.lines().filter(line => line.contains("No Feast has")).join("\n")
+      == if wanted.is_empty() or listed.is_empty() {
+        ""
+      } else {
+        "! No Feast has these themes from passages.csv: {listed.join(", ")}."
+      }
+  })
+}
+
+test "the year's warnings come in a fixed order, and all count" with scenarios {
+  with_community(() => {
+    write_file("c/readers.csv", "name,languages,max_words\nAna,English,any\nBen,Français,any")
+    write_file(
+      "c/feasts.csv",
+      "date,name,themes,minutes,languages\n2027-03-02,A,hope,1,English\n2027-03-21,B,,1,English",
+    )
+    write_file("c/picks.csv", "date,passage\n2027-03-02,lamp")
+    write_file("c/heard.csv", "date,passage\n2027-03-02,wall")
+    expect run_command("c --pause 28").stdout.ends_with("""
+      ! heard.csv names "wall", which isn't in passages.csv.
+      ! Ben has no reading at any Feast.
+      ! "lamp" was picked for 2027-03-02, but heard.csv doesn't list it on that date.
+      ! No Feast has these themes from passages.csv: "joy".
+      1 program, 4 warnings.
+
+      """)
+  })
+}
+
 test "a file that a person added or changed is never replaced" with scenarios {
   name =
     each("printed.pdf", "2027-03-21-program.html", "drafts/a.txt", "notes.txt", ".DS_Store/a.txt")
