@@ -1,7 +1,6 @@
 # Notes
 
 ## Open questions
-- **Should a theme that no Feast has get a warning?** It doesn't, since some passages are kept for other occasions. So one that's tagged `jyo`, or `joy, hope` with a comma, is never added to a Feast that has a theme, and nothing says so.
 - **Which dates should be read?** Only those like 2027-03-21. A spreadsheet may save that as 3/21/2027, which is refused. To read it, we'd need to be told whether the day or the month is first.
 
 ## Rules that must always hold
@@ -34,6 +33,7 @@
 - In Chinese, Japanese and Yi each character counts as a word. In Thai, Lao, Khmer, Burmese, Tibetan, and the Tai, Javanese, Balinese and Buginese scripts, every four do.
 - There's a warning if picks run over, over a fifth of the time is unused, a theme or a language gets no reading, a reader gets none all year, or heard.csv names an unknown passage.
 - Any hearing on a Feast's date means that it was held. Each of its picks that heard.csv doesn't list on that date gets a warning, by date and then in the host's order. These follow the year's warnings about unknown passages and readers with no reading.
+- The last warning lists the themes in passages.csv that no Feast has, held or not: each once, as first spelled, in the order of the rows. It's left out if there are none, or if no Feast has any theme.
 - These are refused, and nothing is written: an unknown column; a control character other than a tab or a line break; one text under two ids; the same pick twice at a Feast; and a pick whose Feast, passage, language or reader doesn't exist, or whose reader isn't listed for that Feast.
 - Two texts are one if they have the same letters and digits, whatever their case, spacing, punctuation, accents or Arabic vowel marks.
 - The output folder is replaced whole, so a held Feast's pages go. It's refused if it holds a file that someone added or changed, apart from .DS_Store, Thumbs.db and desktop.ini, which are discarded. That's checked just before the new folder is written, so a file that's saved there during a run can be lost.

@@ -15,11 +15,13 @@ pub data Sheets { passages: Text, readers: Text, feasts: Text, picks: Text, hear
 pub fn read_community(texts: Sheets, pace: Pace) -> Community {
   var loader = Loader {}
   loader.read_passages(texts.passages, pace)
+  passage_themes = loader.themes.by_key.values()  // The Feasts haven't added theirs yet.
   loader.read_readers(texts.readers)
   loader.read_feasts(texts.feasts)
   loader.read_picks(texts.picks)
   Community {
     passages: loader.passages.values(),
+    passage_themes,
     feasts: loader.feasts.values(),
     heard: loader.read_heard(texts.heard),
   }

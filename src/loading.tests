@@ -173,6 +173,13 @@ test "Feasts, picks and history refer to the other sheets in any case" {
     == [Hearing { date: day(-1), id: "Lamp" }, Hearing { date: day(-2), id: "retired" }]
 }
 
+test "the passages' themes are in the order of the rows, even where a translation comes later" {
+  var texts = all_sheets()
+  texts.passages += "\nx,English,hope; UNITY,Book,Another text,\nlamp,Français,peace,Livre,Une lampe,"
+  texts.feasts += "\n2027-04-28,Jamál,,grief,5,English,"
+  expect read_community(texts, Pace {}).passage_themes == ["Joy", "unity", "hope", "peace"]
+}
+
 test "a passage is on its Feast's theme, whichever keyboard or web page each was typed from" {
   (tagged, asked) = each(("Baháʼuʼlláh", "Bahá’u’lláh"), ("\u{200f}شادی", "شادی"), ("شادي", "شادی"))
   var texts = all_sheets()

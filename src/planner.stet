@@ -13,7 +13,12 @@ import ./rotation { Rotation }
 // A passage that was read at an earlier gathering.
 pub data Hearing { date: time.Date, id: Text, reader: Text? = none }
 
-pub data Community { passages: List<Frozen<Passage>>, feasts: List<Feast>, heard: List<Hearing> }
+pub data Community {
+  passages: List<Frozen<Passage>>,
+  passage_themes: List<Text> = [],  // Each is here once, in the order of the sheet's rows.
+  feasts: List<Feast>,
+  heard: List<Hearing>,
+}
 
 // Planning such a Feast again would count passages as heard that never were.
 pub fn Community.was_held(self, feast: Feast) -> Bool {

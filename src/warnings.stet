@@ -37,7 +37,7 @@ fn no_reader(pick: Pick, reading: Reading) -> Text {
   "\"{pick.passage.id}\" needs a reader: {who} accepted {length} in {reading.version.language}."
 }
 
-// These often come from a misspelled id or language, or a wrong date.
+// These often come from a misspelled id, language or theme, or a wrong date.
 pub fn for_year(community: Community, year: [Program]) -> List<Text> {
   // A held Feast has no program, so each of its picks was either heard that day or is pointed out.
   claim accounts_for_picks(result, community, community.feasts)
@@ -55,6 +55,7 @@ pub fn for_year(community: Community, year: [Program]) -> List<Text> {
   unknown.map(id => "heard.csv names \"{id}\", which isn't in passages.csv.")
     + listed.difference(given_a_turn).map(name => "{name} has no reading at any Feast.")
     + unheard_picks(community)
+    + unused_themes(community)
 }
 
 // Another gathering that's recorded on a Feast's date makes that Feast look held.
@@ -89,4 +90,13 @@ spec fn accounts_for_picks(warnings: [Text], community: Community, feasts: [Feas
 
 fn unheard_pick(pick: Pick, feast: Feast) -> Text {
   "\"{pick.passage.id}\" was picked for {feast.date}, but heard.csv doesn't list it on that date."
+}
+
+// If no Feast has a theme, any passage may be added, and so none is shelved by its own.
+fn unused_themes(community: Community) -> List<Text> {
+  wanted = Set.of(community.feasts.flat_map(feast => feast.themes))
+  unused = community.passage_themes.filter(theme => not wanted.has(theme))
+  if wanted.is_empty() or unused.is_empty() { return [] }
+  names = unused.map(theme => "\"{theme}\"").join(", ")
+  ["No Feast has these themes from passages.csv: {names}."]
 }
