@@ -503,6 +503,46 @@ test "the year's warnings come in a fixed order, and all count" with scenarios {
   })
 }
 
+test "with --dates, a spreadsheet's dates are read, and may be mixed with the usual ones" with scenarios {
+  with_community(() => {
+    expect run_on(
+      [("dawn", "", 50), ("lamp", "", 50), ("song", "", 50)],
+      feasts: ["9/4/2027,Jalál,,2,English"],
+      picks: ["2027-04-09,song"],
+      heard: ["21.03.27,dawn", "01/01/2026,lamp"],
+      options: "--dates dmy",
+    ) == CommandResult {
+      stdout: """
+        2027-04-09  Jalál  2:00 of 2:00
+          1.  song  1:00  English  Ana  host's pick
+          2.  lamp  1:00  English  Ana
+
+        1 program, 0 warnings.
+
+        """,
+    }
+  })
+}
+
+test "without --dates, the order is never guessed" with scenarios {
+  date = each("3/21/2027", "21.3.27", "4/4/2027")
+  with_community(() => {
+    expect run_on([("dawn", "", 50)], feasts: ["{date},Bahá,,1,English"]) == CommandResult {
+      exit_code: 1,
+      stderr: "feast-programs: feasts.csv, row 2: to read \"{date}\", add --dates mdy if the month is first, or --dates dmy if the day is\n",
+    }
+  })
+}
+
+test "--dates takes only mdy or dmy" with scenarios {
+  with_community(() => {
+    for order in ["mdy", "dmy"] { expect run_command("c --dates {order}") == run_command("c") }
+    for other in ["", "=", " ymd", " MDY", " m", " mdyy", " 0"] {
+      expect run_command("c --dates{other}").exit_code == 2
+    }
+  })
+}
+
 test "a file that a person added or changed is never replaced" with scenarios {
   name =
     each("printed.pdf", "2027-03-21-program.html", "drafts/a.txt", "notes.txt", ".DS_Store/a.txt")
