@@ -1,9 +1,11 @@
 // These tests run the real main on a simulated machine.
+import time
 import server/scenarios {
   CommandResult, check_all_or_nothing, check_concurrent, read_file, remove_file, run_command,
   start_command, write_file,
 }
 import ./browser
+import ./samples { day }
 
 fn with_community(scene: fn()) {
   files = [
@@ -503,7 +505,8 @@ test "the year's warnings come in a fixed order, and all count" with scenarios {
   })
 }
 
-test "with --dates, a spreadsheet's dates are read, and may be mixed with the usual ones" with scenarios {
+test "with --dates, a spreadsheet's dates are read, and may be mixed with the usual ones"
+    with scenarios {
   with_community(() => {
     expect run_on(
       [("dawn", "", 50), ("lamp", "", 50), ("song", "", 50)],
@@ -511,16 +514,17 @@ test "with --dates, a spreadsheet's dates are read, and may be mixed with the us
       picks: ["2027-04-09,song"],
       heard: ["21.03.27,dawn", "01/01/2026,lamp"],
       options: "--dates dmy",
-    ) == CommandResult {
-      stdout: """
-        2027-04-09  Jalál  2:00 of 2:00
-          1.  song  1:00  English  Ana  host's pick
-          2.  lamp  1:00  English  Ana
+    )
+      == CommandResult {
+        stdout: """
+          2027-04-09  Jalál  2:00 of 2:00
+            1.  song  1:00  English  Ana  host's pick
+            2.  lamp  1:00  English  Ana
 
-        1 program, 0 warnings.
+          1 program, 0 warnings.
 
-        """,
-    }
+          """,
+      }
   })
 }
 
@@ -540,6 +544,64 @@ test "--dates takes only mdy or dmy" with scenarios {
     for other in ["", "=", " ymd", " MDY", " m", " mdyy", " 0"] {
       expect run_command("c --dates{other}").exit_code == 2
     }
+  })
+}
+
+data DateStyle { has_stops: Bool, pads_day: Bool, pads_month: Bool, has_short_year: Bool }
+
+// With no style, it's written as 2027-03-21.
+fn written(date: time.Date, style: DateStyle?, is_month_first: Bool) -> Text {
+  chosen = style else return "{date}"
+  day_text = date.day.zero_pad(if chosen.pads_day { 2 } else { 1 })
+  month_text = date.month.zero_pad(if chosen.pads_month { 2 } else { 1 })
+  is_short = chosen.has_short_year and 2000 <= date.year <= 2099
+  year_text = if is_short { (date.year - 2000).zero_pad(2) } else { "{date.year}" }
+  parts: List<Text> = if is_month_first {
+    [month_text, day_text, year_text]
+  } else {
+    [day_text, month_text, year_text]
+  }
+
+  parts.join(if chosen.has_stops { "." } else { "/" })
+}
+
+// These run from 1999 to 2103.
+type Day = Int where -10_000 <= it <= 28_000
+
+// The first of the three Feasts has been held.
+test "however the dates are written, the plan and the files are the same" (
+  first: Day,
+  styles: [DateStyle?; 7],
+  is_month_first: Bool,
+) with scenarios {
+  dates = [0, 19, 38, 0, 38, 0, -170].map(later => day(first + later))
+  with_community(() => {
+    var results = List<(CommandResult, Text?)>()
+    for is_styled in [false, true] {
+      cells = List.filled_by(
+        7,
+        at => written(dates[at], if is_styled { styles[at] } else { none }, is_month_first),
+      )
+      run = run_on(
+        [("p0", "", 20), ("p1", "", 20), ("p2", "", 20), ("p3", "", 20)],
+        feasts: cells[..3].map(date => "{date},Feast,,1,English"),
+        picks: ["{cells[3]},p0", "{cells[4]},p1"],
+        heard: ["{cells[5]},p2", "{cells[6]},p3"],
+        options: if not is_styled {
+          "--out o"
+        } else if is_month_first {
+          "--out o --dates mdy"
+        } else {
+          "--out o --dates dmy"
+        },
+      )
+
+      // This file has the name and the hash of every other.
+      results.push((run, read_file("o/.feast-programs")))
+    }
+
+    expect results[0].0.exit_code == 0 and results[0].1 is not none
+    expect results[1] == results[0]
   })
 }
 
