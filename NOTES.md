@@ -1,7 +1,7 @@
 # Notes
 
 ## Open questions
-- **Which dates should be read?** Only those like 2027-03-21. A spreadsheet may save that as 3/21/2027, which is refused. To read it, we'd need to be told whether the day or the month is first.
+- **Should a held Feast that has no picks get a warning?** Only picks do. So if another gathering is recorded on the date of a Feast whose host has picked nothing, its program goes, and the plan only says "already held".
 
 ## Rules that must always hold
 1. Every passage is printed whole, exactly as we supplied it, and with its source.
@@ -13,9 +13,11 @@
 7. Writing the programs never destroys a file of ours that's there when the run starts.
 8. With a fifth of the time or less left, nothing heard within 180 days is added just to fill it.
 9. My pick as host is always in a program, recorded as heard that day, or named in a warning.
+10. However our dates are written, we get the same plan.
 
 ## Other rules
 - Dates and names come from the community. The calendar isn't worked out, and there may be any number of Feasts, but only one on a date, of up to 1,440 minutes.
+- With `--dates`, the day and the month have one or two digits, and one date has either slashes or full stops, and not both. Without it, such a date is refused even if only one order would make sense.
 - Ids, names, languages and themes match whatever their case, spacing, invisible marks or style of apostrophe or hyphen, and whether their yeh and kaf are Arabic or Persian. They're printed as they were first spelled.
 - A cell with nothing but spaces and invisible marks is blank.
 - A passage has the themes of all its rows. A Feast with no theme may get any passage.

@@ -27,6 +27,13 @@ Copy example/, and edit its five files in a spreadsheet, saving each as "CSV UTF
 
 Write dates as 2027-03-21, and separate the items of a list by semicolons. Name languages and themes as you want them printed, in the same way in every sheet. A passage with no themes is general, and suits any Feast. Any sheet may have a `notes` column, and the last two may have just their headings.
 
+If your spreadsheet saves dates as 3/21/2027 or 21.03.27, say whether the month or the day is first:
+
+    ./feast-programs ours --dates mdy         # 3/21/2027
+    ./feast-programs ours --dates dmy         # 21.03.27
+
+Either takes slashes or full stops, and a year of four digits, or of two for 2000 to 2099. The form 2027-03-21 is always read, even among those, and it's the one that's written.
+
 **During the year,** a change to the sheets can change any program. Once a Feast has been held, paste its rows from schedule.csv into heard.csv, and it won't be planned again. Leave it in feasts.csv, so that its readers' turns still count. Any hearing on a Feast's date means that it was held, so record another gathering on that date, such as Naw-Rúz, under the day before. To keep the readings of a program that you've already handed out, put its rows in picks.csv, in place of that Feast's picks.
 
 ## How a program is made
@@ -72,7 +79,8 @@ The proofs start from the community as it was read from the sheets, and end at t
 - **Counting words,** on drawn texts and on Unicode's spaces, signs and punctuation marks. In a script without spaces, the count is an estimate.
 - **That each theme and language gets a reading.** Drawn Feasts are compared with every other choice of passages. If the picks leave more than ten themes and languages without one, a choice that serves more can be missed.
 - **Telling names and texts apart,** on drawn ones that are typed in different ways.
+- **Reading dates.** The plan and the saved files are the same, whichever forms are drawn for the sheets' dates.
 - **Recording a held Feast.** If it went as planned, the rest of a drawn year stays the same.
 - **Which passages and readers are preferred.** Drawn years, with several languages, themes, picks and a history, have to match a plain model reading for reading.
-- **The warnings,** the plan as it's shown, and schedule.csv.
+- **The other warnings,** such as the one about themes that no Feast has, the plan as it's shown, and schedule.csv.
 - **A large community.** A script plans 95 Feasts from 10,000 passages, which takes about a second, and reads the pages back with another HTML parser.

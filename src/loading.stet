@@ -5,15 +5,15 @@ import ./feasts { Feast, Pick }
 import ./passages { Pace, Passage, Seconds, Version, minutes_in_a_day }
 import ./planner { Community, Hearing }
 import ./readers { Length, Reader }
-import ./sheets { BadRow, Layout, Row }
+import ./sheets { BadRow, DateOrder, Layout, Row }
 import ./spelling { name_key, wording_key }
 
 // The text of each CSV file.
 pub data Sheets { passages: Text, readers: Text, feasts: Text, picks: Text, heard: Text }
 
 // Stops after the first sheet that has mistakes, since the later ones refer to its rows.
-pub fn read_community(texts: Sheets, pace: Pace) -> Community {
-  var loader = Loader {}
+pub fn read_community(texts: Sheets, pace: Pace, date_order: DateOrder? = none) -> Community {
+  var loader = Loader { date_order }
   loader.read_passages(texts.passages, pace)
   passage_themes = loader.themes.by_key.values()  // The Feasts haven't added theirs yet.
   loader.read_readers(texts.readers)
@@ -40,6 +40,7 @@ fn Names.add_all(edit self, typed: [Text]) -> List<Text> {
 
 // The maps of passages and readers are by `name_key`.
 type Loader {
+  date_order: DateOrder? = none,
   languages: Names = Names {},
   themes: Names = Names {},
   passages: Map<Text, Frozen<Passage>> = Map(),
@@ -132,7 +133,7 @@ fn Loader.read_feasts(edit self, text: Str) {
   }
 
   sheets.each_row(layout, text, row => {
-    date = row.date("date")
+    date = row.date("date", @date_order)
     if @feasts.has(date) { fail BadRow { message: "there's already a Feast on {date}" } }
     named = row.list("readers").map(name => @reader(name))
     feast = Feast {
@@ -162,7 +163,7 @@ fn schedule_layout(file: Str) -> Layout {
 fn Loader.read_picks(edit self, text: Str) {
   var picks_by_date = Map<time.Date, List<Pick>>()
   sheets.each_row(schedule_layout("picks.csv"), text, row => {
-    date = row.date("date")
+    date = row.date("date", @date_order)
     feast = @feasts.get(date) else fail BadRow { message: "feasts.csv has no Feast on {date}" }
     pick = @read_pick(row, feast)
     edit picks = picks_by_date.get_or_insert(date, [])
@@ -214,7 +215,7 @@ fn Loader.read_heard(self, text: Str) -> List<Hearing> {
     typed = csv.unescape_formula(row.required("passage"))
     name = csv.unescape_formula(row.optional("reader") else "")
     heard.push(Hearing {
-      date: row.date("date"),
+      date: row.date("date", @date_order),
       id: @passages.get(name_key(typed))?.id else typed,
       reader: @readers.get(name_key(name))?.name,
     })

@@ -7,7 +7,7 @@ import ./loading { Sheets }
 import ./output { NotOurs }
 import ./passages { Pace, Seconds, WordsPerMinute }
 import ./planner
-import ./sheets { Mistakes }
+import ./sheets { DateOrder, Mistakes }
 import ./summary
 
 // The output folder is only replaced after a check that it holds nothing of anyone else's.
@@ -35,13 +35,15 @@ data Options {
   out: cli.File?,  // write the programs, cards and translations to this folder
   pace: WordsPerMinute = passages.usual_words_per_minute,  // words read aloud in a minute
   pause: Seconds = passages.usual_pause,  // seconds after each reading
+  dates: DateOrder?,  // also read dates such as 3/21/2027 (mdy) or 21.3.27 (dmy)
 }
 
 Options is cli.Cli {
   community as "COMMUNITY",
   out as "-o --out FOLDER",
   pace as "--pace WORDS",
-  pause as "--pause SECONDS"
+  pause as "--pause SECONDS",
+  dates as "--dates"
 }
 
 fn read_sheet(folder: Path, name: Str) -> Text {
@@ -69,7 +71,11 @@ fn report(exit_code: u8, messages: [Text]) -> u8 {
 fn main() -> u8 {
   options = cli.read<Options>("feast-programs") catch e { return cli.report(e) }
   pace = Pace { words_per_minute: options.pace, pause: options.pause }
-  community = loading.read_community(read_sheets(options.community.path()), pace) catch e {
+  community = loading.read_community(
+    read_sheets(options.community.path()),
+    pace,
+    options.dates,
+  ) catch e {
     return match e {
       Mistakes(found) => report(1, found.messages)
       io.Error(reason) => report(2, ["{reason}"])

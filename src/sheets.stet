@@ -10,6 +10,12 @@ pub data BadRow { message: Text }
 // Any sheet may have a column of notes as well, which isn't read.
 pub data Layout { file: Text, required: List<Text>, optional: List<Text> }
 
+// Whether the month or the day is first in a date that a spreadsheet saved.
+pub table DateOrder | example: Str {
+  mdy               | "3/21/2027"
+  dmy               | "21/3/2027"
+}
+
 pub type Row { cells: read csv.Reader }
 
 // Calls `handle` for each row that isn't blank, and then fails if any of them had a mistake.
@@ -114,8 +120,37 @@ pub fn Row.required_list(self, column: Str) -> List<Text> {
   items
 }
 
-pub fn Row.date(self, column: Str) -> time.Date {
-  time.Date.read(@required(column)) else fail @unexpected(column, "a date such as 2027-03-21")
+// The order is never guessed, even where only one would give a date that exists.
+pub fn Row.date(self, column: Str, order: DateOrder?) -> time.Date {
+  cell = @required(column)
+  if time.Date.read(cell) is some(date) { return date }
+  numbers = date_numbers(cell)
+  known = order else {
+    if numbers is none { fail @unexpected(column, "a date such as 2027-03-21") }
+    fail BadRow {
+      message: "to read \"{cell}\", add --dates mdy if the month is first, or --dates dmy if the day is",
+    }
+  }
+
+  if numbers is some((first, second, year)) {
+    (month, day) = match known {
+      :mdy => (first, second)
+      :dmy => (second, first)
+    }
+
+    if time.Date.of(year, month, day) is some(date) { return date }
+  }
+
+  fail @unexpected(column, "a date such as 2027-03-21 or {known.example}")
+}
+
+// Returns the three numbers of a date such as 3/21/2027 or 21.03.27, with the year in full.
+fn date_numbers(cell: Str) -> (Int, Int, Int)? {
+  parts = if cell.has('/') { cell.split('/').list() } else { cell.split('.').list() }
+  [first, second, year] = parts else return none
+  if first.size > 2 or second.size > 2 or year.size is not 2 | 4 { return none }
+  century = if year.size == 2 { 2000 } else { 0 }
+  (try first.parse_digits(10), try second.parse_digits(10), century + try year.parse_digits(10))
 }
 
 pub fn Row.number(self, column: Str, highest: Int) -> Int {

@@ -4,7 +4,7 @@ fn read(text: Str) -> List<Text> {
   var rows = List<Text>()
   each_row(layout, text, row => {
     if row.optional("size") is not none { _ = row.number("size", 9) }
-    if row.optional("date") is not none { _ = row.date("date") }
+    if row.optional("date") is not none { _ = row.date("date", none) }
     rows.push("{row.exact("text")}|{row.list("tags").join("+")}")
   }) catch e {
     return e.messages
@@ -33,6 +33,66 @@ test "every bad row is reported, by the number that a spreadsheet shows" {
       `a.csv, row 7: column 4 has no heading`,
       `a.csv, row 8: "text" has the character U+000B, which can't be printed`,
     ]
+}
+
+// Returns the date as it was read, or else the mistake.
+fn read_date(cell: Str, order: DateOrder?) -> Text {
+  var found = ""
+  each_row(Layout { file: "a.csv", required: ["date"], optional: [] }, "date\n{cell}", row => {
+    found = "{row.date("date", order)}"
+  }) catch e {
+    return e.messages.join("\n")
+  }
+
+  found
+}
+
+test "a spreadsheet's date is read in the order that's given" {
+  (cell, month_first, day_first) = each(
+    ("3/4/2027", "2027-03-04", "2027-04-03"),
+    (" 03.04.27 ", "2027-03-04", "2027-04-03"),
+    ("1/12/00", "2000-01-12", "2000-12-01"),
+    ("12.1.99", "2099-12-01", "2099-01-12"),
+    ("1/2/1999", "1999-01-02", "1999-02-01"),
+    ("2027-03-04", "2027-03-04", "2027-03-04"),
+  )
+
+  expect read_date(cell, :mdy) == month_first and read_date(cell, :dmy) == day_first
+}
+
+test "a date that doesn't exist is refused, even if it would in the other order" {
+  expect read_date("2/29/28", :mdy) == "2028-02-29"
+  for cell in ["21/3/2027", "2/29/27", "4/31/2027", "0/1/2027", "1/0/2027"] {
+    expect read_date(cell, :mdy)
+      == "a.csv, row 2: \"date\" should be a date such as 2027-03-21 or 3/21/2027, and not \"{cell}\""
+  }
+
+  expect read_date("3/21/2027", :dmy)
+    == `a.csv, row 2: "date" should be a date such as 2027-03-21 or 21/3/2027, and not "3/21/2027"`
+}
+
+test "a date in any other form is refused" {
+  cell = each(
+    "3/4",
+    "3/4/",
+    "/4/27",
+    "3/4/7",
+    "3/4/027",
+    "3/4/20270",
+    "003/4/27",
+    "3/004/27",
+    "3/4.27",
+    "3.4.27.",
+    "3-4-2027",
+    "2027/3/4",
+    "+3/4/27",
+    "3/4/-7",
+    "3/ 4/27",
+    "3/4/27 0:00",
+    "٣/٤/27",
+  )
+  expect read_date(cell, each(none, DateOrder.mdy, DateOrder.dmy))
+    .contains("should be a date such as")
 }
 
 test "whatever can't be seen is blank: in a cell, a list, a spare column or a whole row" {
