@@ -53,7 +53,7 @@ The proofs start from the community as it was read from the sheets, and end at t
 
 **The year**
 - Each Feast on whose date nothing has been heard gets exactly one program, in order of date, and no other Feast does. That program is planned for the picks, readers, languages, themes and minutes that the Feast has.
-- Each pick of any other Feast is in heard.csv on that date, or is named in one of the year's warnings. Showing the warnings is only tested.
+- Each pick of any other Feast is in heard.csv on that date, or gets one of the year's warnings. That the warning names the pick and the date, and is shown, is only tested.
 
 **Each program**
 - The host's picks are all there, first and in order, in any language that the host named. A pick with a named reader never goes to anyone else.
