@@ -69,6 +69,8 @@ pub fn plan_year(community: Community) -> List<Program> {
     invariant every i in 0..year.size { is_full(community, year[..i], year[i]) }
 
     program = plan_feast(feast, rotation.rank(community.passages, feast), rotation, edit casting)
+
+    // The rotation has every hearing, so what `plan_feast` claims of it holds of the sheets too.
     prove every id: Text {
       rotation.is_well_rested(id, feast.date) != is_heard_near(community, year, id, feast.date)
     }
@@ -243,6 +245,7 @@ fn add_if_possible(
       and is_wanted(added.version)
   }
 
+  // This follows from those, and keeps the proof about the last fifth quick.
   claim every at in 0..old program.readings.size {
     identical(program.readings[..at], (old program.readings)[..at])
   }
