@@ -9,6 +9,9 @@ pub type Minutes = Int where 1 <= it <= minutes_in_a_day
 pub data Pick { passage: Frozen<Passage>, language: Text? = none, reader: Text? = none }
   where if language is some(named) { passage.versions.any(version => version.language == named) }
 
+// A row of an earlier schedule. Its passage, language or reader may since have gone.
+pub data KeptRow { id: Text, language: Text, reader: Text? }
+
 pub data Feast {
   date: time.Date,
   name: Text,
@@ -18,10 +21,14 @@ pub data Feast {
   languages: List<Text>,
   readers: List<Frozen<Reader>>,
   picks: List<Pick>,
+  kept: List<KeptRow> = [],
 }
   where every i in 0..picks.size {
     every j in 0..i { picks[j].passage.id != picks[i].passage.id }
-  }
+  },
+    every i in 0..kept.size {
+      every j in 0..i { kept[j].id != kept[i].id }
+    }
 
 // A Feast with no theme is open to every passage.
 pub fn Feast.is_on_theme(self, passage: Passage) -> Bool {

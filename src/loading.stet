@@ -1,7 +1,7 @@
 // Turns the community's sheets into the values that the planner works with.
 import csv
 import time
-import ./feasts { Feast, Pick }
+import ./feasts { Feast, KeptRow, Pick }
 import ./passages { Pace, Passage, Seconds, Version, minutes_in_a_day }
 import ./planner { Community, Hearing }
 import ./readers { Length, Reader }
@@ -9,7 +9,17 @@ import ./sheets { BadRow, DateOrder, Layout, Row }
 import ./spelling { name_key, wording_key }
 
 // The text of each CSV file.
-pub data Sheets { passages: Text, readers: Text, feasts: Text, picks: Text, heard: Text }
+pub data Sheets {
+  passages: Text,
+  readers: Text,
+  feasts: Text,
+  picks: Text,
+  heard: Text,
+  kept: KeptSheet? = none,
+}
+
+// An earlier schedule, and the name of its file.
+pub data KeptSheet { file: Text, text: Text }
 
 // Stops after the first sheet that has mistakes, since the later ones refer to its rows.
 pub fn read_community(texts: Sheets, pace: Pace, date_order: DateOrder? = none) -> Community {
@@ -19,11 +29,13 @@ pub fn read_community(texts: Sheets, pace: Pace, date_order: DateOrder? = none) 
   loader.read_readers(texts.readers)
   loader.read_feasts(texts.feasts)
   loader.read_picks(texts.picks)
+  heard = loader.read_heard(texts.heard)
+  if texts.kept is some(sheet) { loader.read_kept(sheet) }
   Community {
     passages: loader.passages.values(),
     passage_themes,
     feasts: loader.feasts.values(),
-    heard: loader.read_heard(texts.heard),
+    heard,
   }
 }
 
@@ -160,11 +172,15 @@ fn schedule_layout(file: Str) -> Layout {
   Layout { file, required: ["date", "passage"], optional: ["language", "reader"] }
 }
 
+fn no_feast_on(date: time.Date) -> BadRow {
+  BadRow { message: "feasts.csv has no Feast on {date}" }
+}
+
 fn Loader.read_picks(edit self, text: Str) {
   var picks_by_date = Map<time.Date, List<Pick>>()
   sheets.each_row(schedule_layout("picks.csv"), text, row => {
     date = row.date("date", @date_order)
-    feast = @feasts.get(date) else fail BadRow { message: "feasts.csv has no Feast on {date}" }
+    feast = @feasts.get(date) else fail no_feast_on(date)
     pick = @read_pick(row, feast)
     edit picks = picks_by_date.get_or_insert(date, [])
     if picks.any(earlier => earlier.passage.id == pick.passage.id) {
@@ -222,4 +238,39 @@ fn Loader.read_heard(self, text: Str) -> List<Hearing> {
   })
 
   heard
+}
+
+// A name that's gone from the other sheets is kept, so that the plan can say what was there.
+fn Loader.read_kept(edit self, sheet: KeptSheet) {
+  layout = Layout {
+    file: sheet.file,
+    required: ["date", "passage", "language"],
+    optional: ["reader"],
+  }
+
+  var rows_by_date = Map<time.Date, List<KeptRow>>(), gone_ids = Names {}, gone_readers = Names {}
+  sheets.each_row(layout, sheet.text, row => {
+    date = row.date("date", @date_order)
+    if not @feasts.has(date) { fail no_feast_on(date) }
+    typed = csv.unescape_formula(row.required("passage"))
+    id = @passages.get(name_key(typed))?.id else gone_ids.add(typed)
+    language = @languages.add(csv.unescape_formula(row.required("language")))
+    var kept = KeptRow { id, language, reader: none }
+    if row.optional("reader") is some(cell) {
+      name = csv.unescape_formula(cell)
+      kept.reader = @readers.get(name_key(name))?.name else gone_readers.add(name)
+    }
+
+    edit rows = rows_by_date.get_or_insert(date, [])
+    if rows.any(earlier => earlier.id == id) {
+      fail BadRow { message: "\"{id}\" already has a row for {date}" }
+    }
+
+    rows.push(kept)
+  })
+
+  for date, rows in rows_by_date {
+    // allow(slow-guard): it runs once for each Feast.
+    @feasts[date].kept = rows
+  }
 }

@@ -296,7 +296,50 @@ test "a pick that makes no sense is refused, and never dropped" {
   ]
 }
 
-type SheetName = passages | readers | feasts | picks | heard
+fn keeping(rows: Str) -> Sheets {
+  text = "date,passage,language,reader\n{rows}"
+  Sheets { ..all_sheets(), kept: KeptSheet { file: "old.csv", text } }
+}
+
+test "kept rows take each name's first spelling, and one that's gone is no mistake" {
+  texts = keeping("""
+    2027-03-21,LAMP,español,ANA
+    2027-04-09,'=Gone,'=Latin,'=Zed
+    2027-03-21,=gone,=LATIN,=zed
+    2027-03-21,well,English,
+    """)
+  gone = KeptRow { id: "=Gone", language: "=Latin", reader: "=Zed" }
+  [first, second] = read_community(texts, Pace {}).feasts else panic("there are two Feasts")
+  expect second.kept == [gone]
+  expect first.kept == [
+    KeptRow { id: "Lamp", language: "Español", reader: "Ana" },
+    gone,
+    KeptRow { id: "well", language: "English", reader: none },
+  ]
+}
+
+test "a kept row needs a Feast, a language, and a passage of its own on that date" {
+  expect mistakes(keeping("""
+    2027-03-22,well,English,Ana
+    ,well,English,Ana
+    2027-03-21,,English,Ana
+    2027-03-21,well,,Ana
+    2027-03-21,lamp,English,Ana
+    2027-03-21,LAMP,Español,
+    2027-03-21,gone,English,Ana
+    2027-03-21,Gone,English,Ana
+    """))
+    == [
+      "old.csv, row 2: feasts.csv has no Feast on 2027-03-22",
+      `old.csv, row 3: "date" is blank`,
+      `old.csv, row 4: "passage" is blank`,
+      `old.csv, row 5: "language" is blank`,
+      `old.csv, row 7: "Lamp" already has a row for 2027-03-21`,
+      `old.csv, row 9: "gone" already has a row for 2027-03-21`,
+    ]
+}
+
+type SheetName = passages | readers | feasts | picks | heard | kept
 
 fn damage(edit text: Text, position: Size, byte: u8?) {
   var bytes = copy text.bytes
@@ -313,6 +356,10 @@ test "a damaged sheet is either planned or explained" (name: SheetName, position
     :feasts => damage(edit texts.feasts, position, byte)
     :picks => damage(edit texts.picks, position, byte)
     :heard => damage(edit texts.heard, position, byte)
+    :kept => {
+      texts = keeping("2027-03-21,lamp,Español,Ana\n2027-04-09,well,English,\n2027-04-09,a,b,c")
+      if edit texts.kept is some(sheet) { damage(edit sheet.text, position, byte) }
+    }
   }
 
   community = read_community(texts, Pace {}) catch e {

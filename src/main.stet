@@ -1,9 +1,9 @@
-// feast-programs COMMUNITY [--out FOLDER]
+// feast-programs COMMUNITY [--keep FILE] [--out FOLDER]
 import cli
 import file_trees
 import io
 import system
-import ./loading { Sheets }
+import ./loading { KeptSheet, Sheets }
 import ./output { NotOurs }
 import ./passages { Pace, Seconds, WordsPerMinute }
 import ./planner
@@ -32,6 +32,7 @@ claim never uses files except [
 // passages.csv, readers.csv, feasts.csv, picks.csv and heard.csv.
 data Options {
   community: cli.File,
+  keep: cli.File?,  // keep the programs in this earlier schedule.csv, and show what has to change
   out: cli.File?,  // write the programs, cards and translations to this folder
   pace: WordsPerMinute = passages.usual_words_per_minute,  // words read aloud in a minute
   pause: Seconds = passages.usual_pause,  // seconds after each reading
@@ -40,26 +41,33 @@ data Options {
 
 Options is cli.Cli {
   community as "COMMUNITY",
+  keep as "--keep FILE",
   out as "-o --out FOLDER",
   pace as "--pace WORDS",
   pause as "--pause SECONDS",
   dates as "--dates"
 }
 
-fn read_sheet(folder: Path, name: Str) -> Text {
-  io.read_text("{folder}/{name}") catch io.Error { reason: :not_utf8, .. } {
+fn read_sheet(folder: Path, name: Str) -> Text { read_csv("{folder}/{name}", name) }
+
+fn read_csv(path: Path, name: Str) -> Text {
+  io.read_text(path) catch io.Error { reason: :not_utf8, .. } {
     fail Mistakes { messages: ["{name} isn't UTF-8. In a spreadsheet, save it as \"CSV UTF-8\""] }
   }
 }
 
 // Every file has to be there, or a misnamed one would silently lose the hosts' picks.
-fn read_sheets(folder: Path) -> Sheets {
+fn read_sheets(folder: Path, keep: cli.File?) -> Sheets {
   Sheets {
     passages: read_sheet(folder, "passages.csv"),
     readers: read_sheet(folder, "readers.csv"),
     feasts: read_sheet(folder, "feasts.csv"),
     picks: read_sheet(folder, "picks.csv"),
     heard: read_sheet(folder, "heard.csv"),
+    kept: keep.map(file => KeptSheet {
+      file: file.text(),
+      text: read_csv(file.path(), file.text()),
+    }),
   }
 }
 
@@ -72,7 +80,7 @@ fn main() -> u8 {
   options = cli.read<Options>("feast-programs") catch e { return cli.report(e) }
   pace = Pace { words_per_minute: options.pace, pause: options.pause }
   community = loading.read_community(
-    read_sheets(options.community.path()),
+    read_sheets(options.community.path(), options.keep),
     pace,
     options.dates,
   ) catch e {

@@ -654,3 +654,50 @@ test "whatever fails, the folder has the old plan or the new one" with scenarios
 test "two runs at once act as if one ran after the other" with scenarios {
   with_community(() => check_concurrent("c --out o", "c --out o --pace 1", busy: ["busy"]))
 }
+
+// Writes a sheet from its headings and its rows.
+fn write_sheet(path: Str, headings: Str, rows: [Text]) {
+  write_file(path, "{headings}\n{rows.join("\n")}\n")
+}
+
+fn write_kept(rows: [Text]) {
+  write_sheet("kept.csv", "date,passage,language,reader", rows)
+}
+
+test "a mistake in the file to keep ends with 1, and nothing is written" with scenarios {
+  with_community(() => {
+    write_kept(["2027-03-22,lamp,English,Ana"])
+    expect run_command("c --keep kept.csv --out o") == CommandResult {
+      exit_code: 1,
+      stderr: "feast-programs: kept.csv, row 2: feasts.csv has no Feast on 2027-03-22\n",
+    }
+
+    // The second of these Feasts has been held.
+    for date in ["2027-03-21", "2027-03-02"] {
+      write_kept(["{date},lamp,English,Ana", "{date},lamp,Español,Ana"])
+      expect run_command("c --keep kept.csv --out o") == CommandResult {
+        exit_code: 1,
+        stderr: "feast-programs: kept.csv, row 3: \"lamp\" already has a row for {date}\n",
+      }
+    }
+
+    write_file("kept.csv", [0xe1])
+    expect run_command("c --keep kept.csv --out o") == CommandResult {
+      exit_code: 1,
+      stderr: "feast-programs: kept.csv isn't UTF-8. In a spreadsheet, save it as \"CSV UTF-8\"\n",
+    }
+
+    expect read_file("o/plan.txt") is none
+  })
+}
+
+test "a file to keep that can't be read ends with 2" with scenarios {
+  with_community(() => {
+    expect run_command("c --keep kept.csv") == CommandResult {
+      exit_code: 2,
+      stderr: "feast-programs: \"kept.csv\": no such file or folder\n",
+    }
+
+    expect run_command("c --keep c").exit_code == 2
+  })
+}
