@@ -91,7 +91,7 @@ fn main() -> u8 {
   }
 
   year = planner.plan_year(community)
-  plan = summary.year_text(community, year)
+  plan = summary.year_text(community, year, is_keeping: options.keep is not none)
   if options.out is some(out) {
     output.replace_folder(out.path(), output.files_for(year, plan)) catch e {
       return match e {

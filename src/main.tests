@@ -701,3 +701,12 @@ test "a file to keep that can't be read ends with 2" with scenarios {
     expect run_command("c --keep c").exit_code == 2
   })
 }
+
+test "with --keep, the plan ends with what has changed, even if the file has no rows"
+    with scenarios {
+  with_community(() => {
+    write_kept([])
+    expect run_command("c --keep kept.csv")
+      == CommandResult { stdout: "{run_command("c").stdout}Changed: none.\n" }
+  })
+}

@@ -1,6 +1,6 @@
 // A Feast's program, and the rules that it keeps. Only this module can make or change one, so they
 // hold whatever the planner prefers.
-import ./feasts { Feast, Pick }
+import ./feasts { Feast, KeptRow, Pick }
 import ./passages { Passage, Version }
 import ./readers { Reader, is_willing }
 import ./words { count_words }
@@ -25,6 +25,10 @@ pub fn Reading.new(passage: Frozen<Passage>, version: Version, reader: Frozen<Re
   proved require if reader is some(person) { person.accepts(version) }
 
   Reading { passage, version, reader }
+}
+
+pub fn Reading.as_row(self) -> KeptRow {
+  KeptRow { id: @passage.id, language: @version.language, reader: @reader?.name }
 }
 
 // This is the host's passage, in the language and by the reader that they asked for. It only goes

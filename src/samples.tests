@@ -1,6 +1,6 @@
 // Small builders for the tests. They read a word a second, with no pause.
 import time
-import ./feasts { Feast, Pick }
+import ./feasts { Feast, KeptRow, Pick }
 import ./passages { Pace, Passage, Version }
 import ./readers { Length, Reader }
 
@@ -24,6 +24,10 @@ pub fn reader(name: Str, languages: [Str], length: Length = :any_length) -> Froz
   var accepted = Map<Text, Length>()
   for language in languages { accepted[language] = length }
   Frozen.of(Reader { name, accepted })
+}
+
+pub fn row(id: Str, language: Str, take name: Text?) -> KeptRow {
+  KeptRow { id, language, reader: name }
 }
 
 // A Feast of one minute in English, where Ana reads anything.
