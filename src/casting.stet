@@ -26,17 +26,17 @@ pub fn Casting.start_feast(edit self, feast: Feast) -> List<Reading> {
   @turns_today.clear()
   @languages_today.clear()
 
-  // Whoever the host named has a turn coming, if they're willing, so the picks before theirs should
-  // go to others.
+  // Whoever the host named or a row keeps has a turn coming, if they're willing, so the picks
+  // before theirs should go to others.
   for pick in feast.picks {
-    name = pick.reader else continue
-    if @cast_pick(pick, feast).reader is not none { @count_turn(name) }
+    if not is_booked(pick, feast) { continue }
+    if @cast_pick(pick, feast).reader is some(reader) { @count_turn(reader.name) }
   }
 
   var readings = List<Reading>()
   for pick in feast.picks {
     reading = @cast_pick(pick, feast)
-    if pick.reader is none { @record(reading) } else { @count_language(reading) }
+    if is_booked(pick, feast) { @count_language(reading) } else { @record(reading) }
     readings.push(reading)
   }
 
@@ -114,17 +114,56 @@ fn Casting.cost(self, reader: Reader, version: Version) -> (Int, Int, Int) {
 fn Casting.cast_pick(self, pick: Pick, feast: Feast) -> Reading {
   claim honors(result, pick, feast)
 
+  if pick_as_it_was(pick, feast) is some(reading) { return reading }
   passage = pick.passage
-  readers = feast.readers.filter(reader => pick.reader is none or pick.reader == reader.name)
-  allowed =
-    passage.versions.filter(version => pick.language is none or pick.language == version.language)
-  understood = allowed.filter(version => feast.languages.has(version.language))
-  if @cast(passage, readers, version => understood.has(version)) is some(reading) { return reading }
-
-  // The host has gone outside the Feast's languages, by their choice of passage or of reader.
-  if understood.is_empty() or pick.reader is not none {
-    if @cast(passage, readers, version => allowed.has(version)) is some(reading) { return reading }
+  readers = readers_for(pick, feast)
+  open = versions_for(pick, feast)
+  if feast.row_for(passage.id) is some(row) {
+    same = open.filter(version => version.language == row.language)
+    if @cast(passage, readers, version => same.has(version)) is some(reading) { return reading }
   }
 
-  Reading(passage, understood.first() else allowed[0], none)
+  if @cast(passage, readers, version => open.has(version)) is some(reading) { return reading }
+  understood = open.first_where(version => feast.languages.has(version.language))
+  Reading(passage, understood else open[0], none)
+}
+
+// Returns the reading in the pick's row, if it has a row and the rules for the pick still allow it.
+fn pick_as_it_was(pick: Pick, feast: Feast) -> Reading? {
+  row = try feast.row_for(pick.passage.id)
+  readers = readers_for(pick, feast)
+  open = versions_for(pick, feast)
+  version = try open.first_where(version => version.language == row.language)
+  if row.reader is none and not has_a_reader(open, readers) {
+    return Reading(pick.passage, version, none)
+  }
+
+  reader = try readers.first_where(reader => row.reader == reader.name and reader.accepts(version))
+  Reading(pick.passage, version, reader)
+}
+
+fn readers_for(pick: Pick, feast: Feast) -> List<Frozen<Reader>> {
+  feast.readers.filter(reader => pick.reader is none or pick.reader == reader.name)
+}
+
+// Returns the versions in which the pick may be read.
+fn versions_for(pick: Pick, feast: Feast) -> List<Version> {
+  allowed = pick.passage.versions.filter(
+    version => pick.language is none or pick.language == version.language
+  )
+  understood = allowed.filter(version => feast.languages.has(version.language))
+
+  // The host has gone outside the Feast's languages, by their choice of passage or of reader.
+  is_outside = understood.is_empty()
+    or (pick.reader is not none and not has_a_reader(understood, readers_for(pick, feast)))
+  if is_outside { allowed } else { understood }
+}
+
+fn has_a_reader(versions: [Version], readers: [Frozen<Reader>]) -> Bool {
+  versions.any(version => readers.any(reader => reader.accepts(version)))
+}
+
+// The pick's reader is known before anyone else is chosen.
+fn is_booked(pick: Pick, feast: Feast) -> Bool {
+  pick.reader is not none or pick_as_it_was(pick, feast) is not none
 }

@@ -1,4 +1,5 @@
-import ./samples { feast, passage, reader }
+import ./feasts { KeptRow }
+import ./samples { feast, passage, reader, row }
 
 // Returns the language and the reader of each pick.
 fn Casting.cast_all(edit self, gathering: Feast) -> Text {
@@ -76,4 +77,57 @@ test "a host can go outside the Feast's languages" {
   picks.push(Pick { passage: passage("c", [("fa", 5), ("es", 5)]) })
   readers = [reader("Ana", ["en", "es"]), reader("Ben", ["es"])]
   expect cast_alone(Feast { ..feast(picks), readers }) == "es:Ana es:Ben es:Ana"
+}
+
+// Both languages are the Feast's. Ana reads either, and Ben and Cy one each.
+fn bilingual(take picks: List<Pick>, take kept: List<KeptRow>) -> Feast {
+  readers = [reader("Ana", ["en", "es"]), reader("Ben", ["en"]), reader("Cy", ["es"])]
+  Feast { ..feast(picks), languages: ["en", "es"], readers, kept }
+}
+
+test "a pick keeps its row's language and reader, or else the language, or else neither" {
+  (language, name, expected) = each(
+    ("es", "Cy", "es:Cy"),
+    ("es", "Ben", "es:Ana"),
+    ("es", "Gone", "es:Ana"),
+    ("fa", "Cy", "en:Ana"),
+  )
+  expect cast_alone(bilingual(open_picks(["a"]), [row("a", language, name)])) == expected
+}
+
+test "the host's own choice of reader or language goes before the row's" {
+  kept: List<KeptRow> = [row("a", "es", "Cy")]
+  pick = open_picks(["a"])[0]
+  expect cast_alone(bilingual([Pick { ..pick, reader: "Ana" }], kept)) == "es:Ana"
+  expect cast_alone(bilingual([Pick { ..pick, reader: "Ben" }], kept)) == "en:Ben"
+  expect cast_alone(bilingual([Pick { ..pick, language: "en" }], kept)) == "en:Ana"
+}
+
+test "a row doesn't take a pick outside the Feast's languages, but the host still can" {
+  kept: List<KeptRow> = [row("a", "es", "Ana")]
+  pick = open_picks(["a"])[0]
+  expect cast_alone(Feast { ..feast([pick]), kept }) == "en:Ana"
+  expect cast_alone(Feast { ..feast([Pick { ..pick, reader: "Ana" }]), kept }) == "en:Ana"
+  expect cast_alone(Feast { ..feast([Pick { ..pick, language: "es" }]), kept }) == "es:Ana"
+}
+
+test "a pick that had no reader stays so only while nobody may read it" {
+  gathering = bilingual(open_picks(["a"]), [row("a", "es", none)])
+  expect cast_alone(gathering) == "es:Ana"
+  expect cast_alone(Feast { ..gathering, readers: [reader("Ben", ["en"])] }) == "en:Ben"
+  expect cast_alone(Feast { ..gathering, readers: [] }) == "es:-"
+}
+
+test "a reader who keeps a pick isn't given the other picks first" {
+  kept: List<KeptRow> = [row("b", "en", "Ana")]
+  expect cast_alone(Feast { ..feast(open_picks(["a", "b"])), readers: three_readers(), kept })
+    == "en:Ben en:Ana"
+}
+
+test "a named pick and its row are one turn, and a row that the host overrules is none" {
+  var picks = open_picks(["a", "b", "c", "d"])
+  picks[0].reader = "Ana"
+  kept: List<KeptRow> = [row("a", "en", each("Ana", "Ben"))]
+  expect cast_alone(Feast { ..feast(picks), readers: three_readers(), kept })
+    == "en:Ana en:Ben en:Cy en:Ana"
 }

@@ -41,6 +41,8 @@ pub fn Feast.suits(self, passage: Passage) -> Bool {
   @is_on_theme(passage) or passage.themes.is_empty()
 }
 
+pub fn Feast.row_for(self, id: Str) -> read KeptRow? { @kept.first_where(row => row.id == id) }
+
 // Returns the Feast's languages that the passage hasn't been translated into.
 pub fn Feast.missing_languages(self, passage: Passage) -> List<Text> {
   @languages.filter(language => passage.version_in(language) is none)
