@@ -1,7 +1,7 @@
 // Chooses who reads a passage, and in which language, so that the turns are shared out.
 import ./feasts { Feast, Pick }
 import ./passages { Passage, Version }
-import ./programs { Reading, honors }
+import ./programs { Program, Reading, honors }
 import ./readers { Reader, is_willing }
 
 // Counts readings, by the name of the reader or the language.
@@ -18,8 +18,9 @@ pub fn Casting.new(turns_taken: [Text] = []) -> Casting {
   casting
 }
 
-// Starts a Feast, and returns a reading for each of its host's picks.
-pub fn Casting.start_feast(edit self, feast: Feast) -> List<Reading> {
+// Starts a Feast, and returns a reading for each of its host's picks. `booked` has later readings
+// whose turns count from the start.
+pub fn Casting.start_feast(edit self, feast: Feast, booked: [Reading] = []) -> List<Reading> {
   claim result.size == feast.picks.size
   claim every i in 0..result.size { honors(result[i], feast.picks[i], feast) }
 
@@ -28,9 +29,9 @@ pub fn Casting.start_feast(edit self, feast: Feast) -> List<Reading> {
 
   // Whoever the host named or a row keeps has a turn coming, if they're willing, so the picks
   // before theirs should go to others.
+  for reading in booked { @count_turn_of(reading) }
   for pick in feast.picks {
-    if not is_booked(pick, feast) { continue }
-    if @cast_pick(pick, feast).reader is some(reader) { @count_turn(reader.name) }
+    if is_booked(pick, feast) { @count_turn_of(@cast_pick(pick, feast)) }
   }
 
   var readings = List<Reading>()
@@ -44,17 +45,35 @@ pub fn Casting.start_feast(edit self, feast: Feast) -> List<Reading> {
 }
 
 pub fn Casting.record(edit self, reading: Reading) {
-  if reading.reader is some(reader) { @count_turn(reader.name) }
+  @count_turn_of(reading)
   @count_language(reading)
 }
 
-fn Casting.count_turn(edit self, name: Str) {
-  @turns_today.increment(name)
-  @turns_this_year.increment(name)
+fn Casting.count_turn_of(edit self, reading: Reading) {
+  reader = reading.reader else return
+  @turns_today.increment(reader.name)
+  @turns_this_year.increment(reader.name)
 }
 
-fn Casting.count_language(edit self, reading: Reading) {
+// Records a reading whose turn was counted at the start of the Feast.
+pub fn Casting.count_language(edit self, reading: Reading) {
   @languages_today.increment(reading.version.language)
+}
+
+// Returns the fairest reading that the program can add, of a version that `is_wanted` accepts.
+pub fn Casting.cast_to_add(
+  self,
+  program: Program,
+  passage: Frozen<Passage>,
+  is_wanted: fn(Version) -> Bool,
+) -> Reading? {
+  reading = try @cast(passage, program.feast.readers, version => {
+    is_wanted(version)
+      and version.seconds <= program.seconds_left()
+      and program.feast.languages.has(version.language)
+  })
+
+  if program.can_add(reading) { reading } else { none }
 }
 
 // Returns the fairest reading of a version that `allows` accepts, or none if nobody may read one.

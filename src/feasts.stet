@@ -41,6 +41,8 @@ pub fn Feast.suits(self, passage: Passage) -> Bool {
   @is_on_theme(passage) or passage.themes.is_empty()
 }
 
+pub fn Feast.has_pick(self, id: Str) -> Bool { @picks.any(pick => pick.passage.id == id) }
+
 pub fn Feast.row_for(self, id: Str) -> read KeptRow? { @kept.first_where(row => row.id == id) }
 
 // Returns the Feast's languages that the passage hasn't been translated into.

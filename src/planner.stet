@@ -5,6 +5,7 @@ import time
 import ./casting { Casting }
 import ./covering
 import ./feasts { Feast }
+import ./keeping
 import ./passages { Passage, Version }
 import ./programs { Program, Reading, is_suitable }
 import ./readers { is_willing }
@@ -68,9 +69,11 @@ pub fn plan_year(community: Community) -> List<Program> {
     invariant every i in 0..year.size { repeats_no_filler(community, year[..i], year[i]) }
     invariant every i in 0..year.size { is_full(community, year[..i], year[i]) }
 
-    program = plan_feast(feast, rotation.rank(community.passages, feast), rotation, edit casting)
+    var program = keeping.start_program(feast, community.passages, edit casting)
+    add_new_readings(edit program, rotation.rank(community.passages, feast), rotation, edit casting)
 
-    // The rotation has every hearing, so what `plan_feast` claims of it holds of the sheets too.
+    // The rotation has every hearing, so what `add_new_readings` claims of it holds of the sheets
+    // too.
     prove every id: Text {
       rotation.is_well_rested(id, feast.date) != is_heard_near(community, year, id, feast.date)
     }
@@ -121,27 +124,28 @@ spec fn adds_only_from(program: Program, passages: [Frozen<Passage>]) -> Bool {
   }
 }
 
-fn plan_feast(
-  feast: Feast,
+fn add_new_readings(
+  edit program: Program,
   ranked: [Frozen<Passage>],
   rotation: Rotation,
   edit casting: Casting,
-) -> Program {
-  claim identical(result.feast, feast) and adds_only_from(result, ranked)
-  claim has_rested_filler(result, rotation) and is_filled_from(result, ranked, rotation)
+) {
+  claim identical(program.feast, old program.feast)
+  claim if adds_only_from(old program, ranked) { adds_only_from(program, ranked) }
+  claim if has_no_filler(old program) { has_rested_filler(program, rotation) }
+  claim is_filled_from(program, ranked, rotation)
 
-  var program = Program(feast, casting.start_feast(feast))
+  feast = program.feast
   cover_themes_and_languages(edit program, ranked, edit casting)
   for at, passage in ranked {
-    invariant identical(program.feast, feast) and adds_only_from(program, ranked)
-    invariant has_rested_filler(program, rotation)
+    invariant identical(program.feast, feast)
+    invariant if adds_only_from(old program, ranked) { adds_only_from(program, ranked) }
+    invariant if has_no_filler(old program) { has_rested_filler(program, rotation) }
     invariant is_filled_from(program, ranked[..at], rotation)
 
     if program.is_nearly_full() and not rotation.is_well_rested(passage.id, feast.date) { continue }
     _ = add_if_possible(edit program, passage, edit casting, _ => true)
   }
-
-  program
 }
 
 // Gives each of the Feast's themes and languages one reading. The search prefers short passages to
@@ -250,14 +254,7 @@ fn add_if_possible(
     identical(program.readings[..at], (old program.readings)[..at])
   }
 
-  reading = casting.cast(passage, program.feast.readers, version => {
-    is_wanted(version)
-      and version.seconds <= program.seconds_left()
-      and program.feast.languages.has(version.language)
-  }) else return false
-
-  if not program.can_add(reading) { return false }
-
+  reading = casting.cast_to_add(program, passage, is_wanted) else return false
   casting.record(reading)
   program.add(reading)
   true

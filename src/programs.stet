@@ -151,3 +151,12 @@ pub fn Program.add(edit self, take reading: Reading) {
   @seconds += reading.version.seconds
   @readings.push(reading)
 }
+
+// Adds a reading anywhere after the picks.
+pub fn Program.insert(edit self, at: Size, take reading: Reading) {
+  require @feast.picks.size <= at <= @readings.size
+  proved require @can_add(reading)
+
+  @seconds += reading.version.seconds
+  @readings.insert(at, reading)
+}
