@@ -6,7 +6,13 @@ part of planner
 spec fn repeats_no_filler(community: Community, earlier: [Program], program: Program) -> Bool {
   every at in program.feast.picks.size..program.readings.size {
     not only_fills_last_fifth(program.feast, program.readings[..at], program.readings[at])
-      or not is_heard_near(community, earlier, program.readings[at].passage.id, program.feast.date)
+      or (program.feast.kept.size == 0
+        and not is_heard_near(
+          community,
+          earlier,
+          program.readings[at].passage.id,
+          program.feast.date,
+        ))
   }
 }
 
@@ -14,7 +20,8 @@ spec fn is_full(community: Community, earlier: [Program], program: Program) -> B
   every passage in community.passages {
     not has_room_for(program, passage)
       or (leave_a_fifth_or_less(program.readings, program.feast)
-        and is_heard_near(community, earlier, passage.id, program.feast.date))
+        and (program.feast.kept.size > 0
+          or is_heard_near(community, earlier, passage.id, program.feast.date)))
   }
 }
 
@@ -31,10 +38,11 @@ spec fn has_room_for(program: Program, passage: Passage) -> Bool {
     }
 }
 
-// The reading is added with a fifth of the time or less left, and it isn't the first in its
-// language or on any of the Feast's themes.
+// The reading is new, it's added with a fifth of the time or less left, and it isn't the first in
+// its language or on any of the Feast's themes.
 spec fn only_fills_last_fifth(feast: Feast, before: [Reading], added: Reading) -> Bool {
-  leave_a_fifth_or_less(before, feast)
+  not has_row(feast, added.passage.id)
+    and leave_a_fifth_or_less(before, feast)
     and (any reading in before { reading.version.language == added.version.language })
     and every theme in feast.themes {
       not added.passage.themes.has(theme)
@@ -54,7 +62,7 @@ spec fn is_heard_near(community: Community, earlier: [Program], id: Str, date: t
 
 spec fn is_heard_on(community: Community, earlier: [Program], id: Str, date: time.Date) -> Bool {
   is_in_history(community.heard, id, date)
-    or is_picked(community, community.feasts, id, date)
+    or is_expected(community, community.feasts, id, date)
     or any program in earlier { is_added(program, id, date) }
 }
 
@@ -62,13 +70,17 @@ spec fn is_in_history(heard: [Hearing], id: Str, date: time.Date) -> Bool {
   any hearing in heard { hearing.id == id and hearing.date == date }
 }
 
-// A held Feast's picks only count if they're in the history.
-spec fn is_picked(community: Community, feasts: [Feast], id: Str, date: time.Date) -> Bool {
+// A held Feast's picks and rows only count if they're in the history.
+spec fn is_expected(community: Community, feasts: [Feast], id: Str, date: time.Date) -> Bool {
   any feast in feasts {
     feast.date == date
       and not community.was_held(feast)
-      and any pick in feast.picks { pick.passage.id == id }
+      and (has_row(feast, id) or any pick in feast.picks { pick.passage.id == id })
   }
+}
+
+spec fn has_row(feast: Feast, id: Str) -> Bool {
+  any row in feast.kept { row.id == id }
 }
 
 spec fn is_added(program: Program, id: Str, date: time.Date) -> Bool {

@@ -1,4 +1,5 @@
-// Plans a year: each Feast keeps its host's picks, and the time that's left is filled.
+// Plans a year: each Feast has its host's picks and any kept rows, and the time that's left is
+// filled.
 part filling, proofs/filling
 
 import time
@@ -52,7 +53,7 @@ pub fn plan_year(community: Community) -> List<Program> {
   claim every program in result { adds_only_from(program, community.passages) }
 
   // With a fifth of the time or less left, nothing that's heard within 180 days is added just to
-  // fill it.
+  // fill it, and a Feast with kept rows gets no new filler at all.
   claim every i in 0..result.size { repeats_no_filler(community, result[..i], result[i]) }
 
   // The time is filled, apart from that.
@@ -81,7 +82,7 @@ pub fn plan_year(community: Community) -> List<Program> {
     prove repeats_no_filler(community, year, program)
     prove is_full(community, year, program)
     rotation.record_all(
-      program.readings[feast.picks.size..].map(added => added.passage),
+      program.readings[feast.picks.size..].map(added => added.passage.id),
       feast.date,
     )
     year.push(program)
@@ -107,11 +108,12 @@ fn first_rotation(community: Community) -> Rotation {
     invariant every id: Text, date: time.Date {
       rotation.hearings(id).has(date)
         == (is_in_history(community.heard, id, date)
-          or is_picked(community, community.feasts[..at], id, date))
+          or is_expected(community, community.feasts[..at], id, date))
     }
 
     if not community.was_held(feast) {
-      rotation.record_all(feast.picks.map(pick => pick.passage), feast.date)
+      rotation.record_all(feast.picks.map(pick => pick.passage.id), feast.date)
+      rotation.record_all(feast.kept.map(row => row.id), feast.date)
     }
   }
 
@@ -143,9 +145,14 @@ fn add_new_readings(
     invariant if has_no_filler(old program) { has_rested_filler(program, rotation) }
     invariant is_filled_from(program, ranked[..at], rotation)
 
-    if program.is_nearly_full() and not rotation.is_well_rested(passage.id, feast.date) { continue }
+    if program.is_nearly_full() and not may_fill_last_fifth(feast, passage, rotation) { continue }
     _ = add_if_possible(edit program, passage, edit casting, _ => true)
   }
+}
+
+// A program that has been handed out isn't printed again just for that.
+fn may_fill_last_fifth(feast: Feast, passage: Passage, rotation: Rotation) -> Bool {
+  feast.kept.is_empty() and rotation.is_well_rested(passage.id, feast.date)
 }
 
 // Gives each of the Feast's themes and languages one reading. The search prefers short passages to

@@ -3,7 +3,7 @@ import ./feasts { Pick }
 import ./model { Entry, could_fill, length_of, readable_versions, would_read }
 import ./programs { Reading }
 import ./readers { Reader }
-import ./samples { day, feast, passage, reader }
+import ./samples { day, feast, passage, reader, row }
 
 // Returns each program as its passages and their languages.
 fn outline(
@@ -113,6 +113,34 @@ test "a reader of short texts isn't given a long one that has no spaces" {
 test "a community with nothing to read gets empty programs" {
   expect outline([], [on_day(0), on_day(19)]) == " / "
   expect outline(half_minutes(["a"]), [Feast { ..feast(), readers: [] }]) == ""
+}
+
+fn with_rows(gathering: Feast, ids: [Str]) -> Feast {
+  Feast { ..gathering, kept: ids.map(id => row(id, "en", "Ana")) }
+}
+
+test "an earlier Feast leaves a later one's rows alone, even one that will be dropped" {
+  later = with_rows(on_day(19), ["a", "b", "c"])
+  expect outline(half_minutes(["a", "b", "c", "d", "e"]), [on_day(0), later])
+    == "d:en e:en / a:en b:en"
+}
+
+test "a held Feast's rows aren't hearings" {
+  feasts = [with_rows(on_day(0), ["a"]), on_day(19)]
+  expect outline(half_minutes(["a", "b", "c", "d"]), feasts, [Hearing { date: day(0), id: "d" }])
+    == "a:en b:en"
+}
+
+test "a Feast with rows is only filled while more than a fifth of its time is left" {
+  (seconds, expected) = each((48, "a:en"), (47, "a:en b:en"))
+  library = [passage("a", [("en", seconds)]), passage("b", [("en", 1)]), passage("c", [("en", 1)])]
+  expect outline(library, [with_rows(feast(), ["a"])]) == expected
+}
+
+test "a Feast with rows still gets a reading for its theme in the last fifth" {
+  library = [passage("joyful", [("en", 5)], ["joy"]), passage("a", [("en", 50)])]
+  expect outline(library, [with_rows(Feast { ..feast(), themes: ["joy"] }, ["a"])])
+    == "a:en joyful:en"
 }
 
 // Generated communities draw on few names, so that themes, languages and picks overlap.

@@ -22,21 +22,19 @@ pub fn Rotation.record(edit self, id: Str, date: time.Date) {
   @dates_by_id.get_or_insert(id, []).push(date)
 }
 
-pub fn Rotation.record_all(edit self, passages: [Frozen<Passage>], date: time.Date) {
+pub fn Rotation.record_all(edit self, ids: [Text], date: time.Date) {
   claim every id: Text, heard: time.Date {
     @hearings(id).has(heard)
-      == ((old self).hearings(id).has(heard)
-        or (heard == date and any passage in passages { passage.id == id }))
+      == ((old self).hearings(id).has(heard) or (heard == date and ids.has(id)))
   }
 
-  for at, passage in passages {
+  for at, next in ids {
     invariant every id: Text, heard: time.Date {
       @hearings(id).has(heard)
-        == ((old self).hearings(id).has(heard)
-          or (heard == date and any done in passages[..at] { done.id == id }))
+        == ((old self).hearings(id).has(heard) or (heard == date and ids[..at].has(id)))
     }
 
-    @record(passage.id, date)
+    @record(next, date)
   }
 }
 

@@ -10,14 +10,14 @@ spec fn has_every_hearing(rotation: Rotation, community: Community, earlier: [Pr
 spec fn has_rested_filler(program: Program, rotation: Rotation) -> Bool {
   every at in program.feast.picks.size..program.readings.size {
     not only_fills_last_fifth(program.feast, program.readings[..at], program.readings[at])
-      or rotation.is_well_rested(program.readings[at].passage.id, program.feast.date)
+      or may_fill_last_fifth(program.feast, program.readings[at].passage, rotation)
   }
 }
 
 spec fn is_filled_from(program: Program, passages: [Frozen<Passage>], rotation: Rotation) -> Bool {
   every passage in passages {
     not has_room_for(program, passage)
-      or (program.is_nearly_full() and not rotation.is_well_rested(passage.id, program.feast.date))
+      or (program.is_nearly_full() and not may_fill_last_fifth(program.feast, passage, rotation))
   }
 }
 
