@@ -710,3 +710,237 @@ test "with --keep, the plan ends with what has changed, even if the file has no 
       == CommandResult { stdout: "{run_command("c").stdout}Changed: none.\n" }
   })
 }
+
+fn write_community(
+  passages: [Text],
+  readers: [Text],
+  feasts: [Text],
+  picks: [Text] = [],
+  heard: [Text] = [],
+) {
+  write_sheet("c/passages.csv", "id,language,themes,source,text,seconds", passages)
+  write_sheet("c/readers.csv", "name,languages,max_words", readers)
+  write_sheet("c/feasts.csv", "date,name,themes,minutes,languages,readers", feasts)
+  write_sheet("c/picks.csv", "date,passage,language,reader", picks)
+  write_sheet("c/heard.csv", "date,passage,language,reader", heard)
+}
+
+test "a reader who's away changes one reading, and the new schedule can be kept in turn"
+    with scenarios {
+  with_community(() => {
+    write_community(
+      passages: [
+        "dawn,English,,Book,Words of dawn.,50",
+        "lamp,English,,Book,Words of lamp.,50",
+        "song,English,,Book,Words of song.,50",
+        "well,English,,Book,Words of well.,50",
+        "seed,English,,Book,Words of seed.,50",
+      ],
+      readers: ["Ana,English,any", "Ben,English,any", "Cai,English,any", "Dee,English,any"],
+      feasts: ["2027-03-21,Bahá,,3,English,Ben; Cai; Dee", "2027-04-09,Jalál,,2,English,"],
+    )
+    write_kept([
+      "2027-03-21,dawn,English,Ana", "2027-03-21,lamp,English,Ben", "2027-03-21,song,English,Cai",
+      "2027-04-09,seed,English,Dee", "2027-04-09,well,English,Ben",
+    ])
+    expect run_command("c --keep kept.csv --out o") == CommandResult {
+      stdout: """
+        2027-03-21  Bahá  3:00 of 3:00  changed
+          1.  dawn  1:00  English  Dee
+          2.  lamp  1:00  English  Ben
+          3.  song  1:00  English  Cai
+          Was: dawn, English, Ana
+          Now: dawn, English, Dee
+
+        2027-04-09  Jalál  2:00 of 2:00  unchanged
+          1.  seed  1:00  English  Dee
+          2.  well  1:00  English  Ben
+
+        ! Ana has no reading at any Feast.
+        2 programs, 1 warning.
+        Changed: 2027-03-21.
+
+        """,
+    }
+
+    expect run_command("c --keep o/schedule.csv --out o") == CommandResult {
+      stdout: """
+        2027-03-21  Bahá  3:00 of 3:00  unchanged
+          1.  dawn  1:00  English  Dee
+          2.  lamp  1:00  English  Ben
+          3.  song  1:00  English  Cai
+
+        2027-04-09  Jalál  2:00 of 2:00  unchanged
+          1.  seed  1:00  English  Dee
+          2.  well  1:00  English  Ben
+
+        ! Ana has no reading at any Feast.
+        2 programs, 1 warning.
+        Changed: none.
+
+        """,
+    }
+  })
+}
+
+test "new picks go first, and push out the last row" with scenarios {
+  with_community(() => {
+    write_community(
+      passages: [
+        "dawn,English,,Book,Words of dawn.,50",
+        "lamp,English,,Book,Words of lamp.,50",
+        "song,English,,Book,Words of song.,50",
+        "well,English,,Book,Words of well.,50",
+      ],
+      readers: ["Ana,English,any", "Ben,English,any", "Cai,English,any"],
+      feasts: ["2027-03-21,Bahá,,3,English,", "2027-04-09,Jalál,,2,English,"],
+      picks: ["2027-03-21,dawn,,", "2027-03-21,well,,Ana", "2027-04-09,lamp,,"],
+    )
+    write_kept([
+      "2027-03-21,dawn,English,Cai", "2027-03-21,lamp,English,Ben", "2027-03-21,song,English,Ana",
+      "2027-04-09,song,English,Ben", "2027-04-09,lamp,English,Cai",
+    ])
+    expect run_command("c --keep kept.csv") == CommandResult {
+      stdout: """
+        2027-03-21  Bahá  3:00 of 3:00  changed
+          1.  dawn  1:00  English  Cai  host's pick
+          2.  well  1:00  English  Ana  host's pick
+          3.  lamp  1:00  English  Ben
+          Was: song, English, Ana
+          Now: well, English, Ana
+
+        2027-04-09  Jalál  2:00 of 2:00  changed
+          1.  lamp  1:00  English  Cai  host's pick
+          2.  song  1:00  English  Ben
+
+        2 programs, 0 warnings.
+        Changed: 2027-03-21, 2027-04-09.
+
+        """,
+    }
+  })
+}
+
+test "a row changes its language or is dropped if nobody can read it as it was" with scenarios {
+  with_community(() => {
+    write_community(
+      passages: [
+        "dawn,English,,Book,Words of dawn.,50",
+        "dawn,Español,,Book,Palabras de dawn.,50",
+        "lamp,English,,Book,Words of lamp.,40",
+        "lamp,Español,,Book,Palabras de lamp que son muchas.,50",
+        "song,Español,,Book,Palabras de song que son muchas.,50",
+        "well,English,,Book,Words of well.,80",
+        "well,Español,,Book,Palabras de well.,80",
+      ],
+      readers: ["Ana,English,any", "Ben,English,any", "Luz,Español,3"],
+      feasts: ["2027-03-21,Bahá,,4,English; Español,"],
+    )
+    write_kept([
+      "2027-03-21,gone,English,Ana", "2027-03-21,lamp,Español,Rosa", "2027-03-21,song,Español,Luz",
+      "2027-03-21,dawn,Español,Rosa",
+    ])
+    expect run_command("c --keep kept.csv") == CommandResult {
+      stdout: """
+        2027-03-21  Bahá  3:20 of 4:00  changed
+          1.  lamp  0:50  English  Ana
+          2.  dawn  1:00  Español  Luz
+          3.  well  1:30  English  Ben
+          Was: gone, English, Ana
+          Was: lamp, Español, Rosa
+          Was: song, Español, Luz
+          Was: dawn, Español, Rosa
+          Now: lamp, English, Ana
+          Now: dawn, Español, Luz
+          Now: well, English, Ben
+
+        1 program, 0 warnings.
+        Changed: 2027-03-21.
+
+        """,
+    }
+  })
+}
+
+test "a held Feast's rows are ignored, and a later Feast's count as hearings" with scenarios {
+  with_community(() => {
+    write_community(
+      passages: [
+        "rain,English,,Book,Words of rain.,50",
+        "dawn,English,,Book,Words of dawn.,50",
+        "long,English,,Book,Words of long.,170",
+        "tiny,English,,Book,Words of tiny.,10",
+        "wisp,English,,Book,Words of wisp.,10",
+      ],
+      readers: ["Ana,English,any"],
+      feasts: [
+        "2027-03-02,‘Alá’,,1,English,", "2027-03-21,Bahá,,1,English,",
+        "2027-04-09,Jalál,,5,English,",
+      ],
+      heard: ["2027-03-02,tiny,,"],
+    )
+    write_kept([
+      "2027-03-02,dawn,English,Ana", "2027-04-09,long,English,Ana", "2027-04-09,rain,English,Ana",
+      "2027-04-09,tiny,English,Ana",
+    ])
+    expect run_command("c --keep kept.csv") == CommandResult {
+      stdout: """
+        2027-03-02  ‘Alá’  already held, according to heard.csv
+
+        2027-03-21  Bahá  1:00 of 1:00
+          1.  dawn  1:00  English  Ana
+
+        2027-04-09  Jalál  4:20 of 5:00  unchanged
+          1.  long  3:00  English  Ana
+          2.  rain  1:00  English  Ana
+          3.  tiny  0:20  English  Ana
+
+        2 programs, 0 warnings.
+        Changed: none.
+
+        """,
+    }
+  })
+}
+
+test "a row for another theme is dropped, and --dates applies to the rows" with scenarios {
+  with_community(() => {
+    write_community(
+      passages: [
+        "dawn,English,,Book,Words of dawn.,50",
+        "lamp,English,,Book,Words of lamp.,50",
+        "song,English,,Book,Words of song.,50",
+        "well,English,unity,Book,Words of well.,20",
+        "seed,English,joy,Book,Words of seed.,20",
+        "rain,English,joy,Book,Words of rain.,50",
+      ],
+      readers: ["Ana,English,any", "Ben,English,any", "Cai,English,any"],
+      feasts: ["2027-03-21,Bahá,joy,2,English,Ben; Cai", "2027-04-09,Jalál,unity,1,English,Ana"],
+      picks: ["2027-03-21,dawn,,Cai"],
+    )
+    write_kept([
+      "21/3/2027,dawn,English,", "21/3/2027,well,English,Ben", "21/3/2027,lamp,English,Ana",
+      "21/3/2027,song,English,Ben",
+    ])
+    expect run_command("c --keep kept.csv --dates dmy") == CommandResult {
+      stdout: """
+        2027-03-21  Bahá  2:00 of 2:00  changed
+          1.  dawn  1:00  English  Cai  host's pick
+          2.  song  1:00  English  Ben
+          Was: dawn, English, (no reader)
+          Was: well, English, Ben
+          Was: lamp, English, Ana
+          Now: dawn, English, Cai
+          ! Nothing is on the theme "joy".
+
+        2027-04-09  Jalál  0:30 of 1:00
+          1.  well  0:30  English  Ana
+          ! It's 0:30 short, as no other suitable passage fits.
+
+        2 programs, 2 warnings.
+        Changed: 2027-03-21.
+
+        """,
+    }
+  })
+}
