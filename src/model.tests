@@ -1,7 +1,7 @@
 // A slow, plain planner, written from README.md and NOTES.md. It calls none of the real one's
 // rules, and takes a word to last a second, as the samples do.
 import time
-import ./feasts { Feast, Pick }
+import ./feasts { Feast, KeptRow, Pick }
 import ./passages { Passage, Version }
 import ./planner { Community, Hearing }
 import ./readers { Reader }
@@ -99,11 +99,12 @@ type Model {
 pub fn schedule_for(community: Community) -> List<Entry> {
   held = community.heard.map(hearing => hearing.date)
   coming = community.feasts.filter(gathering => not held.has(gathering.date))
-  picked = coming.flat_map(gathering => {
-    gathering.picks.map(pick => Hearing { date: gathering.date, id: pick.passage.id })
+  expected = coming.flat_map(gathering => {
+    ids = gathering.picks.map(pick => pick.passage.id) + gathering.kept.map(row => row.id)
+    ids.map(id => Hearing { date: gathering.date, id })
   })
 
-  var model = Model { passages: community.passages, heard: community.heard + picked }
+  var model = Model { passages: community.passages, heard: community.heard + expected }
   for hearing in community.heard {
     name = hearing.reader else continue
     if community.feasts.any(gathering => gathering.date == hearing.date) {
@@ -112,7 +113,9 @@ pub fn schedule_for(community: Community) -> List<Entry> {
   }
 
   for gathering in coming.sorted_by(gathering => gathering.date) {
+    model.book_turns(gathering)
     model.keep_picks(gathering)
+    model.keep_rows(gathering)
     model.cover_all(gathering)
     model.fill(gathering)
   }
@@ -120,23 +123,104 @@ pub fn schedule_for(community: Community) -> List<Entry> {
   model.schedule
 }
 
-fn Model.keep_picks(edit self, gathering: Feast) {
+fn is_there_and_willing(gathering: Feast, name: Text?, version: Version) -> Bool {
+  gathering.readers.any(person => name == person.name and would_read(person, version))
+}
+
+// Returns whether the pick's rules allow the language and the reader that its row has.
+pub fn pick_allows(gathering: Feast, pick: Pick, row: KeptRow) -> Bool {
+  readable = readable_versions(gathering, pick)
+  name = row.reader else {
+    named = pick.passage.versions.filter(it => (pick.language else it.language) == it.language)
+    open = if pick.reader is none { understood_if_any(gathering, named) } else { named }
+    return readable.is_empty() and open.any(version => version.language == row.language)
+  }
+
+  (pick.reader else name) == name and understood_if_any(gathering, readable).any(version => {
+    version.language == row.language and is_there_and_willing(gathering, name, version)
+  })
+}
+
+// Returns the version in a row, if it's still supplied and the row's reader would read it.
+pub fn version_for_reader(gathering: Feast, passages: [Frozen<Passage>], row: KeptRow) -> Version? {
+  versions = passages.filter(it => it.id == row.id).flat_map(it => it.versions)
+  versions.first_where(version => {
+    version.language == row.language and is_there_and_willing(gathering, row.reader, version)
+  })
+}
+
+fn Model.book_turns(edit self, gathering: Feast) {
   for pick in gathering.picks {
     if pick.reader is some(name) and not readable_versions(gathering, pick).is_empty() {
       @turns.push((gathering.date, name))
     }
   }
 
+  for row in gathering.kept {
+    name = row.reader else continue
+    counts = match gathering.picks.first_where(pick => pick.passage.id == row.id) {
+      some(pick) => pick.reader is none and pick_allows(gathering, pick, row)
+      none => version_for_reader(gathering, @passages, row) is not none
+    }
+
+    if counts { @turns.push((gathering.date, name)) }
+  }
+}
+
+fn entry_for(gathering: Feast, row: KeptRow) -> Entry {
+  Entry { date: gathering.date, id: row.id, language: row.language, reader: row.reader }
+}
+
+fn Model.keep_picks(edit self, gathering: Feast) {
   for pick in gathering.picks {
-    var versions = readable_versions(gathering, pick)
+    var versions = understood_if_any(gathering, readable_versions(gathering, pick))
+    if gathering.kept.first_where(row => row.id == pick.passage.id) is some(row) {
+      if pick_allows(gathering, pick, row) {
+        @schedule.push(entry_for(gathering, row))
+        continue
+      }
+
+      if versions.any(it => it.language == row.language) {
+        versions.retain(it => it.language == row.language)
+      }
+    }
+
     if versions.is_empty() {
       versions = pick.passage.versions.filter(it => (pick.language else it.language) == it.language)
       language = understood_if_any(gathering, versions)[0].language
       @schedule.push(Entry { date: gathering.date, id: pick.passage.id, language, reader: none })
     } else {
-      @assign(gathering, pick.passage.id, understood_if_any(gathering, versions), pick.reader)
+      @assign(gathering, pick.passage.id, versions, pick.reader)
     }
   }
+}
+
+fn Model.keep_rows(edit self, gathering: Feast) {
+  first = @schedule.size
+  picked = gathering.picks.map(pick => pick.passage.id)
+  var remaining = List<KeptRow>()
+  for row in gathering.kept.filter(row => not picked.has(row.id)) {
+    if version_for_reader(gathering, @passages, row) is some(version)
+        and @passages.any(
+          it => it.id == row.id
+            and could_fill(gathering, Passage { ..it.value, versions: [version] }, @room(gathering))
+        ) {
+      @schedule.push(entry_for(gathering, row))
+    } else {
+      remaining.push(row)
+    }
+  }
+
+  for row in remaining {
+    if @add_best(gathering, (it, version) => it.id == row.id and version.language == row.language) {
+      continue
+    }
+
+    _ = @add_best(gathering, (it, _) => it.id == row.id)
+  }
+
+  ids = gathering.kept.map(row => row.id)
+  @schedule[first..].sort_by(entry => ids.find(entry.id) else panic("each came from a row"))
 }
 
 fn understood_if_any(gathering: Feast, versions: [Version]) -> List<Version> {
@@ -220,6 +304,7 @@ fn Model.fill(edit self, gathering: Feast) {
     if not @add_best(gathering, (_, _) => true) { return }
   }
 
+  if not gathering.kept.is_empty() { return }
   rested =
     @passages.filter(it => days_of_rest(@heard, it.id, gathering.date) > 180).map(it => it.id)
   while @add_best(gathering, (it, _) => rested.has(it.id)) {}

@@ -1,5 +1,5 @@
 import random
-import ./feasts { Pick }
+import ./feasts { KeptRow, Pick }
 import ./model { Entry, could_fill, length_of, readable_versions, would_read }
 import ./programs { Reading }
 import ./readers { Reader }
@@ -477,5 +477,53 @@ test "when time is short, the year still matches the plain model" (
   picks: [PickSketch?; 2],
 ) {
   community = crowded_community(passages, limits, picks)
+  expect schedule_of(plan_year(community)) == model.schedule_for(community)
+}
+
+// A row may name a passage or a reader that the community doesn't have.
+data RowSketch { passage: Small, language: Language, reader: Small? }
+
+// Two Feasts that were handed out under other sheets. Most of their rows can still be read.
+data KeptYear {
+  passages: [(Words, Words?, Words?, Theme?); 9],
+  limits: [(Words?, Language?); 3],
+  feasts: [(FeastSketch, [RowSketch?; 7]); 2],
+  heard: List<(Small, Day)>,
+}
+
+fn KeptYear.community(self) -> Community {
+  passages = @passages.map(((english, spanish, persian, theme)) => PassageSketch {
+    first: (:en, english),
+    more: [(Language.es, spanish), (Language.fa, persian)].filter_map(
+      ((language, words)) => (language, try words)
+    ),
+    themes: if theme is some(one) { [one] } else { [] },
+  })
+
+  readers = @limits.map(((limit, unknown)) => ReaderSketch {
+    languages: Language.all.filter(language => unknown != language),
+    limit,
+  })
+
+  feasts =
+    @feasts.map(((sketch, _)) => FeastSketch { ..sketch, picks: copy sketch.picks.first_items(3) })
+  var community = sketched_community(passages, readers, feasts)
+  community.heard = sketched_history(@heard)
+  for at, (_, sketches) in @feasts {
+    var kept = List<KeptRow>()
+    for sketch in sketches.filter_map(sketch => sketch) {
+      id = "p{sketch.passage}"
+      if kept.any(earlier => earlier.id == id) { continue }
+      kept.push(row(id, sketch.language.name, sketch.reader.map(number => "r{number % 4}")))
+    }
+
+    community.feasts[at].kept = kept
+  }
+
+  community
+}
+
+test "with kept rows, the year matches the plain model" (sketch: KeptYear) {
+  community = sketch.community()
   expect schedule_of(plan_year(community)) == model.schedule_for(community)
 }
