@@ -1,4 +1,5 @@
 // These tests run the real main on a simulated machine.
+import csv
 import time
 import server/scenarios {
   CommandResult, check_all_or_nothing, check_concurrent, read_file, remove_file, run_command,
@@ -942,5 +943,74 @@ test "a row for another theme is dropped, and --dates applies to the rows" with 
 
         """,
     }
+  })
+}
+
+// Returns the hash and the name of each file that was written, apart from the plan.
+fn pages_and_schedule() -> List<Text> {
+  manifest = read_file("o/.feast-programs") else panic("the folder was written")
+  manifest.lines().filter(line => not line.ends_with("plan.txt")).map(line => "{line}")
+}
+
+// The second passage is picked, and is too long for the only reader.
+fn expect_the_same_pages_when_kept(names: [Text]) {
+  [first, second, language, reader] =
+    names.map(name => csv_cell(name)) else panic("there are four names")
+
+  // picks.csv is read as a schedule is, so a ' in its ids may be taken for a spreadsheet's mark.
+  var pick = csv.Writer.for_people(',')
+  pick.write_row(["2027-03-21", names[1], "", ""])
+  write_community(
+    passages: ["{first},{language},,Book,One.,20", "{second},{language},,Book,Two words.,20"],
+    readers: ["{reader},{language},1"],
+    feasts: ["2027-03-21,Bahá,,1,{language},", "2027-04-09,Jalál,,1,{language},"],
+    picks: [pick.take_text()],
+  )
+  before = run_command("c --out o").stdout
+  written_before = pages_and_schedule()
+  after = run_command("c --keep o/schedule.csv --out o").stdout
+  expect after.count(":00  unchanged\n") == 2
+  expect after.replace("  unchanged", "") == "{before}Changed: none.\n"
+  expect pages_and_schedule() == written_before and read_file("o/plan.txt") == after
+}
+
+test "keeping a run's own schedule gives the same pages, whatever is in the names" (
+  wordings: [Wording; 4],
+) with scenarios {
+  var names = List.filled_by(4, at => wordings[at].written("n{at}"))
+  names[2] = names[2].replace(";", "")  // That would make it a list of two languages.
+  with_community(() => expect_the_same_pages_when_kept(names))
+}
+
+test "names that look like a spreadsheet's marks and formulas are kept" with scenarios {
+  with_community(() => expect_the_same_pages_when_kept(["=n0", "'n1", "'=n2", "'n3"]))
+}
+
+test "a changed program's pages and schedule have no marks" with scenarios {
+  with_community(() => {
+    expect run_command("c --out o").exit_code == 0
+    afresh = pages_and_schedule()
+    write_kept(["2027-03-21,lamp,Español,Gone"])
+    expect run_command("c --keep kept.csv --out o").stdout.ends_with("Changed: 2027-03-21.\n")
+    expect pages_and_schedule() == afresh
+  })
+}
+
+test "the output folder's schedule isn't replaced once it's edited, even if it's being kept"
+    with scenarios {
+  with_community(() => {
+    expect run_command("c --out o").exit_code == 0
+    edited = "date,passage,language\n2027-03-21,lamp,English"
+    write_file("o/schedule.csv", edited)
+    expect run_command("c --keep o/schedule.csv --out o").exit_code == 3
+    expect read_file("o/schedule.csv") == edited
+  })
+}
+
+test "whatever fails, the schedule that's being kept is still there or is replaced whole"
+    with scenarios {
+  with_community(() => {
+    expect run_command("c --out o --pace 1").exit_code == 0
+    check_all_or_nothing("c --keep o/schedule.csv --out o")
   })
 }

@@ -1,4 +1,5 @@
 import random
+import ./changes
 import ./feasts { KeptRow, Pick }
 import ./model { Entry, could_fill, length_of, readable_versions, would_read }
 import ./programs { Reading }
@@ -526,4 +527,93 @@ fn KeptYear.community(self) -> Community {
 test "with kept rows, the year matches the plain model" (sketch: KeptYear) {
   community = sketch.community()
   expect schedule_of(plan_year(community)) == model.schedule_for(community)
+}
+
+// Returns the community with each of the year's programs as its Feast's rows.
+fn keeping_all(take community: Community, year: [Program]) -> Community {
+  for edit gathering in community.feasts {
+    program = year.first_where(program => program.feast.date == gathering.date) else continue
+    gathering.kept = program.readings.map(reading => reading.as_row())
+  }
+
+  community
+}
+
+fn expect_keeping_changes_nothing(community: Community) {
+  year = plan_year(community)
+  again = plan_year(keeping_all(community, year))
+  expect again.map(program => program.readings) == year.map(program => program.readings)
+  expect again.all(program => changes.of(program) is none)
+}
+
+test "keeping a year's schedule gives the same programs" (
+  passages: List<PassageSketch>,
+  readers: List<ReaderSketch>,
+  feasts: List<FeastSketch>,
+  heard: List<(Small, Day)>,
+) {
+  var community = sketched_community(passages, readers, feasts)
+  community.heard = sketched_history(heard)
+  expect_keeping_changes_nothing(community)
+}
+
+test "keeping a year's schedule gives the same programs when time is short" (
+  passages: [PassageSketch; 7],
+  limits: [Words; 3],
+  picks: [PickSketch?; 2],
+) {
+  expect_keeping_changes_nothing(crowded_community(passages, limits, picks))
+}
+
+test "a schedule that came from keeping another can be kept in turn" (sketch: KeptYear) {
+  expect_keeping_changes_nothing(sketch.community())
+}
+
+// This knows nothing of the order in which rows are taken.
+test "a row only changes if its Feast can't have it, and keeping breaks no rule" (
+  sketch: KeptYear,
+) {
+  community = sketch.community()
+  for program in plan_year(community) {
+    asked = program.feast
+    rows = program.readings.map(reading => reading.as_row())
+    expect rows[..asked.picks.size].map(it => it.id) == asked.picks.map(pick => pick.passage.id)
+    expect program.readings.sum(it => length_of(it.version)) <= 120 or rows.size == asked.picks.size
+
+    var room = 120
+    for at, reading in program.readings {
+      expect reading.reader is some(person)
+          and asked.readers.has(person)
+          and would_read(person, reading.version)
+        or (reading.reader is none and at < asked.picks.size)
+      if at < asked.picks.size or asked.kept.has(rows[at]) { room -= length_of(reading.version) }
+    }
+
+    for lost in asked.kept.filter(it => not rows.has(it)) {
+      if asked.picks.first_where(pick => pick.passage.id == lost.id) is some(pick) {
+        expect not model.pick_allows(asked, pick, lost)
+      } else if model.version_for_reader(asked, community.passages, lost) is some(version) {
+        expect not community.passages.any(it => {
+          it.id == lost.id and could_fill(asked, Passage { ..it.value, versions: [version] }, room)
+        })
+      }
+    }
+  }
+}
+
+test "a reader who's away from one Feast changes no other, and nobody else's reading" (
+  sketch: KeptYear,
+  away: Small,
+) {
+  year = plan_year(sketch.community())
+  var community = keeping_all(sketch.community(), year)
+  name = "r{away % 3}"
+  community.feasts[0].readers.retain(person => person.name != name)
+
+  // A pick of theirs might be read in a longer translation, and so take another reading's time.
+  community.feasts[0].minutes = 10
+  for program in plan_year(community) {
+    change = changes.of(program) else continue
+    expect program.feast.date == day(0) and change.was.all(it => it.reader == name)
+  }
 }
