@@ -43,6 +43,10 @@ pub fn Feast.suits(self, passage: Passage) -> Bool {
 
 pub fn Feast.has_pick(self, id: Str) -> Bool { @picks.any(pick => pick.passage.id == id) }
 
+pub spec fn Feast.has_row(self, id: Str) -> Bool {
+  any row in @kept { row.id == id }
+}
+
 pub fn Feast.row_for(self, id: Str) -> read KeptRow? { @kept.first_where(row => row.id == id) }
 
 // Returns the Feast's languages that the passage hasn't been translated into.

@@ -41,7 +41,7 @@ spec fn has_room_for(program: Program, passage: Passage) -> Bool {
 // The reading is new, it's added with a fifth of the time or less left, and it isn't the first in
 // its language or on any of the Feast's themes.
 spec fn only_fills_last_fifth(feast: Feast, before: [Reading], added: Reading) -> Bool {
-  not has_row(feast, added.passage.id)
+  not feast.has_row(added.passage.id)
     and leave_a_fifth_or_less(before, feast)
     and (any reading in before { reading.version.language == added.version.language })
     and every theme in feast.themes {
@@ -75,12 +75,8 @@ spec fn is_expected(community: Community, feasts: [Feast], id: Str, date: time.D
   any feast in feasts {
     feast.date == date
       and not community.was_held(feast)
-      and (has_row(feast, id) or any pick in feast.picks { pick.passage.id == id })
+      and (feast.has_row(id) or any pick in feast.picks { pick.passage.id == id })
   }
-}
-
-spec fn has_row(feast: Feast, id: Str) -> Bool {
-  any row in feast.kept { row.id == id }
 }
 
 spec fn is_added(program: Program, id: Str, date: time.Date) -> Bool {

@@ -126,22 +126,30 @@ spec fn adds_only_from(program: Program, passages: [Frozen<Passage>]) -> Bool {
   }
 }
 
+// The program is as it was before, apart from some of these passages at its end.
+spec fn only_appends(program: Program, before: Program, passages: [Frozen<Passage>]) -> Bool {
+  identical(program.feast, before.feast)
+    and before.readings.size <= program.readings.size
+    and (every i in 0..before.readings.size { identical(program.readings[i], before.readings[i]) })
+    and every i in before.readings.size..program.readings.size {
+      passages.has(program.readings[i].passage)
+    }
+}
+
 fn add_new_readings(
   edit program: Program,
   ranked: [Frozen<Passage>],
   rotation: Rotation,
   edit casting: Casting,
 ) {
-  claim identical(program.feast, old program.feast)
-  claim if adds_only_from(old program, ranked) { adds_only_from(program, ranked) }
+  claim only_appends(program, old program, ranked)
   claim if has_no_filler(old program) { has_rested_filler(program, rotation) }
   claim is_filled_from(program, ranked, rotation)
 
   feast = program.feast
   cover_themes_and_languages(edit program, ranked, edit casting)
   for at, passage in ranked {
-    invariant identical(program.feast, feast)
-    invariant if adds_only_from(old program, ranked) { adds_only_from(program, ranked) }
+    invariant only_appends(program, old program, ranked)
     invariant if has_no_filler(old program) { has_rested_filler(program, rotation) }
     invariant is_filled_from(program, ranked[..at], rotation)
 
@@ -162,8 +170,7 @@ fn cover_themes_and_languages(
   ranked: [Frozen<Passage>],
   edit casting: Casting,
 ) {
-  claim identical(program.feast, old program.feast)
-  claim if adds_only_from(old program, ranked) { adds_only_from(program, ranked) }
+  claim only_appends(program, old program, ranked)
   claim if has_no_filler(old program) { has_no_filler(program) }
 
   var by_rank = program, casting_by_rank = casting
@@ -189,8 +196,7 @@ fn cover_themes_and_languages(
 // At first, each theme and language may take only its share of the time, so that one long passage
 // doesn't crowd out the others.
 fn cover_by_rank(edit program: Program, ranked: [Frozen<Passage>], edit casting: Casting) {
-  claim identical(program.feast, old program.feast)
-  claim if adds_only_from(old program, ranked) { adds_only_from(program, ranked) }
+  claim only_appends(program, old program, ranked)
   claim if has_no_filler(old program) { has_no_filler(program) }
 
   themes = program.feast.themes
