@@ -1,7 +1,7 @@
 // Chooses who reads a passage, and in which language, so that the turns are shared out.
 import ./feasts { Feast, Pick }
 import ./passages { Passage, Version }
-import ./programs { Program, Reading, honors }
+import ./programs { Program, Reading, honors, keeps_its_row }
 import ./readers { Reader, is_willing }
 
 // Counts readings, by the name of the reader or the language.
@@ -23,6 +23,7 @@ pub fn Casting.new(turns_taken: [Text] = []) -> Casting {
 pub fn Casting.start_feast(edit self, feast: Feast, booked: [Reading] = []) -> List<Reading> {
   claim result.size == feast.picks.size
   claim every i in 0..result.size { honors(result[i], feast.picks[i], feast) }
+  claim every i in 0..result.size { keeps_its_row(result[i], feast.picks[i], feast) }
 
   @turns_today.clear()
   @languages_today.clear()
@@ -132,6 +133,7 @@ fn Casting.cost(self, reader: Reader, version: Version) -> (Int, Int, Int) {
 // A pick that nobody may read is kept, without a reader.
 fn Casting.cast_pick(self, pick: Pick, feast: Feast) -> Reading {
   claim honors(result, pick, feast)
+  claim keeps_its_row(result, pick, feast)
 
   if pick_as_it_was(pick, feast) is some(reading) { return reading }
   passage = pick.passage
@@ -149,10 +151,38 @@ fn Casting.cast_pick(self, pick: Pick, feast: Feast) -> Reading {
 
 // Returns the reading in the pick's row, if it has a row and the rules for the pick still allow it.
 fn pick_as_it_was(pick: Pick, feast: Feast) -> Reading? {
+  claim if result is some(reading) {
+    honors(reading, pick, feast) and feast.kept.has(reading.as_row())
+  }
+
+  claim every other: Reading {
+    if honors(other, pick, feast) and feast.kept.has(other.as_row()) {
+      result is some(reading) and reading.as_row() == other.as_row()
+    }
+  }
+
   row = try feast.row_for(pick.passage.id)
   readers = readers_for(pick, feast)
   open = versions_for(pick, feast)
   version = try open.first_where(version => version.language == row.language)
+
+  // A passage has one row, and one text in each language.
+  prove every other: Reading {
+    if honors(other, pick, feast) and feast.kept.has(other.as_row()) {
+      other.as_row() == row and other.version == version
+    }
+  }
+
+  prove every other: Reading {
+    if honors(other, pick, feast) and other.reader is some(person) {
+      readers.has(person) and is_willing(person, other.version)
+    }
+  }
+
+  prove every other: Reading {
+    if honors(other, pick, feast) and other.reader is none { not has_a_reader(open, readers) }
+  }
+
   if row.reader is none and not has_a_reader(open, readers) {
     return Reading(pick.passage, version, none)
   }

@@ -28,6 +28,9 @@ pub fn Reading.new(passage: Frozen<Passage>, version: Version, reader: Frozen<Re
 }
 
 pub fn Reading.as_row(self) -> KeptRow {
+  claim result.id == @passage.id and result.language == @version.language
+  claim result.reader == @reader?.name
+
   KeptRow { id: @passage.id, language: @version.language, reader: @reader?.name }
 }
 
@@ -48,6 +51,15 @@ pub spec fn honors(reading: Reading, pick: Pick, feast: Feast) -> Bool {
       or every version in pick.passage.versions {
         not (feast.languages.has(version.language) and has_reader(pick, feast, version))
       })
+}
+
+// If a reading that honors the pick could be as its row has it, this one is.
+pub spec fn keeps_its_row(reading: Reading, pick: Pick, feast: Feast) -> Bool {
+  every other: Reading {
+    if honors(other, pick, feast) and feast.kept.has(other.as_row()) {
+      reading.as_row() == other.as_row()
+    }
+  }
 }
 
 // A pick keeps to the Feast's languages, unless the host's own choices lead outside them.
@@ -79,6 +91,7 @@ pub type Program {
   // The host's picks are all there, first and in their order.
   claim @feast.picks.size <= @readings.size
   claim every i in 0..@feast.picks.size { honors(@readings[i], @feast.picks[i], @feast) }
+  claim every i in 0..@feast.picks.size { keeps_its_row(@readings[i], @feast.picks[i], @feast) }
   // Nobody is asked to read at a Feast that they aren't listed for.
   claim every reading in @readings {
     if reading.reader is some(reader) { @feast.readers.has(reader) }
@@ -105,6 +118,7 @@ pub spec fn is_suitable(feast: Feast, passage: Passage) -> Bool {
 pub fn Program.new(take feast: Feast, take picked: List<Reading>) -> Program {
   proved require picked.size == feast.picks.size
   proved require every i in 0..picked.size { honors(picked[i], feast.picks[i], feast) }
+  proved require every i in 0..picked.size { keeps_its_row(picked[i], feast.picks[i], feast) }
 
   seconds = picked.sum(reading => reading.version.seconds)
   Program { feast, readings: picked, seconds }
