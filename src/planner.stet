@@ -52,6 +52,9 @@ pub fn plan_year(community: Community) -> List<Program> {
   // Nothing is added that the community didn't supply.
   claim every program in result { adds_only_from(program, community.passages) }
 
+  // A kept reading only changes if its Feast can no longer have it as it was.
+  claim every program in result { keeping.keeps_what_it_can(program, community.passages) }
+
   // With a fifth of the time or less left, nothing that's heard within 180 days is added just to
   // fill it, and a Feast with kept rows gets no new filler at all.
   claim every i in 0..result.size { repeats_no_filler(community, result[..i], result[i]) }
@@ -66,12 +69,15 @@ pub fn plan_year(community: Community) -> List<Program> {
   for at, feast in in_order {
     invariant identical(year.map(program => program.feast), in_order[..at])
     invariant every program in year { adds_only_from(program, community.passages) }
+    invariant every program in year { keeping.keeps_what_it_can(program, community.passages) }
     invariant has_every_hearing(rotation, community, year)
     invariant every i in 0..year.size { repeats_no_filler(community, year[..i], year[i]) }
     invariant every i in 0..year.size { is_full(community, year[..i], year[i]) }
 
     var program = keeping.start_program(feast, community.passages, edit casting)
+    spec started = program
     add_new_readings(edit program, rotation.rank(community.passages, feast), rotation, edit casting)
+    proof keeping.keeps_when_extended(program, started, community.passages)
 
     // The rotation has every hearing, so what `add_new_readings` claims of it holds of the sheets
     // too.
