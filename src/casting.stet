@@ -1,7 +1,7 @@
 // Chooses who reads a passage, and in which language, so that the turns are shared out.
 import ./feasts { Feast, Pick }
 import ./passages { Passage, Version }
-import ./programs { Program, Reading, honors, keeps_its_row }
+import ./programs { Program, Reading, honors, is_open_to, keeps_its_row }
 import ./readers { Reader, is_willing }
 
 // Counts readings, by the name of the reader or the language.
@@ -173,6 +173,7 @@ fn pick_as_it_was(pick: Pick, feast: Feast) -> Reading? {
     }
   }
 
+  // That reading's reader is one of these, or else none of these would do.
   prove every other: Reading {
     if honors(other, pick, feast) and other.reader is some(person) {
       readers.has(person) and is_willing(person, other.version)
@@ -197,6 +198,10 @@ fn readers_for(pick: Pick, feast: Feast) -> List<Frozen<Reader>> {
 
 // Returns the versions in which the pick may be read.
 fn versions_for(pick: Pick, feast: Feast) -> List<Version> {
+  claim every version in result {
+    pick.passage.versions.has(version) and is_open_to(pick, feast, version)
+  }
+
   allowed = pick.passage.versions.filter(
     version => pick.language is none or pick.language == version.language
   )

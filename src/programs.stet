@@ -63,7 +63,7 @@ pub spec fn keeps_its_row(reading: Reading, pick: Pick, feast: Feast) -> Bool {
 }
 
 // A pick keeps to the Feast's languages, unless the host's own choices lead outside them.
-spec fn is_open_to(pick: Pick, feast: Feast, version: Version) -> Bool {
+pub spec fn is_open_to(pick: Pick, feast: Feast, version: Version) -> Bool {
   if pick.language is some(named) { return version.language == named }
   feast.languages.has(version.language)
     or pick.reader is not none
