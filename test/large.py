@@ -1,10 +1,11 @@
 #!/usr/bin/env python3
 """Plans a very large community with the built program, and reads its pages back with Python's own
-HTML parser, to check the rules on what's really printed."""
+HTML parser, to check the rules on what's really printed. Then keeps that schedule."""
 import csv
 import datetime
 import html.parser
 import os
+import pathlib
 import random
 import re
 import subprocess
@@ -110,3 +111,28 @@ for date, (theme, minutes) in feasts.items():
     assert Quotations(f"printed/{date}-program.html").found == read_aloud, date
     assert Quotations(f"printed/{date}-cards.html").found == read_aloud, date
     assert Quotations(f"printed/{date}-translations.html").found == parallel, date
+
+
+def written():
+    files = pathlib.Path("printed").glob("*.*")
+    return {file.name: file.read_bytes() for file in files if file.suffix in (".html", ".csv")}
+
+
+def keep():
+    """Keeps the last run's schedule, and returns the lines of the plan."""
+    plan = subprocess.check_output([*command, "--keep", "printed/schedule.csv"])
+    return plan.decode().splitlines()
+
+
+before = written()
+assert keep()[-1] == "Changed: none."
+assert written() == before
+
+# A reader leaves. Only the Feasts where they read change, and the plan lists just those.
+leaver = next(row["reader"] for row in schedule if row["reader"])
+del accepted[leaver]
+write_sheet("readers", "name languages max_words", [[name, *row] for name, row in accepted.items()])
+affected = sorted({row["date"] for row in schedule if row["reader"] == leaver})
+assert keep()[-1] == f"Changed: {', '.join(affected)}."
+differing = [name for name, page in written().items() if page != before[name]]
+assert sorted({name[:10] for name in differing if name != "schedule.csv"}) == affected

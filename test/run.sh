@@ -19,5 +19,23 @@ grep '^2027-03-21,' printed/schedule.csv >> ours/heard.csv
 "$PROGRAM" ours > later
 grep -qF 'Feast of Bahá  already held' later
 
+# That goes on to README.md's change in mid-year: Ben can't come to the second Feast.
+cp -R printed handed-out
+sed 's/Ana; Ben; Nura/Ana; Carmen; Nura/' "$example/feasts.csv" > ours/feasts.csv
+"$PROGRAM" ours --keep printed/schedule.csv --out printed > later
+test "$(tail -n 1 later)" = 'Changed: 2027-04-09.'
+for page in printed/*.html; do
+  case "$page" in
+    printed/2027-04-09-*) ;;
+    *) cmp "$page" "handed-out/${page#printed/}" ;;
+  esac
+done
+
+# Deleting a Feast's rows from a copy plans just that Feast afresh.
+grep -v '^2027-04-28,' printed/schedule.csv > kept.csv
+"$PROGRAM" ours --keep kept.csv --out printed > later
+test "$(grep -c '  unchanged$' later)" -eq 17
+grep -q '^2027-04-28 .* of 2:00$' later
+
 "$PROGRAM" --help > help
 grep -qF usage help
