@@ -1,7 +1,7 @@
 // Chooses who reads a passage, and in which language, so that the turns are shared out.
 import ./feasts { Feast, Pick }
 import ./passages { Passage, Version }
-import ./programs { Program, Reading, honors, is_open_to, keeps_its_row }
+import ./programs { Program, Reading, honors, keeps_its_row, may_be_read_in, nobody_may_read }
 import ./readers { Reader, is_willing }
 
 // Counts readings, by the name of the reader or the language.
@@ -198,9 +198,12 @@ fn readers_for(pick: Pick, feast: Feast) -> List<Frozen<Reader>> {
 
 // Returns the versions in which the pick may be read.
 fn versions_for(pick: Pick, feast: Feast) -> List<Version> {
-  claim every version in result {
-    pick.passage.versions.has(version) and is_open_to(pick, feast, version)
+  claim every version: Version {
+    result.has(version)
+      == (pick.passage.versions.has(version) and may_be_read_in(pick, feast, version))
   }
+
+  claim has_a_reader(result, readers_for(pick, feast)) != nobody_may_read(pick, feast)
 
   allowed = pick.passage.versions.filter(
     version => pick.language is none or pick.language == version.language

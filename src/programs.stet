@@ -38,18 +38,26 @@ pub fn Reading.as_row(self) -> KeptRow {
 // without a reader if nobody at the Feast is willing.
 pub spec fn honors(reading: Reading, pick: Pick, feast: Feast) -> Bool {
   reading.passage == pick.passage
-    and is_open_to(pick, feast, reading.version)
+    and may_be_read_in(pick, feast, reading.version)
     and match reading.reader {
       some(reader) => feast.readers.has(reader) and may_ask(pick, reader)
-      none => every version in pick.passage.versions {
-        not (is_open_to(pick, feast, version) and has_reader(pick, feast, version))
-      }
+      none => nobody_may_read(pick, feast)
     }
-    // Listeners aren't given a language that isn't theirs if one of their own would do.
-    and (feast.languages.has(reading.version.language)
+}
+
+pub spec fn nobody_may_read(pick: Pick, feast: Feast) -> Bool {
+  every version in pick.passage.versions {
+    not (is_open_to(pick, feast, version) and has_reader(pick, feast, version))
+  }
+}
+
+// Listeners aren't given a language that isn't theirs if one of their own would do.
+pub spec fn may_be_read_in(pick: Pick, feast: Feast, version: Version) -> Bool {
+  is_open_to(pick, feast, version)
+    and (feast.languages.has(version.language)
       or pick.language is not none
-      or every version in pick.passage.versions {
-        not (feast.languages.has(version.language) and has_reader(pick, feast, version))
+      or every other in pick.passage.versions {
+        not (feast.languages.has(other.language) and has_reader(pick, feast, other))
       })
 }
 
@@ -63,7 +71,7 @@ pub spec fn keeps_its_row(reading: Reading, pick: Pick, feast: Feast) -> Bool {
 }
 
 // A pick keeps to the Feast's languages, unless the host's own choices lead outside them.
-pub spec fn is_open_to(pick: Pick, feast: Feast, version: Version) -> Bool {
+spec fn is_open_to(pick: Pick, feast: Feast, version: Version) -> Bool {
   if pick.language is some(named) { return version.language == named }
   feast.languages.has(version.language)
     or pick.reader is not none
