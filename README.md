@@ -34,13 +34,54 @@ If your spreadsheet saves dates as 3/21/2027 or 21.03.27, say whether the month 
 
 Either takes slashes or full stops, and a year of four digits, or of two for 2000 to 2099. The form 2027-03-21 is always read, even among those, and it's the one that's written.
 
-**During the year,** a change to the sheets can change any program. Once a Feast has been held, paste its rows from schedule.csv into heard.csv, and it won't be planned again. Leave it in feasts.csv, so that its readers' turns still count. Any hearing on a Feast's date means that it was held, so record another gathering on that date, such as Naw-Rúz, under the day before. To keep the readings of a program that you've already handed out, put its rows in picks.csv, in place of that Feast's picks.
+**During the year,** a change to the sheets can change any program, unless you use `--keep`. Once a Feast has been held, paste its rows from schedule.csv into heard.csv, and it won't be planned again. Leave it in feasts.csv, so that its readers' turns still count. Any hearing on a Feast's date means that it was held, so record another gathering on that date, such as Naw-Rúz, under the day before.
+
+## A change in mid-year
+`--keep FILE` keeps the programs in an earlier schedule.csv as far as it can, and says which to print again. Say that `ours` is a copy of the example.
+
+1. Plan the year, print the pages and hand out the cards.
+
+       ./feast-programs ours --out printed
+
+2. The first Feast is held. Paste its rows from printed/schedule.csv into heard.csv.
+3. Ben can't come on 9 April, and Carmen can. In feasts.csv, change that Feast's readers to `Ana; Carmen; Nura`.
+4. Plan again, with the same options as before, and keep the last schedule. Leave out `--out` if you want to look first.
+
+       ./feast-programs ours --keep printed/schedule.csv --out printed
+
+5. Read what has changed. Here the host's pick is too long for Carmen, so Ana reads it in Spanish.
+
+       2027-04-09  Feast of Jalál  1:43 of 2:00  changed
+         1.  orchard    0:39  Español  Ana   host's pick
+         2.  one-table  0:24  Español  Ana
+         3.  bridge     0:20  English  Nura
+         4.  thanks     0:20  Español  Ana
+         Was: orchard, English, Ben
+         Now: orchard, Español, Ana
+
+       2027-04-28  Feast of Jamál  1:56 of 2:00  unchanged
+       …
+       Changed: 2027-04-09.
+
+6. Print the pages again for each date in that last line, including all of its cards, since each says whom its reader follows. Do that before the next run, which compares with the new schedule and won't list them again.
+
+`unchanged` means the same passages, languages and readers, in the same order. It doesn't compare texts, so if you've corrected a text or a source, or changed a Feast's name, host or translations, print the pages that show it again too.
+
+To plan a Feast afresh, delete its rows from a copy of the file, and keep that copy. Leave the headings in, and save it outside `printed`, which isn't replaced once it holds a file that you've added or edited. A Feast with no rows isn't marked, or listed under `Changed`, so print its pages too.
+
+In the file, only the reader may be blank, and `--dates` applies. A date with no Feast, or a passage twice on one date, is a mistake in its row. A passage, language or reader that's gone from your sheets is no mistake, and a held Feast's rows are ignored.
 
 ## How a program is made
 1. The host's picks come first. One that nobody may read is kept, with "reader to be arranged" and a warning.
 2. Each of the Feast's themes and languages gets a reading, or as many of them as there's room for, even if that takes a passage that was heard lately.
 3. The rest is filled. Passages that aren't heard within 45 days go first. After that, those on the theme go before general ones, and then the one that has rested longest goes first.
 4. Once a fifth of the time or less is left, only passages that aren't heard within 180 days are used to fill it. So a Feast may end a little early.
+
+With `--keep`, a Feast that has rows is made like this:
+1. The host's picks come first. Each keeps its row's language and reader if it may, or else the language.
+2. Each other row stays as it is, however lately it was heard, if it suits the Feast, its reader is there and willing, and it fits.
+3. Each row that's left gets a reader, in the same language if possible, or else is dropped. The kept readings stay in the file's order.
+4. New readings go last: one for each theme and language that has none, and then others while more than a fifth of the time is left.
 
 ## What's proved, and what's tested
 The proofs start from the community as it was read from the sheets, and end at the files that are handed over to be saved. They're about runs that finish. Reading the sheets and saving the files are only tested.
@@ -62,8 +103,14 @@ The proofs start from the community as it was read from the sheets, and end at t
 - No passage id appears twice. Refusing one text under two ids is only tested, and an excerpt counts as another passage.
 - Each reading holds one of its passage's own texts, with that text's source.
 - Whatever is added is one of the community's passages, is on the theme or general, is in one of the Feast's languages, and has a reader. If anything is added, the estimated time is within the Feast's. The estimates are only tested.
-- The time is filled: no other such passage would still fit, unless a fifth of the time or less is left and that passage is heard within 180 days.
-- With a fifth or less left, a passage that's heard within 180 days is only added if it's the first reading on one of the Feast's themes, or in its language. Here and above, "heard" means in heard.csv, picked for a Feast that's still to be held, or added to an earlier program.
+- The time is filled: no other such passage would still fit, unless a fifth of the time or less is left, and either that passage is heard within 180 days or the Feast has kept rows.
+- With a fifth or less left, a passage that's heard within 180 days is only added if it has a kept row there, or is the first reading on one of the Feast's themes, or in its language. At a Feast with kept rows, that goes for every passage, however rested. Here and above, "heard" means in heard.csv, picked or kept for a Feast that's still to be held, or added to an earlier program.
+
+**Keeping**
+- All of the above holds with `--keep`, where a kept reading that isn't a pick counts as added. So keeping never displaces a pick or overrides what a reader has accepted, and only picks run over.
+- A pick has its row's language and reader whenever the rules for that pick allow them.
+- Any other row stays as it is if its passage and language suit the Feast and its reader is there and willing, unless it's too long for the time that's left by the picks and the rows that do stay. That an earlier row gets the time before a later one, their order in the program, and what becomes of a row that can't stay are only tested.
+- A Feast with rows is found to be unchanged just when its readings match them one for one, in order. Otherwise each row and each reading that has no match is listed. Putting that in the plan is only tested.
 
 **Rest**
 - Of two passages that are both on the theme or both general, the one that has rested longer is ranked first. That the planner follows that ranking is only tested. It may leave the ranking to give a theme or a language its reading.
@@ -77,10 +124,11 @@ The proofs start from the community as it was read from the sheets, and end at t
 - **Reading and saving.** Drawn texts, full of awkward characters, go from passages.csv through the whole command, and are read back from the saved pages. A crash or a second run leaves the old folder or the new one.
 - **The style.** The tests work out which of its rules reach each part of the pages. They check the cards' large print and page breaks, that texts keep their line breaks, and that no rule could hide or clip one. How the pages look in a real browser hasn't been checked.
 - **Counting words,** on drawn texts and on Unicode's spaces, signs and punctuation marks. In a script without spaces, the count is an estimate.
-- **That each theme and language gets a reading.** Drawn Feasts are compared with every other choice of passages. If the picks leave more than ten themes and languages without one, a choice that serves more can be missed.
+- **That each theme and language gets a reading.** Drawn Feasts are compared with every other choice of passages. If the picks and the kept readings leave more than ten themes and languages without one, a choice that serves more can be missed.
 - **Telling names and texts apart,** on drawn ones that are typed in different ways.
 - **Reading dates.** The plan and the saved files are the same, whichever forms are drawn for the sheets' dates.
 - **Recording a held Feast.** If it went as planned, the rest of a drawn year stays the same.
-- **Which passages and readers are preferred.** Drawn years, with several languages, themes, picks and a history, have to match a plain model reading for reading.
+- **Keeping a schedule when nothing has changed.** Drawn years get the same programs, and names full of awkward characters go through schedule.csv and give the same pages.
+- **Which passages and readers are preferred.** Drawn years, with several languages, themes, picks, kept rows and a history, have to match a plain model reading for reading.
 - **The other warnings,** such as the one about themes that no Feast has, the plan as it's shown, and schedule.csv.
-- **A large community.** A script plans 95 Feasts from 10,000 passages, which takes about a second, and reads the pages back with another HTML parser.
+- **A large community.** A script plans 95 Feasts from 10,000 passages, which takes about a second, and reads the pages back with another HTML parser. It then keeps that schedule, with and without one of its readers.
