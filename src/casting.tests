@@ -131,3 +131,10 @@ test "a named pick and its row are one turn, and a row that the host overrules i
   expect cast_alone(Feast { ..feast(picks), readers: three_readers(), kept })
     == "en:Ana en:Ben en:Cy en:Ana"
 }
+
+test "a pick that keeps its row is one turn, and no more" {
+  kept: List<KeptRow> = [row("a", "en", "Ana")]
+  picks = open_picks(["a", "b", "c", "d"])
+  expect cast_alone(Feast { ..feast(picks), readers: three_readers(), kept })
+    == "en:Ana en:Ben en:Cy en:Ana"
+}
