@@ -1,6 +1,7 @@
 // These tests run the real main on a simulated machine.
 import csv
 import time
+import unicode
 import server/scenarios {
   CommandResult, check_all_or_nothing, check_concurrent, read_file, remove_file, run_command,
   start_command, write_file,
@@ -958,8 +959,9 @@ fn expect_the_same_pages_when_kept(names: [Text]) {
     names.map(name => csv_cell(name)) else panic("there are four names")
 
   // picks.csv is read as a schedule is, so a ' in its ids may be taken for a spreadsheet's mark.
+  // The pick is therefore written as a schedule would have it.
   var pick = csv.Writer.for_people(',')
-  pick.write_row(["2027-03-21", names[1], "", ""])
+  pick.write_row(["2027-03-21", unicode.trim(names[1]), "", ""])
   write_community(
     passages: ["{first},{language},,Book,One.,20", "{second},{language},,Book,Two words.,20"],
     readers: ["{reader},{language},1"],
@@ -983,7 +985,8 @@ test "keeping a run's own schedule gives the same pages, whatever is in the name
 }
 
 test "names that look like a spreadsheet's marks and formulas are kept" with scenarios {
-  with_community(() => expect_the_same_pages_when_kept(["=n0", "'n1", "'=n2", "'n3"]))
+  picked = each("'n1", " 'n1")
+  with_community(() => expect_the_same_pages_when_kept(["=n0", picked, "'=n2", "'n3"]))
 }
 
 test "a changed program's pages and schedule have no marks" with scenarios {
