@@ -2,6 +2,7 @@
 
 ## Open questions
 - **With `--keep`, should a row that's dropped still count as its reader's turn?** It does if they're there and willing, even when it goes for its theme, its language or the time. So what takes its place tends to go to someone else.
+- **With `--keep`, should a pick's language be chosen to leave room for the kept readings?** It isn't. A pick that's new, or has lost its language, gets one as it would without `--keep`. So its longer translation can push out a reading that a shorter one would have spared. That change is shown, and naming the pick's language avoids it.
 - **Should a mistake in a held Feast's rows stop a run with `--keep`?** It does, as one in that Feast's picks does. The rows are only ignored once they've been read.
 
 ## Rules that must always hold
