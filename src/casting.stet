@@ -18,25 +18,27 @@ pub fn Casting.new(turns_taken: [Text] = []) -> Casting {
   casting
 }
 
-// Starts a Feast, and returns a reading for each of its host's picks. `booked` has later readings
-// whose turns count from the start.
+// Starts a Feast, and returns a reading for each of its host's picks, and then for its closing.
+// `booked` has other readings whose turns count from the start.
 pub fn Casting.start_feast(edit self, feast: Feast, booked: [Reading] = []) -> List<Reading> {
-  claim result.size == feast.picks.size
-  claim every i in 0..result.size { honors(result[i], feast.picks[i], feast) }
-  claim every i in 0..result.size { keeps_its_row(result[i], feast.picks[i], feast) }
+  spec asked = feast.picks_and_closing()
+  claim result.size == asked.size
+  claim every i in 0..result.size { honors(result[i], asked[i], feast) }
+  claim every i in 0..result.size { keeps_its_row(result[i], asked[i], feast) }
 
+  picks = feast.picks_and_closing()
   @turns_today.clear()
   @languages_today.clear()
 
   // Whoever the host named or a row keeps has a turn coming, if they're willing, so the picks
   // before theirs should go to others.
   for reading in booked { @count_turn_of(reading) }
-  for pick in feast.picks {
+  for pick in picks {
     if is_booked(pick, feast) { @count_turn_of(@cast_pick(pick, feast)) }
   }
 
   var readings = List<Reading>()
-  for pick in feast.picks {
+  for pick in picks {
     reading = @cast_pick(pick, feast)
     if is_booked(pick, feast) { @count_language(reading) } else { @record(reading) }
     readings.push(reading)

@@ -21,11 +21,15 @@ pub data Feast {
   languages: List<Text>,
   readers: List<Frozen<Reader>>,
   picks: List<Pick>,
+  closing: Pick? = none,  // This is read last, and is otherwise like a pick.
   kept: List<KeptRow> = [],
 }
   where every i in 0..picks.size {
     every j in 0..i { picks[j].passage.id != picks[i].passage.id }
   },
+    if closing is some(last) {
+      every pick in picks { pick.passage.id != last.passage.id }
+    },
     every i in 0..kept.size {
       every j in 0..i { kept[j].id != kept[i].id }
     }
@@ -39,6 +43,10 @@ pub fn Feast.is_on_theme(self, passage: Passage) -> Bool {
 
 pub fn Feast.suits(self, passage: Passage) -> Bool {
   @is_on_theme(passage) or passage.themes.is_empty()
+}
+
+pub fn Feast.picks_and_closing(self) -> List<Pick> {
+  if @closing is some(last) { @picks + [last] } else { @picks }
 }
 
 pub fn Feast.has_pick(self, id: Str) -> Bool { @picks.any(pick => pick.passage.id == id) }

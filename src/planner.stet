@@ -1,5 +1,5 @@
-// Plans a year: each Feast has its host's picks and any kept rows, and the time that's left is
-// filled.
+// Plans a year: each Feast has its host's picks, its closing and any kept rows, and the time that's
+// left is filled.
 part filling, proofs/filling
 
 import time
@@ -87,10 +87,7 @@ pub fn plan_year(community: Community) -> List<Program> {
 
     prove repeats_no_filler(community, year, program)
     prove is_full(community, year, program)
-    rotation.record_all(
-      program.readings[feast.picks.size..].map(added => added.passage.id),
-      feast.date,
-    )
+    rotation.record_all(program.added().map(added => added.passage.id), feast.date)
     year.push(program)
   }
 
@@ -118,7 +115,7 @@ fn first_rotation(community: Community) -> Rotation {
     }
 
     if not community.was_held(feast) {
-      rotation.record_all(feast.picks.map(pick => pick.passage.id), feast.date)
+      rotation.record_all(feast.picks_and_closing().map(pick => pick.passage.id), feast.date)
       rotation.record_all(feast.kept.map(row => row.id), feast.date)
     }
   }

@@ -41,6 +41,51 @@ test "picks that run over are all kept, and nothing is added" {
   expect outline(library, [feast(picks)]) == "d:en a:en c:en"
 }
 
+fn ending_with(gathering: Feast, last: Frozen<Passage>) -> Feast {
+  Feast { ..gathering, closing: Pick { passage: last } }
+}
+
+test "a closing is read last and only once, and takes its time before anything is added" {
+  library = ["a", "b", "c", "d"].map(id => passage(id, [("en", 20)]))
+  expect outline(library, [ending_with(feast(), library[0])]) == "b:en c:en a:en"
+  expect outline(library, [ending_with(feast([Pick { passage: library[3] }]), library[0])])
+    == "d:en b:en a:en"
+}
+
+test "a closing that runs over is kept, alone or with the picks, and nothing is added" {
+  library = [passage("long", [("en", 61)])] + half_minutes(["a", "b", "c", "d"])
+  picks = [2, 1].map(at => Pick { passage: library[at] })
+  expect outline(library, [ending_with(feast(), library[0])]) == "long:en"
+  expect outline(library, [ending_with(feast(picks), library[3])]) == "b:en a:en c:en"
+}
+
+test "a closing may be for other themes or languages, and may end every Feast" {
+  library = half_minutes(["a", "b"]) + [passage("sad", [("es", 30)], ["grief"])]
+  feasts =
+    [0, 19].map(number => Feast { ..ending_with(on_day(number), library[2]), themes: ["joy"] })
+  expect outline(library, feasts) == "a:en sad:es / b:en sad:es"
+}
+
+test "a closing is its theme's reading, so no other that was heard lately is needed" {
+  library = ["a", "b"].map(id => passage(id, [("en", 30)], ["joy"])) + half_minutes(["c"])
+  gathering = Feast { ..ending_with(feast(), library[0]), themes: ["joy"] }
+  expect outline(library, [gathering], [Hearing { date: day(-1), id: "b" }]) == "c:en a:en"
+}
+
+test "a closing counts toward the last fifth" {
+  (seconds, expected) = each((48, "a:en"), (47, "b:en a:en"))
+  library = [passage("a", [("en", seconds)]), passage("b", [("en", 1)])]
+  expect outline(library, [ending_with(feast(), library[0])], [Hearing { date: day(-1), id: "b" }])
+    == expected
+}
+
+test "an earlier Feast leaves a later one's closing alone, unless that one was held" {
+  library = half_minutes(["a", "b", "c", "d"])
+  feasts = [on_day(0), ending_with(on_day(19), library[0])]
+  expect outline(library, feasts) == "b:en c:en / d:en a:en"
+  expect outline(library, feasts, [Hearing { date: day(19), id: "d" }]) == "a:en b:en"
+}
+
 test "a passage that doesn't fit is passed over for a shorter one" {
   library = [passage("a", [("en", 40)]), passage("b", [("en", 21)]), passage("c", [("en", 20)])]
   expect outline(library, [feast()]) == "a:en c:en"

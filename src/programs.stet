@@ -5,7 +5,7 @@ import ./passages { Passage, Version }
 import ./readers { Reader, is_willing }
 import ./words { count_words }
 
-// Only a host's pick is ever left without a reader.
+// Only a host's pick or a closing is ever left without a reader.
 pub type Reading {
   pub readonly passage: Frozen<Passage>,
   pub readonly version: Version,
@@ -97,16 +97,28 @@ pub type Program {
     every j in 0..i { @readings[j].passage.id != @readings[i].passage.id }
   }
   // The host's picks are all there, first and in their order.
-  claim @feast.picks.size <= @readings.size
+  claim @feast.picks.size <= closing_place(@feast, @readings)
   claim every i in 0..@feast.picks.size { honors(@readings[i], @feast.picks[i], @feast) }
   claim every i in 0..@feast.picks.size { keeps_its_row(@readings[i], @feast.picks[i], @feast) }
+  // A Feast that has a closing ends with it.
+  claim if @feast.closing is some(closing) {
+    @readings.last() is some(last)
+      and honors(last, closing, @feast)
+      and keeps_its_row(last, closing, @feast)
+  }
   // Nobody is asked to read at a Feast that they aren't listed for.
   claim every reading in @readings {
     if reading.reader is some(reader) { @feast.readers.has(reader) }
   }
-  // Only the host's picks can make it run over.
-  claim @readings.size == @feast.picks.size or @seconds <= @feast.minutes * 60
-  claim every i in @feast.picks.size..@readings.size { belongs_at(@feast, @readings[i]) }
+  // Only the host's picks and the closing can make it run over.
+  claim closing_place(@feast, @readings) == @feast.picks.size or @seconds <= @feast.minutes * 60
+  claim every i in @feast.picks.size..closing_place(@feast, @readings) {
+    belongs_at(@feast, @readings[i])
+  }
+
+spec fn closing_place(feast: Feast, readings: [Reading]) -> Int {
+  if feast.closing is none { readings.size } else { readings.size - 1 }
+}
 
 // What's added is on the theme or general, in one of the Feast's languages, and has a reader who
 // will be there.
@@ -122,17 +134,29 @@ pub spec fn is_suitable(feast: Feast, passage: Passage) -> Bool {
   feast.themes.size == 0 or themes.size == 0 or any theme in themes { feast.themes.has(theme) }
 }
 
-// Starts a program with a reading for each of the host's picks.
+// Starts a program with a reading for each of the host's picks, and then for the closing.
 pub fn Program.new(take feast: Feast, take picked: List<Reading>) -> Program {
-  proved require picked.size == feast.picks.size
-  proved require every i in 0..picked.size { honors(picked[i], feast.picks[i], feast) }
-  proved require every i in 0..picked.size { keeps_its_row(picked[i], feast.picks[i], feast) }
+  proved require picked.size == feast.picks_and_closing().size
+  proved require every i in 0..picked.size {
+    honors(picked[i], feast.picks_and_closing()[i], feast)
+      and keeps_its_row(picked[i], feast.picks_and_closing()[i], feast)
+  }
 
   seconds = picked.sum(reading => reading.version.seconds)
   Program { feast, readings: picked, seconds }
 }
 
-// This is negative if the host's picks run over.
+// Returns the place of the closing, or the end of the readings if the Feast has none.
+pub fn Program.closing_at(self) -> Size {
+  claim result == closing_place(@feast, @readings)
+
+  if @feast.closing is none { @readings.size } else { @readings.size - 1 }
+}
+
+// Returns the readings between the picks and the closing.
+pub fn Program.added(self) -> [Reading] { @readings[@feast.picks.size..@closing_at()] }
+
+// This is negative if the host's picks and the closing run over.
 pub fn Program.seconds_left(self) -> Int { @feast.minutes * 60 - @seconds }
 
 // A fifth of the time or less is left.
@@ -167,16 +191,16 @@ pub fn Program.can_add(self, reading: Reading) -> Bool {
     and not @has(reading.passage)
 }
 
+// Adds a reading after all the others, apart from the closing.
 pub fn Program.add(edit self, take reading: Reading) {
   proved require @can_add(reading)
 
-  @seconds += reading.version.seconds
-  @readings.push(reading)
+  @insert(@closing_at(), reading)
 }
 
-// Adds a reading anywhere after the picks.
+// Adds a reading anywhere between the picks and the closing.
 pub fn Program.insert(edit self, at: Size, take reading: Reading) {
-  require @feast.picks.size <= at <= @readings.size
+  require @feast.picks.size <= at <= @closing_at()
   proved require @can_add(reading)
 
   @seconds += reading.version.seconds
