@@ -49,7 +49,9 @@ pub fn Feast.picks_and_closing(self) -> List<Pick> {
   if @closing is some(last) { @picks + [last] } else { @picks }
 }
 
-pub fn Feast.has_pick(self, id: Str) -> Bool { @picks.any(pick => pick.passage.id == id) }
+pub fn Feast.is_pick_or_closing(self, id: Str) -> Bool {
+  @picks.any(pick => pick.passage.id == id) or @closing?.passage.id == id
+}
 
 pub spec fn Feast.has_row(self, id: Str) -> Bool {
   any row in @kept { row.id == id }

@@ -1,4 +1,5 @@
-// Starts a program from its host's picks, and from what it had when it was handed out.
+// Starts a program from its host's picks and its closing, and from what it had when it was handed
+// out.
 part staying, proofs/keeping
 
 import ./casting { Casting }
@@ -7,10 +8,10 @@ import ./passages { Passage, Version }
 import ./programs { Program, Reading, is_suitable }
 import ./readers { is_willing }
 
-// A row that isn't a pick's, and whose passage the community still has.
+// A row that isn't a pick's or the closing's, and whose passage the community still has.
 data Candidate { row: KeptRow, passage: Frozen<Passage> }
 
-// Returns the picks, followed by as many of the other rows as the Feast can still have.
+// Returns the picks, as many of the other rows as the Feast can still have, and the closing.
 pub fn start_program(feast: Feast, passages: [Frozen<Passage>], edit casting: Casting) -> Program {
   claim identical(result.feast, feast) and has_only_rows(result, passages)
   claim keeps_what_it_can(result, passages)
@@ -29,7 +30,7 @@ pub fn start_program(feast: Feast, passages: [Frozen<Passage>], edit casting: Ca
 fn candidates_for(feast: Feast, passages: [Frozen<Passage>]) -> List<Candidate> {
   claim are_the_candidates(result, feast, passages)
 
-  feast.kept.filter(row => not feast.has_pick(row.id)).filter_map(row => {
+  feast.kept.filter(row => not feast.is_pick_or_closing(row.id)).filter_map(row => {
     passage = try passages.first_where(passage => passage.id == row.id)
     Candidate { row, passage }
   })

@@ -65,3 +65,23 @@ test "a later row's reader isn't given a new pick first" {
   expect started(keeping([row("b", "en", "Ana")], [Pick { passage: library()[0] }]))
     == "a:en:Ben b:en:Ana"
 }
+
+fn closing_with(at: Size, take kept: List<KeptRow>) -> Feast {
+  Feast { ..keeping(kept), closing: Pick { passage: library()[at] } }
+}
+
+test "a closing goes last with its row's language and reader, or else with the language" {
+  (name, expected) = each(("Cy", "a:es:Cy"), ("Gone", "a:es:Cy"), ("Ana", "a:es:Ana"))
+  kept: List<KeptRow> = [row("a", "es", name), row("b", "en", "Ben"), row("c", "en", "Ana")]
+  expect started(closing_with(0, kept)) == "b:en:Ben c:en:Ana {expected}"
+}
+
+test "a row that needs a reader goes before the closing, whose own row is one turn" {
+  kept: List<KeptRow> = [row("a", "en", "Ana"), row("b", "en", "Ben"), row("c", "en", "Gone")]
+  expect started(closing_with(0, kept)) == "b:en:Ben c:en:Ana a:en:Ana"
+}
+
+test "a new closing pushes out the last row, and isn't given to a reader who has one" {
+  kept = ["b", "c", "d"].map(id => row(id, "en", "Ana"))
+  expect started(closing_with(0, kept)) == "b:en:Ana c:en:Ana a:en:Ben"
+}

@@ -189,6 +189,12 @@ test "a Feast with rows still gets a reading for its theme in the last fifth" {
     == "a:en joyful:en"
 }
 
+test "at a Feast with rows, new readings go between those and the closing" {
+  library = ["a", "b", "c"].map(id => passage(id, [("en", 20)]))
+  expect outline(library, [with_rows(ending_with(feast(), library[1]), ["c", "b"])])
+    == "c:en a:en b:en"
+}
+
 // Generated communities draw on few names, so that themes, languages and picks overlap.
 type Language = en | es | fa
 type Theme = joy | unity
