@@ -42,7 +42,7 @@ fn program_text(program: Program) -> Text {
       minutes_and_seconds(reading.version.seconds),
       one_line(reading.version.language),
       one_line(reading.reader?.name else no_reader),
-      if at < feast.picks.size { "host's pick" } else { "" },
+      mark(program, at),
     ])
   }
 
@@ -62,6 +62,11 @@ fn program_text(program: Program) -> Text {
 
   for warning in warnings.for_program(program) { text.add("  ! {one_line(warning)}\n") }
   text
+}
+
+fn mark(program: Program, at: Size) -> Str {
+  if at < program.feast.picks.size { return "host's pick" }
+  if at == program.closing_at() { "closing" } else { "" }
 }
 
 fn row_text(row: KeptRow) -> Text {

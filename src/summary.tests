@@ -67,3 +67,19 @@ test "what was and what is come before the warnings, each on one line, and aren'
 
     """
 }
+
+test "a new closing is marked, and is a change" {
+  closing = Pick { passage: passage("z", [("en", 50)]) }
+  rows: List<KeptRow> = [row("a", "en", "Ana"), row("b", "en", "Ana")]
+  expect shown([Feast { ..keeping(rows), minutes: 2, closing }]) == """
+    2027-03-21  Bahá  1:50 of 2:00  changed
+      1.  a  0:30  en  Ana  host's pick
+      2.  b  0:30  en  Ana  host's pick
+      3.  z  0:50  en  Ana  closing
+      Now: z, en, Ana
+
+    1 program, 0 warnings.
+    Changed: 2027-03-21.
+
+    """
+}

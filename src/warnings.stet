@@ -12,6 +12,11 @@ pub fn for_program(program: Program) -> List<Text> {
     if program.readings[at].reader is none { warnings.push(no_reader(pick, program.readings[at])) }
   }
 
+  if feast.closing is some(closing) {
+    last = program.readings[program.closing_at()]
+    if last.reader is none { warnings.push(no_reader(closing, last)) }
+  }
+
   left = program.seconds_left()
   if left < 0 {
     warnings.push("The host's picks run {minutes_and_seconds(-left)} over. All are kept.")

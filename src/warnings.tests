@@ -26,6 +26,19 @@ test "picks that run over or have no reader are pointed out" {
   ]
 }
 
+test "a closing that runs over or has no reader is pointed out as a pick is" {
+  closing = Pick { passage: passage("z", [("en", 70)]) }
+  gathering = Feast { ..feast(), readers: [reader("Ana", ["en"], :up_to(20))], closing }
+  no_reader = `"z" needs a reader: none of this Feast's readers has accepted 70 words in en.`
+  expect warnings_for(gathering) == [no_reader, "The host's picks run 0:10 over. All are kept."]
+  expect warnings_for(Feast { ..gathering, picks: [Pick { passage: passage("a", [("en", 21)]) }] })
+    == [
+      `"a" needs a reader: none of this Feast's readers has accepted 21 words in en.`,
+      no_reader,
+      "The host's picks run 0:31 over. All are kept.",
+    ]
+}
+
 test "a theme, a language or a translation that's missing is pointed out" {
   gathering = Feast { ..feast(), themes: ["joy"], languages: ["en", "es"] }
   expect warnings_for(gathering, [passage("a", [("en", 60)])])
