@@ -5,7 +5,7 @@ import ./feasts { Feast, KeptRow, Pick }
 import ./passages { Pace, Passage, Seconds, Version, minutes_in_a_day }
 import ./planner { Community, Hearing }
 import ./readers { Length, Reader }
-import ./sheets { BadRow, DateOrder, Layout, Row }
+import ./sheets { BadRow, DateOrder, Layout, Mistakes, Row }
 import ./spelling { name_key, wording_key }
 
 // The text of each CSV file.
@@ -30,6 +30,7 @@ pub fn read_community(texts: Sheets, pace: Pace, date_order: DateOrder? = none) 
   loader.read_feasts(texts.feasts)
   loader.read_picks(texts.picks)
   heard = loader.read_heard(texts.heard)
+  loader.set_closings(heard)
   if texts.kept is some(sheet) { loader.read_kept(sheet) }
   Community {
     passages: loader.passages.values(),
@@ -58,6 +59,7 @@ type Loader {
   passages: Map<Text, Frozen<Passage>> = Map(),
   readers: Map<Text, Frozen<Reader>> = Map(),
   feasts: Map<time.Date, Feast> = Map(),
+  closings: Map<time.Date, Frozen<Passage>> = Map(),  // These wait for the picks and the history.
 }
 
 fn Loader.read_passages(edit self, text: Str, pace: Pace) {
@@ -141,7 +143,7 @@ fn Loader.read_feasts(edit self, text: Str) {
   layout = Layout {
     file: "feasts.csv",
     required: ["date", "name", "minutes", "languages"],
-    optional: ["host", "themes", "readers"],
+    optional: ["host", "themes", "readers", "closing"],
   }
 
   sheets.each_row(layout, text, row => {
@@ -160,7 +162,14 @@ fn Loader.read_feasts(edit self, text: Str) {
     }
 
     @feasts[date] = feast
+    if row.optional("closing") is some(cell) {
+      @closings[date] = @passage(csv.unescape_formula(cell))
+    }
   })
+}
+
+fn Loader.passage(self, id: Str) -> Frozen<Passage> {
+  @passages.get(name_key(id)) else fail BadRow { message: "\"{id}\" isn't in passages.csv" }
 }
 
 fn Loader.reader(self, name: Str) -> Frozen<Reader> {
@@ -198,8 +207,7 @@ fn Loader.read_picks(edit self, text: Str) {
 
 fn Loader.read_pick(self, row: Row, feast: Feast) -> Pick {
   id = csv.unescape_formula(row.required("passage"))
-  passage = @passages.get(name_key(id))
-    else fail BadRow { message: "\"{id}\" isn't in passages.csv" }
+  passage = @passage(id)
   var pick = Pick { passage }
   if row.optional("language") is some(cell) {
     language = csv.unescape_formula(cell)
@@ -238,6 +246,26 @@ fn Loader.read_heard(self, text: Str) -> List<Hearing> {
   })
 
   heard
+}
+
+// Gives each Feast that's still to be held its closing. If that's also its last pick, the two are
+// one reading. An earlier pick can't be both last and in the host's order.
+fn Loader.set_closings(edit self, heard: [Hearing]) {
+  held = Set.of(heard.map(hearing => hearing.date))
+  var messages = List<Text>()
+  for date, passage in @closings {
+    if held.has(date) { continue }
+    edit feast = @feasts[date]
+    match feast.picks.find_where(pick => pick.passage.id == passage.id) {
+      none => feast.closing = Pick { passage }
+      some(at) if at == feast.picks.size - 1 => feast.closing = feast.picks.pop()
+      some(_) => messages.push(
+        "picks.csv: \"{passage.id}\" is the closing for {date}, but other picks come after it. Remove that pick, or put it last"
+      )
+    }
+  }
+
+  if not messages.is_empty() { fail Mistakes { messages } }
 }
 
 // A name that's gone from the other sheets is kept, so that the plan can say what was there.

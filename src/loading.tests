@@ -296,6 +296,53 @@ test "a pick that makes no sense is refused, and never dropped" {
   ]
 }
 
+// The first Feast's picks are "well", and then "Lamp" in Spanish by Ana. The second has none.
+fn with_closings(first: Str, second: Str) -> Sheets {
+  feasts = """
+    date,name,minutes,languages,closing
+    2027-03-21,Bahá,12,English,{first}
+    2027-04-09,Jalál,5,English,{second}
+    """
+  Sheets { ..all_sheets(), feasts }
+}
+
+test "a closing is matched as a pick's id is, and may be blank" {
+  (cell, id) = each((" LAMP ", "Lamp"), ("we\u{200b}ll", "well"), ("'=one", "=one"))
+  var texts = with_closings(" \u{200f}", cell)
+  texts.passages += "\n=one,English,,Book,Another text,"
+  [first, second] = read_community(texts, Pace {}).feasts else panic("there are two Feasts")
+  expect first.closing is none and second.closing?.passage.id == id
+}
+
+test "a closing has to be one known passage, even at a held Feast" {
+  var texts = with_closings("Farewell", "lamp; well")
+  texts.heard += "\n2027-03-21,well"
+  expect mistakes(texts) == [
+    `feasts.csv, row 2: "Farewell" isn't in passages.csv`,
+    `feasts.csv, row 3: "lamp; well" isn't in passages.csv`,
+  ]
+}
+
+test "a last pick that's also the closing is read once, as the host asked" {
+  community = read_community(with_closings("lamp", ""), Pace {})
+  [lamp, well] = community.passages else panic("there are two passages")
+  expect community.feasts[0].picks == [Pick { passage: well }]
+  expect community.feasts[0].closing == Pick { passage: lamp, language: "Español", reader: "Ana" }
+}
+
+test "an earlier pick can't be the closing" {
+  expect mistakes(with_closings("WELL", "well")) == [
+    `picks.csv: "well" is the closing for 2027-03-21, but other picks come after it. Remove that pick, or put it last`,
+  ]
+}
+
+test "a held Feast's closing is ignored, even if it's one of its picks" {
+  var texts = with_closings(each("well", "lamp"), ""), without = with_closings("", "")
+  texts.heard += "\n2027-03-21,retired"
+  without.heard = texts.heard
+  expect read_community(texts, Pace {}) == read_community(without, Pace {})
+}
+
 fn keeping(rows: Str) -> Sheets {
   text = "date,passage,language,reader\n{rows}"
   Sheets { ..all_sheets(), kept: KeptSheet { file: "old.csv", text } }
@@ -339,7 +386,7 @@ test "a kept row needs a Feast, a language, and a passage of its own on that dat
     ]
 }
 
-type SheetName = passages | readers | feasts | picks | heard | kept
+type SheetName = passages | readers | feasts | picks | heard | kept | closings
 
 fn damage(edit text: Text, position: Size, byte: u8?) {
   var bytes = copy text.bytes
@@ -356,6 +403,10 @@ test "a damaged sheet is either planned or explained" (name: SheetName, position
     :feasts => damage(edit texts.feasts, position, byte)
     :picks => damage(edit texts.picks, position, byte)
     :heard => damage(edit texts.heard, position, byte)
+    :closings => {
+      texts = with_closings("lamp", "well")
+      damage(edit texts.feasts, position, byte)
+    }
     :kept => {
       texts = keeping("2027-03-21,lamp,Español,Ana\n2027-04-09,well,English,\n2027-04-09,a,b,c")
       if edit texts.kept is some(sheet) { damage(edit sheet.text, position, byte) }
