@@ -86,6 +86,11 @@ pub fn selections(
   found
 }
 
+// The closing gets its language and reader straight after the picks, and in the same way.
+pub fn set_readings(gathering: Feast) -> List<Pick> {
+  gathering.picks + [gathering.closing].filter_map(closing => closing)
+}
+
 pub data Entry { date: time.Date, id: Text, language: Text, reader: Text? }
 
 type Model {
@@ -100,7 +105,7 @@ pub fn schedule_for(community: Community) -> List<Entry> {
   held = community.heard.map(hearing => hearing.date)
   coming = community.feasts.filter(gathering => not held.has(gathering.date))
   expected = coming.flat_map(gathering => {
-    ids = gathering.picks.map(pick => pick.passage.id) + gathering.kept.map(row => row.id)
+    ids = set_readings(gathering).map(pick => pick.passage.id) + gathering.kept.map(row => row.id)
     ids.map(id => Hearing { date: gathering.date, id })
   })
 
@@ -118,6 +123,7 @@ pub fn schedule_for(community: Community) -> List<Entry> {
     model.keep_rows(gathering)
     model.cover_all(gathering)
     model.fill(gathering)
+    model.move_closing_last(gathering)
   }
 
   model.schedule
@@ -150,7 +156,7 @@ pub fn version_for_reader(gathering: Feast, passages: [Frozen<Passage>], row: Ke
 }
 
 fn Model.book_turns(edit self, gathering: Feast) {
-  for pick in gathering.picks {
+  for pick in set_readings(gathering) {
     if pick.reader is some(name) and not readable_versions(gathering, pick).is_empty() {
       @turns.push((gathering.date, name))
     }
@@ -158,7 +164,7 @@ fn Model.book_turns(edit self, gathering: Feast) {
 
   for row in gathering.kept {
     name = row.reader else continue
-    counts = match gathering.picks.first_where(pick => pick.passage.id == row.id) {
+    counts = match set_readings(gathering).first_where(pick => pick.passage.id == row.id) {
       some(pick) => pick.reader is none and pick_allows(gathering, pick, row)
       none => version_for_reader(gathering, @passages, row) is not none
     }
@@ -172,7 +178,7 @@ fn entry_for(gathering: Feast, row: KeptRow) -> Entry {
 }
 
 fn Model.keep_picks(edit self, gathering: Feast) {
-  for pick in gathering.picks {
+  for pick in set_readings(gathering) {
     var versions = understood_if_any(gathering, readable_versions(gathering, pick))
     if gathering.kept.first_where(row => row.id == pick.passage.id) is some(row) {
       if pick_allows(gathering, pick, row) {
@@ -197,7 +203,7 @@ fn Model.keep_picks(edit self, gathering: Feast) {
 
 fn Model.keep_rows(edit self, gathering: Feast) {
   first = @schedule.size
-  picked = gathering.picks.map(pick => pick.passage.id)
+  picked = set_readings(gathering).map(pick => pick.passage.id)
   var remaining = List<KeptRow>()
   for row in gathering.kept.filter(row => not picked.has(row.id)) {
     if version_for_reader(gathering, @passages, row) is some(version)
@@ -308,6 +314,11 @@ fn Model.fill(edit self, gathering: Feast) {
   rested =
     @passages.filter(it => days_of_rest(@heard, it.id, gathering.date) > 180).map(it => it.id)
   while @add_best(gathering, (it, _) => rested.has(it.id)) {}
+}
+
+fn Model.move_closing_last(edit self, gathering: Feast) {
+  closing = gathering.closing else return
+  @schedule.sort_by(entry => entry.date == gathering.date and entry.id == closing.passage.id)
 }
 
 // Returns false if no passage that's wanted can be added.

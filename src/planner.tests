@@ -1,7 +1,7 @@
 import random
 import ./changes
 import ./feasts { KeptRow, Pick }
-import ./model { Entry, could_fill, length_of, readable_versions, would_read }
+import ./model { Entry, could_fill, length_of, readable_versions, set_readings, would_read }
 import ./programs { Reading }
 import ./readers { Reader }
 import ./samples { day, feast, passage, reader, row }
@@ -211,6 +211,7 @@ data FeastSketch {
   languages: List<Language>,
   absent: Small,
   picks: List<PickSketch>,
+  closing: PickSketch?,
 }
 
 fn sketched_passage(number: Int, sketch: PassageSketch) -> Frozen<Passage> {
@@ -267,8 +268,11 @@ fn sketched_community(
 
   var feasts = List<Feast>()
   for at, sketch in feast_sketches {
+    picks = sketched_picks(sketch.picks, passages, readers)
     feasts.push(Feast {
-      ..on_day(at * 19, sketched_picks(sketch.picks, passages, readers)),
+      ..on_day(at * 19, picks),
+      closing: sketched_picks([sketch.closing].filter_map(it => it), passages, readers)
+        .first_where(closing => picks.all(pick => pick.passage.id != closing.passage.id)),
       minutes: 2,
       themes: sketch.themes.map(theme => "{theme.name}"),
       languages: Set.of(sketch.languages).keys().map(language => "{language.name}"),
@@ -281,8 +285,18 @@ fn sketched_community(
 
 fn picks_as_hearings(year: [Program]) -> List<Hearing> {
   year.flat_map(program => {
-    program.feast.picks.map(pick => Hearing { date: program.feast.date, id: pick.passage.id })
+    picks = set_readings(program.feast)
+    picks.map(pick => Hearing { date: program.feast.date, id: pick.passage.id })
   })
+}
+
+// Returns the readings with the last one moved to just after the picks, if it has to be a closing.
+fn as_chosen(program: Program) -> List<Reading> {
+  if program.feast.closing is none { return program.readings }
+  var readings = program.readings
+  last = readings.pop() else panic("a Feast with a closing has a reading")
+  readings.insert(program.feast.picks.size, last)
+  readings
 }
 
 test "every program keeps the rules, and has no room for a passage that may fill it" (
@@ -296,20 +310,20 @@ test "every program keeps the rules, and has no room for a passage that may fill
   var known = picks_as_hearings(year)
   for at, program in year {
     asked = community.feasts[at]
-    ids = program.readings.map(reading => reading.passage.id)
-    room = 120 - program.readings.sum(reading => length_of(reading.version))
+    picks = set_readings(asked)
+    readings = as_chosen(program)
+    ids = readings.map(reading => reading.passage.id)
+    room = 120 - readings.sum(reading => length_of(reading.version))
     expect Set.of(ids).size == ids.size
-    expect ids[..asked.picks.size] == asked.picks.map(pick => pick.passage.id)
-    expect room >= 0 or ids.size == asked.picks.size
+    expect ids[..picks.size] == picks.map(pick => pick.passage.id)
+    expect room >= 0 or ids.size == picks.size
     for left in community.passages {
       if ids.has(left.id) or not could_fill(asked, left, room) { continue }
       expect room <= 24 and model.days_of_rest(known, left.id, asked.date) <= 180
     }
 
     known += ids.map(id => Hearing { date: asked.date, id })
-    for added in program.readings[asked.picks.size..] {
-      expect could_fill(asked, added.passage, 120)
-    }
+    for added in readings[picks.size..] { expect could_fill(asked, added.passage, 120) }
 
     for reading in program.readings {
       if reading.reader is some(person) {
@@ -317,9 +331,9 @@ test "every program keeps the rules, and has no room for a passage that may fill
       }
     }
 
-    for added in program.readings[asked.picks.size..] { expect added.reader is not none }
-    for place, pick in asked.picks {
-      reading = program.readings[place]
+    for added in readings[picks.size..] { expect added.reader is not none }
+    for place, pick in picks {
+      reading = readings[place]
       readable = readable_versions(asked, pick)
       if pick.language is some(named) { expect reading.version.language == named }
       if reading.reader is some(person) {
@@ -412,7 +426,7 @@ test "a passage is never added while its twin, which has rested longer, is left 
   for program in year {
     date = program.feast.date
     ids = program.readings.map(reading => reading.passage.id)
-    added = program.readings[program.feast.picks.size..].map(reading => reading.passage)
+    added = as_chosen(program)[set_readings(program.feast).size..].map(reading => reading.passage)
     for chosen in added {
       for twin in community.passages {
         if twin.themes != chosen.themes or twin.versions != chosen.versions or ids.has(twin.id) {
@@ -452,9 +466,10 @@ test "the last fifth is filled with what isn't heard within 180 days, and with n
   for program in year {
     asked = program.feast
     var room = 120
-    for at, reading in program.readings {
-      only_fills_time = at >= asked.picks.size
-        and unmet_by(program.readings[..at], asked) == unmet_by(program.readings[..at + 1], asked)
+    readings = as_chosen(program)
+    for at, reading in readings {
+      only_fills_time = at >= set_readings(asked).size
+        and unmet_by(readings[..at], asked) == unmet_by(readings[..at + 1], asked)
       if only_fills_time and room <= 24 {
         expect model.days_of_rest(known, reading.passage.id, asked.date) > 180
       }
@@ -484,22 +499,24 @@ test "one very short passage among 300 isn't heard twice within 180 days" {
   for at in 1..dates.size { expect time.days_between(dates[at - 1], dates[at]) > 180 }
 }
 
-// Time is short here: two Feasts each ask for every theme and language within two minutes.
+// Time is short here: two Feasts each ask for every theme and language within two minutes. Each
+// may have a pick, and a closing.
 fn crowded_community(
   passages: [PassageSketch],
   limits: [Words; 3],
-  picks: [PickSketch?; 2],
+  picks: [(PickSketch?, PickSketch?); 2],
 ) -> Community {
   readers = List.filled_by(3, at => ReaderSketch {
     languages: [Language.all[at]],
     limit: max(limits[at], 71 - limits[at]),
   })
 
-  feasts = picks.map(pick => FeastSketch {
+  feasts = picks.map(((pick, closing)) => FeastSketch {
     themes: copy Theme.all,
     languages: copy Language.all,
     absent: 9,
     picks: if pick is some(one) { [one] } else { [] },
+    closing,
   })
 
   sketched_community(passages, readers, feasts)
@@ -508,12 +525,12 @@ fn crowded_community(
 test "no other choice of passages would give more of a Feast's themes and languages a reading" (
   passages: [PassageSketch; 7],
   limits: [Words; 3],
-  picks: [PickSketch?; 2],
+  picks: [(PickSketch?, PickSketch?); 2],
 ) {
   community = crowded_community(passages, limits, picks)
   for program in plan_year(community) {
     asked = program.feast
-    picked = program.readings[..asked.picks.size]
+    picked = copy as_chosen(program)[..set_readings(asked).size]
     open = community.passages.filter(it => picked.all(reading => reading.passage.id != it.id))
     room = 120 - picked.sum(reading => length_of(reading.version))
     (themes, languages) = unmet_by(picked, asked)
@@ -526,7 +543,7 @@ test "no other choice of passages would give more of a Feast's themes and langua
 test "when time is short, the year still matches the plain model" (
   passages: [PassageSketch; 7],
   limits: [Words; 3],
-  picks: [PickSketch?; 2],
+  picks: [(PickSketch?, PickSketch?); 2],
 ) {
   community = crowded_community(passages, limits, picks)
   expect schedule_of(plan_year(community)) == model.schedule_for(community)
@@ -611,7 +628,7 @@ test "keeping a year's schedule gives the same programs" (
 test "keeping a year's schedule gives the same programs when time is short" (
   passages: [PassageSketch; 7],
   limits: [Words; 3],
-  picks: [PickSketch?; 2],
+  picks: [(PickSketch?, PickSketch?); 2],
 ) {
   expect_keeping_changes_nothing(crowded_community(passages, limits, picks))
 }
@@ -627,21 +644,23 @@ test "a row only changes if its Feast can't have it, and keeping breaks no rule"
   community = sketch.community()
   for program in plan_year(community) {
     asked = program.feast
-    rows = program.readings.map(reading => reading.as_row())
-    expect rows[..asked.picks.size].map(it => it.id) == asked.picks.map(pick => pick.passage.id)
-    expect program.readings.sum(it => length_of(it.version)) <= 120 or rows.size == asked.picks.size
+    picks = set_readings(asked)
+    readings = as_chosen(program)
+    rows = readings.map(reading => reading.as_row())
+    expect rows[..picks.size].map(it => it.id) == picks.map(pick => pick.passage.id)
+    expect readings.sum(it => length_of(it.version)) <= 120 or rows.size == picks.size
 
     var room = 120
-    for at, reading in program.readings {
+    for at, reading in readings {
       expect reading.reader is some(person)
           and asked.readers.has(person)
           and would_read(person, reading.version)
-        or (reading.reader is none and at < asked.picks.size)
-      if at < asked.picks.size or asked.kept.has(rows[at]) { room -= length_of(reading.version) }
+        or (reading.reader is none and at < picks.size)
+      if at < picks.size or asked.kept.has(rows[at]) { room -= length_of(reading.version) }
     }
 
     for lost in asked.kept.filter(it => not rows.has(it)) {
-      if asked.picks.first_where(pick => pick.passage.id == lost.id) is some(pick) {
+      if picks.first_where(pick => pick.passage.id == lost.id) is some(pick) {
         expect not model.pick_allows(asked, pick, lost)
       } else if model.version_for_reader(asked, community.passages, lost) is some(version) {
         expect not community.passages.any(it => {
