@@ -21,10 +21,7 @@ pub fn Casting.new(turns_taken: [Text] = []) -> Casting {
 // Starts a Feast, and returns a reading for each of its host's picks, and then for its closing.
 // `booked` has other readings whose turns count from the start.
 pub fn Casting.start_feast(edit self, feast: Feast, booked: [Reading] = []) -> List<Reading> {
-  spec asked = feast.picks_and_closing()
-  claim result.size == asked.size
-  claim every i in 0..result.size { honors(result[i], asked[i], feast) }
-  claim every i in 0..result.size { keeps_its_row(result[i], asked[i], feast) }
+  claim programs.are_picks_and_closing(result, feast)
 
   picks = feast.picks_and_closing()
   @turns_today.clear()

@@ -53,6 +53,12 @@ pub fn Feast.is_pick_or_closing(self, id: Str) -> Bool {
   @picks.any(pick => pick.passage.id == id) or @closing?.passage.id == id
 }
 
+// The passage is in the program whatever else is.
+pub spec fn Feast.is_set(self, id: Str) -> Bool {
+  (any pick in @picks { pick.passage.id == id })
+    or (@closing is some(last) and last.passage.id == id)
+}
+
 pub spec fn Feast.has_row(self, id: Str) -> Bool {
   any row in @kept { row.id == id }
 }

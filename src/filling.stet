@@ -4,8 +4,8 @@ part of planner
 
 // `earlier` has the programs that were planned before this one.
 spec fn repeats_no_filler(community: Community, earlier: [Program], program: Program) -> Bool {
-  every at in program.feast.picks.size..program.readings.size {
-    not only_fills_last_fifth(program.feast, program.readings[..at], program.readings[at])
+  every at in program.feast.picks.size..program.closing_at() {
+    not only_fills_last_fifth(program.feast, chosen_before(program, at), program.readings[at])
       or (program.feast.kept.size == 0
         and not is_heard_near(
           community,
@@ -14,6 +14,11 @@ spec fn repeats_no_filler(community: Community, earlier: [Program], program: Pro
           program.feast.date,
         ))
   }
+}
+
+// The closing is read last, but it's there before anything is added.
+spec fn chosen_before(program: Program, at: Int) -> [Reading] {
+  program.readings[..at] + program.readings[program.closing_at()..]
 }
 
 spec fn is_full(community: Community, earlier: [Program], program: Program) -> Bool {
@@ -70,16 +75,14 @@ spec fn is_in_history(heard: [Hearing], id: Str, date: time.Date) -> Bool {
   any hearing in heard { hearing.id == id and hearing.date == date }
 }
 
-// A held Feast's picks and rows only count if they're in the history.
+// A held Feast's picks, closing and rows only count if they're in the history.
 spec fn is_expected(community: Community, feasts: [Feast], id: Str, date: time.Date) -> Bool {
   any feast in feasts {
-    feast.date == date
-      and not community.was_held(feast)
-      and (feast.has_row(id) or any pick in feast.picks { pick.passage.id == id })
+    feast.date == date and not community.was_held(feast) and (feast.has_row(id) or feast.is_set(id))
   }
 }
 
 spec fn is_added(program: Program, id: Str, date: time.Date) -> Bool {
-  program.feast.date == date
-    and any reading in program.readings[program.feast.picks.size..] { reading.passage.id == id }
+  added = program.readings[program.feast.picks.size..program.closing_at()]
+  program.feast.date == date and any reading in added { reading.passage.id == id }
 }

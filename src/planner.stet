@@ -124,19 +124,25 @@ fn first_rotation(community: Community) -> Rotation {
 }
 
 spec fn adds_only_from(program: Program, passages: [Frozen<Passage>]) -> Bool {
-  every i in program.feast.picks.size..program.readings.size {
+  every i in program.feast.picks.size..program.closing_at() {
     passages.has(program.readings[i].passage)
   }
 }
 
-// The program is as it was before, apart from some of these passages at its end.
+// The program is as it was before, apart from some of these passages just before any closing.
 spec fn only_appends(program: Program, before: Program, passages: [Frozen<Passage>]) -> Bool {
   identical(program.feast, before.feast)
-    and before.readings.size <= program.readings.size
-    and (every i in 0..before.readings.size { identical(program.readings[i], before.readings[i]) })
-    and every i in before.readings.size..program.readings.size {
+    and before.closing_at() <= program.closing_at()
+    and (every i in 0..before.closing_at() { identical(program.readings[i], before.readings[i]) })
+    and identical(program.readings[program.closing_at()..], before.readings[before.closing_at()..])
+    and every i in before.closing_at()..program.closing_at() {
       passages.has(program.readings[i].passage)
     }
+}
+
+spec fn has_one_more(program: Program, before: Program, added: Reading) -> Bool {
+  at = before.closing_at()
+  identical(program.readings, before.readings[..at] + [added] + before.readings[at..])
 }
 
 fn add_new_readings(
@@ -241,8 +247,8 @@ fn add_first(
 ) {
   claim identical(program.feast, old program.feast)
   claim identical(program, old program)
-    or (program.readings.last() is some(added)
-      and identical(program.readings, old program.readings + [added])
+    or (program.added().last() is some(added)
+      and has_one_more(program, old program, added)
       and ranked.has(added.passage)
       and is_wanted(added.version))
 
@@ -259,15 +265,15 @@ fn add_if_possible(
 ) -> Bool {
   claim if not result { identical(program, old program) }
   claim if result {
-    program.readings.last() is some(added)
-      and identical(program.readings, old program.readings + [added])
+    program.added().last() is some(added)
+      and has_one_more(program, old program, added)
       and added.passage == passage
       and is_wanted(added.version)
   }
 
   // This follows from those, and keeps the proof about the last fifth quick.
-  claim every at in 0..old program.readings.size {
-    identical(program.readings[..at], (old program.readings)[..at])
+  claim every at in 0..(old program).closing_at() {
+    identical(chosen_before(program, at), chosen_before(old program, at))
   }
 
   reading = casting.cast_to_add(program, passage, is_wanted) else return false

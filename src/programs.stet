@@ -101,11 +101,7 @@ pub type Program {
   claim every i in 0..@feast.picks.size { honors(@readings[i], @feast.picks[i], @feast) }
   claim every i in 0..@feast.picks.size { keeps_its_row(@readings[i], @feast.picks[i], @feast) }
   // A Feast that has a closing ends with it.
-  claim if @feast.closing is some(closing) {
-    @readings.last() is some(last)
-      and honors(last, closing, @feast)
-      and keeps_its_row(last, closing, @feast)
-  }
+  claim ends_with_closing(@readings, @feast)
   // Nobody is asked to read at a Feast that they aren't listed for.
   claim every reading in @readings {
     if reading.reader is some(reader) { @feast.readers.has(reader) }
@@ -115,6 +111,12 @@ pub type Program {
   claim every i in @feast.picks.size..closing_place(@feast, @readings) {
     belongs_at(@feast, @readings[i])
   }
+
+spec fn ends_with_closing(readings: [Reading], feast: Feast) -> Bool {
+  closing = feast.closing else return true
+  last = readings.last() else return false
+  honors(last, closing, feast) and keeps_its_row(last, closing, feast)
+}
 
 spec fn closing_place(feast: Feast, readings: [Reading]) -> Int {
   if feast.closing is none { readings.size } else { readings.size - 1 }
@@ -134,13 +136,18 @@ pub spec fn is_suitable(feast: Feast, passage: Passage) -> Bool {
   feast.themes.size == 0 or themes.size == 0 or any theme in themes { feast.themes.has(theme) }
 }
 
+pub spec fn are_picks_and_closing(readings: [Reading], feast: Feast) -> Bool {
+  closing_place(feast, readings) == feast.picks.size
+    and ends_with_closing(readings, feast)
+    and every i in 0..feast.picks.size {
+      honors(readings[i], feast.picks[i], feast)
+        and keeps_its_row(readings[i], feast.picks[i], feast)
+    }
+}
+
 // Starts a program with a reading for each of the host's picks, and then for the closing.
 pub fn Program.new(take feast: Feast, take picked: List<Reading>) -> Program {
-  proved require picked.size == feast.picks_and_closing().size
-  proved require every i in 0..picked.size {
-    honors(picked[i], feast.picks_and_closing()[i], feast)
-      and keeps_its_row(picked[i], feast.picks_and_closing()[i], feast)
-  }
+  proved require are_picks_and_closing(picked, feast)
 
   seconds = picked.sum(reading => reading.version.seconds)
   Program { feast, readings: picked, seconds }

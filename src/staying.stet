@@ -1,8 +1,8 @@
 // What it means for a kept reading to change only if it has to. This is only for claims.
 part of keeping
 
-// A row that isn't a pick's stays as it is if it suits the Feast and its reader is there and
-// willing, unless it's too long for what's left by the picks and the rows that do stay.
+// A row that isn't a pick's or the closing's stays as it is if it suits the Feast and its reader is
+// there and willing, unless it's too long for what's left by those and by the rows that do stay.
 pub spec fn keeps_what_it_can(program: Program, passages: [Frozen<Passage>]) -> Bool {
   feast = program.feast
   every row in feast.kept {
@@ -18,14 +18,10 @@ pub spec fn keeps_what_it_can(program: Program, passages: [Frozen<Passage>]) -> 
 }
 
 spec fn could_stay(feast: Feast, row: KeptRow, passage: Passage, version: Version) -> Bool {
-  not is_picked(feast, row.id)
+  not feast.is_set(row.id)
     and is_suitable(feast, passage)
     and feast.languages.has(row.language)
     and is_still_willing(feast, row, version)
-}
-
-spec fn is_picked(feast: Feast, id: Str) -> Bool {
-  any pick in feast.picks { pick.passage.id == id }
 }
 
 spec fn is_still_willing(feast: Feast, row: KeptRow, version: Version) -> Bool {
@@ -33,10 +29,11 @@ spec fn is_still_willing(feast: Feast, row: KeptRow, version: Version) -> Bool {
     and any reader in feast.readers { row.reader == reader.name and is_willing(reader, version) }
 }
 
-// The time that's taken by the picks, and by the readings that are as their rows have them.
+// The time that's taken by the picks, the closing and the readings that are as their rows have
+// them.
 spec fn seconds_spoken_for(feast: Feast, readings: [Reading]) -> Int {
   readings.sum(reading => {
-    is_spoken_for = is_picked(feast, reading.passage.id) or feast.kept.has(reading.as_row())
+    is_spoken_for = feast.is_set(reading.passage.id) or feast.kept.has(reading.as_row())
     if is_spoken_for { reading.version.seconds } else { 0 }
   })
 }

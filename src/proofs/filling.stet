@@ -8,8 +8,8 @@ spec fn has_every_hearing(rotation: Rotation, community: Community, earlier: [Pr
 }
 
 spec fn has_rested_filler(program: Program, rotation: Rotation) -> Bool {
-  every at in program.feast.picks.size..program.readings.size {
-    not only_fills_last_fifth(program.feast, program.readings[..at], program.readings[at])
+  every at in program.feast.picks.size..program.closing_at() {
+    not only_fills_last_fifth(program.feast, chosen_before(program, at), program.readings[at])
       or may_fill_last_fifth(program.feast, program.readings[at].passage, rotation)
   }
 }
@@ -23,7 +23,7 @@ spec fn is_filled_from(program: Program, passages: [Frozen<Passage>], rotation: 
 
 // Whatever has been added in the last fifth serves a theme or a language.
 spec fn has_no_filler(program: Program) -> Bool {
-  every at in program.feast.picks.size..program.readings.size {
-    not only_fills_last_fifth(program.feast, program.readings[..at], program.readings[at])
+  every at in program.feast.picks.size..program.closing_at() {
+    not only_fills_last_fifth(program.feast, chosen_before(program, at), program.readings[at])
   }
 }

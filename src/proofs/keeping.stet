@@ -1,9 +1,9 @@
 // What each step of keeping does, and why a row that can stay does.
 part of keeping
 
-// Each reading after the picks has a row, and is one of these passages.
+// Each reading that's been added has a row, and is one of these passages.
 spec fn has_only_rows(program: Program, passages: [Frozen<Passage>]) -> Bool {
-  every reading in program.readings[program.feast.picks.size..] {
+  every reading in program.added() {
     program.feast.has_row(reading.passage.id) and passages.has(reading.passage)
   }
 }
@@ -17,8 +17,7 @@ spec fn are_the_candidates(
     feast.kept.has(it.row) and passages.has(it.passage) and it.passage.id == it.row.id
   })
     and every row in feast.kept {
-      if not is_picked(feast, row.id)
-          and passages.first_where(it => it.id == row.id) is some(passage) {
+      if not feast.is_set(row.id) and passages.first_where(it => it.id == row.id) is some(passage) {
         any it in candidates { it.row == row and it.passage == passage }
       }
     }
@@ -48,16 +47,13 @@ spec fn is_booked_for(reading: Reading, candidate: Candidate, feast: Feast) -> B
 }
 
 spec fn only_adds(program: Program, before: Program, readings: [Reading]) -> Bool {
-  picks = before.feast.picks.size
-  identical(program.feast, before.feast) and every reading in program.readings[picks..] {
-    before.readings[picks..].has(reading) or readings.has(reading)
-  }
+  identical(program.feast, before.feast)
+    and every reading in program.added() { before.added().has(reading) or readings.has(reading) }
 }
 
 spec fn only_inserts(program: Program, before: Program, candidates: [Candidate]) -> Bool {
-  picks = before.feast.picks.size
-  identical(program.feast, before.feast) and every reading in program.readings[picks..] {
-    before.readings[picks..].has(reading) or any it in candidates { it.passage == reading.passage }
+  identical(program.feast, before.feast) and every reading in program.added() {
+    before.added().has(reading) or any it in candidates { it.passage == reading.passage }
   }
 }
 
@@ -76,16 +72,16 @@ proof fn all_that_can_stay_have(
 ) {
   require are_the_candidates(candidates, program.feast, passages)
   require are_the_booked(booked, program.feast, candidates)
-  require every reading in program.readings[program.feast.picks.size..] { booked.has(reading) }
+  require every reading in program.added() { booked.has(reading) }
   require every reading in booked { not program.can_add(reading) }
   claim keeps_what_it_can(program, passages) and has_only_rows(program, passages)
 
   feast = program.feast
 
-  // So far there are only picks, and rows as they were,
+  // So far there are only picks, the closing, and rows as they were,
   prove every reading in booked { feast.kept.has(reading.as_row()) }
   prove every reading in program.readings {
-    is_picked(feast, reading.passage.id) or feast.kept.has(reading.as_row())
+    feast.is_set(reading.passage.id) or feast.kept.has(reading.as_row())
   }
 
   // so all of the time that's used is spoken for.
@@ -97,14 +93,22 @@ proof fn still_keeps(program: Program, before: Program, passages: [Frozen<Passag
   claim keeps_what_it_can(program, passages)
 }
 
-// New readings at the end take nothing from the kept ones.
+// New readings take nothing from the kept ones.
 pub proof fn keeps_when_extended(program: Program, before: Program, passages: [Frozen<Passage>]) {
   require keeps_what_it_can(before, passages), identical(program.feast, before.feast)
-  require before.readings.size <= program.readings.size
-  require every i in 0..before.readings.size { identical(program.readings[i], before.readings[i]) }
+  require before.closing_at() <= program.closing_at()
+  require every i in 0..before.closing_at() { identical(program.readings[i], before.readings[i]) }
+  require identical(
+    program.readings[program.closing_at()..],
+    before.readings[before.closing_at()..],
+  )
   claim keeps_what_it_can(program, passages)
 
-  prove identical(program.readings, before.readings + program.readings[before.readings.size..])
+  at = before.closing_at()
+  prove identical(
+    program.readings,
+    before.readings[..at] + program.readings[at..program.closing_at()] + before.readings[at..],
+  )
 
   still_keeps(program, before, passages)
 }
