@@ -87,7 +87,9 @@ pub fn plan_year(community: Community) -> List<Program> {
 
     prove repeats_no_filler(community, year, program)
     prove is_full(community, year, program)
-    rotation.record_all(program.added().map(added => added.passage.id), feast.date)
+    ids = program.added().map(added => added.passage.id)
+    prove every id: Text { ids.has(id) == is_added(program, id, feast.date) }
+    rotation.record_all(ids, feast.date)
     year.push(program)
   }
 
@@ -187,6 +189,9 @@ fn cover_themes_and_languages(
   unmet = by_rank.unheard_themes().size + by_rank.unheard_languages().size
   if unmet > 0 and covering.best_cover(program, ranked) is some(cover) and cover.unmet < unmet {
     for (at, language) in cover.readings {
+      invariant only_appends(program, old program, ranked)
+      invariant if has_no_filler(old program) { has_no_filler(program) }
+
       passage = ranked[at]
       serves = not program.has_language(language)
         or program.unheard_themes().any(theme => passage.themes.has(theme))
@@ -271,7 +276,11 @@ fn add_if_possible(
       and is_wanted(added.version)
   }
 
-  // This follows from those, and keeps the proof about the last fifth quick.
+  // These follow from those, and keep the proof about the last fifth quick.
+  claim if result {
+    identical(chosen_before(program, (old program).closing_at()), old program.readings)
+  }
+
   claim every at in 0..(old program).closing_at() {
     identical(chosen_before(program, at), chosen_before(old program, at))
   }
