@@ -63,6 +63,8 @@ dates = [str(datetime.date(2027, 3, 21) + datetime.timedelta(19 * n)) for n in r
 feasts = {date: (rng.choice(THEMES), rng.randint(5, 30)) for date in dates}
 feasts[dates[0]] = ("", 1440)  # This is the longest that's allowed.
 picks = {date: rng.sample(list(theme_of), rng.randrange(8)) for date in dates}
+prayers = [passage for passage in theme_of if not any(passage in ids for ids in picks.values())][:5]
+closings = {date: rng.choice(prayers) for date in dates[::2]}
 
 os.mkdir("community")
 write_sheet(
@@ -73,8 +75,8 @@ write_sheet(
 write_sheet("readers", "name languages max_words", [[name, *row] for name, row in accepted.items()])
 write_sheet(
     "feasts",
-    "date name themes minutes languages",
-    [[date, "Feast", *row, ";".join(LANGUAGES)] for date, row in feasts.items()],
+    "date name themes minutes languages closing",
+    [[date, "Feast", *row, ";".join(LANGUAGES), closings.get(date)] for date, row in feasts.items()],
 )
 write_sheet("picks", "date passage", [[date, pick] for date in dates for pick in picks[date]])
 write_sheet("heard", "date passage", [["2026-03-21", passage] for passage in list(theme_of)[::2]])
@@ -89,6 +91,8 @@ for date, (theme, minutes) in feasts.items():
     rows = [row for row in schedule if row["date"] == date]
     ids = [row["passage"] for row in rows]
     added = rows[len(picks[date]):]
+    if date in closings:
+        assert added.pop()["passage"] == closings[date], date
     assert ids[: len(picks[date])] == picks[date], date
     assert len(set(ids)) == len(ids), date
     assert all(row["reader"] for row in added), date
