@@ -21,11 +21,15 @@ Copy example/, and edit its five files in a spreadsheet, saving each as "CSV UTF
 |-|-|-|-|
 | passages.csv | passage in one language. Its translations share its `id` | `id`, `language`, `source`, `text` | `themes`; `seconds`, if you've timed it, as for a chant |
 | readers.csv | reader. Add rows if their limit differs by language | `name`, `languages`, `max_words` (a number, or `any`) | |
-| feasts.csv | Feast | `date`, `name`, `minutes`, `languages` | `host`; `themes`; `readers` (blank for everyone) |
+| feasts.csv | Feast | `date`, `name`, `minutes`, `languages` | `host`; `themes`; `readers` (blank for everyone); `closing` |
 | picks.csv | host's pick, in the order to be read | `date`, `passage` | `language`; `reader` |
 | heard.csv | passage read at an earlier gathering | `date`, `passage` | `language`; `reader` |
 
 Write dates as 2027-03-21, and separate the items of a list by semicolons. Name languages and themes as you want them printed, in the same way in every sheet. A passage with no themes is general, and suits any Feast. Any sheet may have a `notes` column, and the last two may have just their headings.
+
+**To end a Feast with a set prayer,** put that passage's id in its `closing` cell, and otherwise leave the cell blank. It's then the last reading, whatever its themes and however lately it was heard, and any number of Feasts may have the same one. The plan marks it `closing`, and the pages and schedule.csv just have it last. An id that isn't in passages.csv is a mistake, but apart from that a held Feast's closing is ignored.
+
+A closing needs no row in picks.csv. To name its language or its reader, add one as that Feast's last pick, and it's still read only once. If other picks come after that row, it's a mistake, since the Feast couldn't both keep the host's order and end with its closing.
 
 If your spreadsheet saves dates as 3/21/2027 or 21.03.27, say whether the month or the day is first:
 
@@ -72,16 +76,16 @@ To plan a Feast afresh, delete its rows from a copy of the file, and keep that c
 In the file, only the reader may be blank, and `--dates` applies. A date with no Feast, or a passage twice on one date, is a mistake in its row. A passage, language or reader that's gone from your sheets is no mistake, and a held Feast's rows are ignored.
 
 ## How a program is made
-1. The host's picks come first. One that nobody may read is kept, with "reader to be arranged" and a warning.
+1. The host's picks come first. One that nobody may read is kept, with "reader to be arranged" and a warning. The closing gets its language and reader next, in the same way. It's read last, but counts toward the time, themes and languages from here on, and is kept even if it runs over.
 2. Each of the Feast's themes and languages gets a reading, or as many of them as there's room for, even if that takes a passage that was heard lately.
 3. The rest is filled. Passages that aren't heard within 45 days go first. After that, those on the theme go before general ones, and then the one that has rested longest goes first.
 4. Once a fifth of the time or less is left, only passages that aren't heard within 180 days are used to fill it. So a Feast may end a little early.
 
 With `--keep`, a Feast that has rows is made like this:
-1. The host's picks come first. Each keeps its row's language and reader if it may, or else the language.
+1. The host's picks come first. Each keeps its row's language and reader if it may, or else the language. So does the closing, which is still read last.
 2. Each other row stays as it is, however lately it was heard, if it suits the Feast, its reader is there and willing, and it fits.
 3. Each row that's left gets a reader, in the same language if possible, or else is dropped. The kept readings stay in the file's order.
-4. New readings go last: one for each theme and language that has none, and then others while more than a fifth of the time is left.
+4. New readings go after those, and before any closing: one for each theme and language that has none, and then others while more than a fifth of the time is left.
 
 ## What's proved, and what's tested
 The proofs start from the community as it was read from the sheets, and end at the files that are handed over to be saved. They're about runs that finish. Reading the sheets and saving the files are only tested.
@@ -93,23 +97,24 @@ The proofs start from the community as it was read from the sheets, and end at t
 - These proofs stop at the HTML. That each file has the right name and layout, that nothing else is quoted, that the right reader's name and language stand over each text, and that the style hides nothing are only tested.
 
 **The year**
-- Each Feast on whose date nothing has been heard gets exactly one program, in order of date, and no other Feast does. That program is planned for the picks, readers, languages, themes and minutes that the Feast has.
+- Each Feast on whose date nothing has been heard gets exactly one program, in order of date, and no other Feast does. That program is planned for the picks, closing, readers, languages, themes and minutes that the Feast has.
 - Each pick of any other Feast is in heard.csv on that date, or gets one of the year's warnings. That the warning names the pick and the date, and is shown, is only tested.
 
 **Each program**
 - The host's picks are all there, first and in order, in any language that the host named. A pick with a named reader never goes to anyone else.
+- A Feast that has a closing ends with it. What's proved here about a pick's language, reader and kept row holds for a closing too. Reading the `closing` column is only tested, and that includes making a last pick the closing, and refusing an earlier one.
 - A pick only goes without a reader if nobody who's there, and whom the host left it open to, has accepted it in a language that it may be read in. NOTES.md says which languages those are.
 - Every reader is one of that Feast's, and is never given a language that they haven't listed, or more words than their limit. Counting the words is only tested.
 - No passage id appears twice. Refusing one text under two ids is only tested, and an excerpt counts as another passage.
 - Each reading holds one of its passage's own texts, with that text's source.
-- Whatever is added is one of the community's passages, is on the theme or general, is in one of the Feast's languages, and has a reader. If anything is added, the estimated time is within the Feast's. The estimates are only tested.
+- Whatever is added between the picks and the closing is one of the community's passages, is on the theme or general, is in one of the Feast's languages, and has a reader. If anything is added, the estimated time, with the closing, is within the Feast's. The estimates are only tested.
 - The time is filled: no other such passage would still fit, unless a fifth of the time or less is left, and either that passage is heard within 180 days or the Feast has kept rows.
-- With a fifth or less left, a passage that's heard within 180 days is only added if it has a kept row there, or is the first reading on one of the Feast's themes, or in its language. At a Feast with kept rows, that goes for every passage, however rested. Here and above, "heard" means in heard.csv, picked or kept for a Feast that's still to be held, or added to an earlier program.
+- With a fifth or less left, a passage that's heard within 180 days is only added if it has a kept row there, or is the first reading on one of the Feast's themes, or in its language. The closing counts as being there before it. At a Feast with kept rows, that goes for every passage, however rested. Here and above, "heard" means in heard.csv, a pick, closing or kept row of a Feast that's still to be held, or added to an earlier program.
 
 **Keeping**
-- All of the above holds with `--keep`, where a kept reading that isn't a pick counts as added. So keeping never displaces a pick or overrides what a reader has accepted, and only picks run over.
+- All of the above holds with `--keep`, where a kept reading that isn't a pick or the closing counts as added. So keeping never displaces those or overrides what a reader has accepted, and only they run over.
 - A pick has its row's language and reader whenever the rules for that pick allow them.
-- Any other row stays as it is if its passage and language suit the Feast and its reader is there and willing, unless it's too long for the time that's left by the picks and the rows that do stay. That an earlier row gets the time before a later one, their order in the program, and what becomes of a row that can't stay are only tested.
+- Any other row stays as it is if its passage and language suit the Feast and its reader is there and willing, unless it's too long for the time that's left by the picks, the closing and the rows that do stay. That an earlier row gets the time before a later one, their order in the program, and what becomes of a row that can't stay are only tested.
 - A Feast with rows is found to be unchanged just when its readings match them one for one, in order. Otherwise each row and each reading that has no match is listed. Putting that in the plan is only tested.
 
 **Rest**
@@ -118,17 +123,18 @@ The proofs start from the community as it was read from the sheets, and end at t
 ### Checked on every run
 - The output folder is only replaced after a check has passed. It's proved that this check is made, and that it passes only if the folder is missing, or if every name in it is the folder's list of hashes, a file manager's litter, or a file that was read and found in that list. Hashing a file and refusing a subfolder are only tested. A file that's added between the check and the replacement isn't noticed.
 - Each reading that the search for themes and languages chooses fits, and serves one that had none. The proof about the last fifth relies on this.
-- A passage has at least one text and at most one in each language, no Feast has the same pick twice, and a language that a pick names is one of its passage's.
+- A passage has at least one text and at most one in each language, no Feast has the same pick twice or its closing among its picks, and a language that a pick names is one of its passage's.
 
 ### Only tested
 - **Reading and saving.** Drawn texts, full of awkward characters, go from passages.csv through the whole command, and are read back from the saved pages. A crash or a second run leaves the old folder or the new one.
 - **The style.** The tests work out which of its rules reach each part of the pages. They check the cards' large print and page breaks, that texts keep their line breaks, and that no rule could hide or clip one. How the pages look in a real browser hasn't been checked.
 - **Counting words,** on drawn texts and on Unicode's spaces, signs and punctuation marks. In a script without spaces, the count is an estimate.
-- **That each theme and language gets a reading.** Drawn Feasts are compared with every other choice of passages. If the picks and the kept readings leave more than ten themes and languages without one, a choice that serves more can be missed.
+- **That each theme and language gets a reading.** Drawn Feasts are compared with every other choice of passages. If the picks, the closing and the kept readings leave more than ten themes and languages without one, a choice that serves more can be missed.
 - **Telling names and texts apart,** on drawn ones that are typed in different ways.
 - **Reading dates.** The plan and the saved files are the same, whichever forms are drawn for the sheets' dates.
 - **Recording a held Feast.** If it went as planned, the rest of a drawn year stays the same.
 - **Keeping a schedule when nothing has changed.** Drawn years get the same programs, and names full of awkward characters go through schedule.csv and give the same pages.
-- **Which passages and readers are preferred.** Drawn years, with several languages, themes, picks, kept rows and a history, have to match a plain model reading for reading.
+- **Which passages and readers are preferred.** Drawn years, with several languages, themes, picks, closings, kept rows and a history, have to match a plain model reading for reading.
+- **That a blank `closing` column changes nothing** in the plan or the files.
 - **The other warnings,** such as the one about themes that no Feast has, the plan as it's shown, and schedule.csv.
-- **A large community.** A script plans 95 Feasts from 10,000 passages, which takes about a second, and reads the pages back with another HTML parser. It then keeps that schedule, with and without one of its readers.
+- **A large community.** A script plans 95 Feasts, half of them with a closing, from 10,000 passages, which takes about a second, and reads the pages back with another HTML parser. It then keeps that schedule, with and without one of its readers.
