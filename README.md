@@ -88,42 +88,47 @@ With `--keep`, a Feast that has rows is made like this:
 4. New readings go after those, and before any closing: one for each theme and language that has none, and then others while more than a fifth of the time is left.
 
 ## What's proved, and what's tested
-The proofs start from the community as it was read from the sheets, and end at the files that are handed over to be saved. They're about runs that finish. Reading the sheets and saving the files are only tested.
+The proofs cover planning the programs and putting their texts into the pages, in any run that finishes. They don't cover these three jobs, which are only tested:
+- reading the sheets and the file for `--keep`, which includes matching their ids and names
+- writing the plan, with its marks and warnings, and schedule.csv
+- saving the files.
 
 ### Proved
 **The pages**
-- Each planned Feast has its three pages among those files. Each page has every reading, in order, with its whole text and then its source. The listeners' page also has each translation that was supplied in one of the Feast's languages.
-- Those texts and sources are escaped so that an HTML parser reads them back exactly, unless one has a NUL. Refusing a NUL is only tested.
+- Each planned Feast has its three pages. Each page has every reading, in order, with its whole text and then its source. The page of translations also has each translation that was supplied in one of the Feast's languages.
+- Those texts and sources read back from the HTML exactly as supplied, even with signs such as `<` and `&`. The exception is the control character NUL, and refusing that is only tested.
 - These proofs stop at the HTML. That each file has the right name and layout, that nothing else is quoted, that the right reader's name and language stand over each text, and that the style hides nothing are only tested.
 
 **The year**
-- Each Feast on whose date nothing has been heard gets exactly one program, in order of date, and no other Feast does. That program is planned for the picks, closing, readers, languages, themes and minutes that the Feast has.
-- Each pick of any other Feast is in heard.csv on that date, or gets one of the year's warnings. That the warning names the pick and the date, and is shown, is only tested.
+- A Feast counts as held if heard.csv has any row on its date, and then gets no program. Every other Feast gets exactly one, in order of date, planned for its own picks, closing, readers, languages, themes and minutes.
+- Each pick of a held Feast is in heard.csv on that date, or gets a warning. That doesn't go for its closing.
 
 **Each program**
-- The host's picks are all there, first and in order, in any language that the host named. A pick with a named reader never goes to anyone else.
-- A Feast that has a closing ends with it. What's proved here about a pick's language, reader and kept row holds for a closing too. Reading the `closing` column is only tested, and that includes making a last pick the closing, and refusing an earlier one.
-- A pick only goes without a reader if nobody who's there, and whom the host left it open to, has accepted it in a language that it may be read in. NOTES.md says which languages those are.
+- The host's picks are all there, first and in order, except that a last pick that's also the closing is read at the end. Each is in any language that the host named, and one with a named reader never goes to anyone else.
+- A Feast that has a closing ends with it. What's proved here about a pick's language, reader and kept row holds for a closing too. What happens when the closing is also in picks.csv is only tested.
+- A pick only goes without a reader if nobody at the Feast has accepted its length in a language that it may be read in (NOTES.md says which). If the host named a reader, only that reader counts.
 - Every reader is one of that Feast's, and is never given a language that they haven't listed, or more words than their limit. Counting the words is only tested.
 - No passage id appears twice. Refusing one text under two ids is only tested, and an excerpt counts as another passage.
 - Each reading holds one of its passage's own texts, with that text's source.
 - Whatever is added between the picks and the closing is one of the community's passages, is on the theme or general, is in one of the Feast's languages, and has a reader. If anything is added, the estimated time, with the closing, is within the Feast's. The estimates are only tested.
-- The time is filled: no other such passage would still fit, unless a fifth of the time or less is left, and either that passage is heard within 180 days or the Feast has kept rows.
-- With a fifth or less left, a passage that's heard within 180 days is only added if it has a kept row there, or is the first reading on one of the Feast's themes, or in its language. The closing counts as being there before it. At a Feast with kept rows, that goes for every passage, however rested. Here and above, "heard" means in heard.csv, a pick, closing or kept row of a Feast that's still to be held, or added to an earlier program.
+- A program is only more than a fifth short if no other such passage would fit.
+- Once a fifth of the time or less is left, that last fifth is filled as far as it can be with passages that aren't heard within 180 days, before or after. One that is heard that near is only added there to give a theme or a language its first reading, counting the closing. "Heard" covers heard.csv, the earlier programs, and the picks, closings and kept rows of the Feasts that are still to be held.
 
 **Keeping**
-- All of the above holds with `--keep`, where a kept reading that isn't a pick or the closing counts as added. So keeping never displaces those or overrides what a reader has accepted, and only they run over.
-- A pick has its row's language and reader whenever the rules for that pick allow them.
+- Apart from the rule about the last fifth, all of the above holds for a Feast with kept rows. So keeping never displaces a pick or the closing, or overrides what a reader has accepted, and only picks and the closing run over.
+- Once such a Feast has a fifth of its time or less left, a new passage is only added to give a theme or a language its first reading.
+- A pick keeps its row's language and reader whenever the rules for that pick allow both. Keeping the language when the reader has to change is only tested.
 - Any other row stays as it is if its passage and language suit the Feast and its reader is there and willing, unless it's too long for the time that's left by the picks, the closing and the rows that do stay. That an earlier row gets the time before a later one, their order in the program, and what becomes of a row that can't stay are only tested.
-- A Feast with rows is found to be unchanged just when its readings match them one for one, in order. Otherwise each row and each reading that has no match is listed. Putting that in the plan is only tested.
+- A Feast with rows counts as unchanged exactly when it has their passages, languages and readers, in their order. Otherwise each row and each reading that has no match is listed. Texts and sources aren't compared.
 
 **Rest**
-- Of two passages that are both on the theme or both general, the one that has rested longer is ranked first. That the planner follows that ranking is only tested. It may leave the ranking to give a theme or a language its reading.
+- Of two passages that are both on the theme or both general, the one that has rested longer is ranked first. Rest is counted to the nearest hearing, which may be at a later Feast.
+- That passages are chosen in that order is only tested. The planner may leave the order to give a theme or a language its reading.
 
 ### Checked on every run
-- The output folder is only replaced after a check has passed. It's proved that this check is made, and that it passes only if the folder is missing, or if every name in it is the folder's list of hashes, a file manager's litter, or a file that was read and found in that list. Hashing a file and refusing a subfolder are only tested. A file that's added between the check and the replacement isn't noticed.
-- Each reading that the search for themes and languages chooses fits, and serves one that had none. The proof about the last fifth relies on this.
-- A passage has at least one text and at most one in each language, no Feast has the same pick twice or its closing among its picks, and a language that a pick names is one of its passage's.
+- The output folder is only replaced after a check that it holds nothing of yours. Each run leaves a hidden list there of the files that it wrote, with their hashes. It's proved that the check is made, and that it only passes if every other file matches that list, apart from .DS_Store, Thumbs.db and desktop.ini. Hashing a file and refusing a subfolder are only tested. A file that's added between the check and the replacement isn't noticed.
+- When the planner searches for readings to serve more themes and languages, each one that it chooses fits, and serves one that had none. The rules about the last fifth rely on this.
+- A passage has at least one text and at most one in each language, no passage is twice among a Feast's picks and closing (a last pick that's the closing counts once), and a language that a pick names is one of its passage's.
 
 ### Only tested
 - **Reading and saving.** Drawn texts, full of awkward characters, go from passages.csv through the whole command, and are read back from the saved pages. A crash or a second run leaves the old folder or the new one.
@@ -136,5 +141,5 @@ The proofs start from the community as it was read from the sheets, and end at t
 - **Keeping a schedule when nothing has changed.** Drawn years get the same programs, and names full of awkward characters go through schedule.csv and give the same pages.
 - **Which passages and readers are preferred.** Drawn years, with several languages, themes, picks, closings, kept rows and a history, have to match a plain model reading for reading.
 - **That a blank `closing` column changes nothing** in the plan or the files.
-- **The other warnings,** such as the one about themes that no Feast has, the plan as it's shown, and schedule.csv.
+- **The plan, schedule.csv and the other warnings,** such as the one about themes that no Feast has.
 - **A large community.** A script plans 95 Feasts, half of them with a closing, from 10,000 passages, which takes about a second, and reads the pages back with another HTML parser. It then keeps that schedule, with and without one of its readers.
