@@ -1,7 +1,7 @@
 # Notes
 
 ## Open questions
-- **What if a Feast's closing is also one of its picks, and other picks come after it?** No program could keep the host's order (rule 4), have that passage once (rule 3) and end with it (rule 14). So it's refused, and the message says how to mend picks.csv. Moving the pick to the end would be handier, but would change the host's order without asking.
+None.
 
 ## Rules that must always hold
 1. Every passage is printed whole, exactly as we supplied it, and with its source.
@@ -49,7 +49,8 @@
 
 ### A Feast's closing
 - A closing is treated as a pick that names no language or reader, and gets them straight after the picks. So it counts toward the time, the themes, the languages and the turns before anything is added, is a hearing for the other Feasts, and has a pick's warnings.
-- If the host's last pick is the closing too, it's read once, as the closing, with any language or reader that the pick names. If an earlier pick is, that's a mistake in picks.csv.
+- If the host's last pick is the closing too, it's read once, as the closing, with any language or reader that the pick names.
+- A closing that's also a pick with other picks after it is refused, and the message says how to mend picks.csv. The pick is never moved to the end, since that would change the host's order (rule 4).
 - A held Feast's closing has to be in passages.csv, and is otherwise ignored. It's no hearing, gets no warning, and may be any of that Feast's picks.
 
 ### With `--keep FILE`
