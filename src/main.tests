@@ -1272,3 +1272,49 @@ test "a blank closing column changes nothing" with scenarios {
     expect run_command("c --out o") == run and pages_and_schedule() == blank
   })
 }
+
+test "one Persian text is refused under a second id, though its edition has other marks"
+    with scenarios {
+  (first, second) = each(
+    ("ای بند\u{6c0} من", "ای بند\u{647}\u{654} من"),
+    ("ای بند\u{6c0} من", "ای بند\u{647} من"),
+    ("\u{6f1} قل\u{6e1} به\u{656} \u{671}لنور", "\u{661} قل به النور"),
+  )
+  with_community(() => {
+    write_community(
+      passages: ["a,Persian,,Book 1,{first},20", "b,Persian,,Book 2,{second},20"],
+      readers: ["Ana,Persian,any"],
+      feasts: ["2027-03-21,Bahá,,1,Persian,"],
+    )
+    expect run_command("c") == CommandResult {
+      exit_code: 1,
+      stderr: "feast-programs: passages.csv, row 3: this is the same text as the passage \"a\"\n",
+    }
+  })
+}
+
+test "Persian names match with either heh with hamza, and either kind of digit" with scenarios {
+  with_community(() => {
+    write_community(
+      passages: [
+        "p\u{6f1},English,خان\u{6c0} خدا,Book 1,Who is at the door?,10",
+        "home,English,خان\u{6c0} خدا,Book 2,The door is open.,10",
+        "music,English,,Book 3,♪,10",
+      ],
+      readers: ["Ana,English,any"],
+      feasts: ["2027-03-21,Bahá,خان\u{647}\u{654} خدا,1,English,"],
+      picks: ["2027-03-21,p\u{661},,"],
+    )
+    expect run_command("c") == CommandResult {
+      stdout: """
+        2027-03-21  Bahá  1:00 of 1:00
+          1.  p\u{6f1}     0:20  English  Ana  host's pick
+          2.  home   0:20  English  Ana
+          3.  music  0:20  English  Ana
+
+        1 program, 0 warnings.
+
+        """,
+    }
+  })
+}
