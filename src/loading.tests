@@ -1,3 +1,4 @@
+import unicode
 import ./samples { day }
 
 const passages_csv = """
@@ -67,6 +68,9 @@ table Word | spellings: Str {
   number   | "19|１９"
   book     | "کتاب|كِتَاب|کتـــاب|\u{fedb}\u{fe98}\u{fe8e}\u{fe8f}"
   joy      | "شادی|شادي"
+  servant  | "بند\u{6c0}|بنده\u{654}|بنده|بند\u{6d5}\u{654}|بند\u{fba5}"
+  name     | "الاسم|\u{671}ل\u{671}سم|\u{fb50}لا\u{656}س\u{6e1}م\u{6d6}"
+  verse    | "۱۹۰|١٩٠|\u{6dd}١۹٠"
   light    | "光"
   work     | "काम"
   less     | "कम"
@@ -104,6 +108,35 @@ test "two ids are refused if their texts have the same words, and only then" (
 test "texts that have no words, or differ only by a vowel sign, aren't taken for each other" {
   (one, other) = each(("♪", "* * *"), ("काम", "कम"), ("Psalm 1", "Psalm 2"))
   expect passage_mistakes("x,English,,Book,{one},\ny,English,,Book,{other},").is_empty()
+}
+
+// Unicode files these as letters, but they're marks: a stroke that stretches a word, and small
+// waws and yehs that lengthen a vowel.
+const marks_filed_as_letters = "\u{640}\u{6e5}\u{6e6}\u{8c9}\u{10ec5}"
+
+test "of all that Arabic script has, only a letter or a digit makes another text" {
+  for (first, last) in [(0x600, 0x6ff), (0x750, 0x77f), (0x870, 0x8ff), (0x10ec0, 0x10eff)] {
+    for code in first..=last {
+      c = Char.of(u32(code)) else panic("these are all characters")
+      if unicode.category(c) == :unassigned { continue }
+      is_read =
+        (unicode.is_letter(c) or unicode.is_digit(c)) and not marks_filed_as_letters.contains("{c}")
+      rows = "x,Persian,,Book,به نور,\ny,Persian,,Book,به{c} نور,"
+      expect (code.hex(4), passage_mistakes(rows).is_empty()) == (code.hex(4), is_read)
+    }
+  }
+}
+
+test "a digit is the same in Persian and in Arabic, and differs from every other" {
+  digits = "۰۱۲۳۴۵۶۷۸۹٠١٢٣٤٥٦٧٨٩".char_list()
+  for one in digits {
+    for other in digits {
+      is_same = unicode.digit_value(one) == unicode.digit_value(other)
+      texts = "x,Persian,,Book,آیه {one},\ny,Persian,,Book,آیه {other},"
+      expect passage_mistakes(texts).is_empty() != is_same
+      expect reader_mistakes("r{one},English,5\nr{other},English,5").is_empty() != is_same
+    }
+  }
 }
 
 test "a reader has a limit for each language, spelled as the passages spell it" {
@@ -198,6 +231,11 @@ table Piece  | spellings: Str {
   space      | " x|  x|\u{a0}x|\nx| \u{200f} x"
   yeh        | "ی|ي|ى"
   kaf        | "ک|ك"
+  heh        | "ه"
+  ae         | "\u{6d5}"
+  heh_hamza  | "\u{6c0}|ه\u{654}|\u{6d5}\u{654}|ه\u{200c}\u{654}"
+  with_kasra | "\u{6c0}\u{650}|ه\u{654}\u{650}|ه\u{650}\u{654}"
+  digit      | "۴|٤"
 }
 
 const unseen = "||\u{ad}|\u{61c}|\u{200b}|\u{200c}|\u{200e}|\u{202b}|\u{2060}|\u{2067}|\u{feff}"
