@@ -4,9 +4,9 @@
 None.
 
 ## Rules that must always hold
-1. Every passage is printed whole, exactly as we supplied it, and with its source.
+1. Every passage is printed whole, exactly as we supplied it, and with its source. Names are printed as we first spelled them.
 2. I'm only asked to read in a language, and at a length, that I've accepted.
-3. No passage appears twice in one program.
+3. No passage appears twice in one program, whichever marks its edition uses.
 4. My picks as host are all in the program, in my order, however long they take.
 5. What's added suits the Feast's theme, languages and readers, and never makes it run over.
 6. Other things being equal, we hear the passage that has rested longest. A kept reading or a closing is read however lately it was heard.
@@ -23,7 +23,7 @@ None.
 ## Other rules
 - Dates and names come from the community. The calendar isn't worked out, and there may be any number of Feasts, but only one on a date, of up to 1,440 minutes.
 - With `--dates`, the day and the month have one or two digits, and one date has either slashes or full stops, and not both. Without it, such a date is refused even if only one order would make sense.
-- Ids, names, languages and themes match whatever their case, spacing, invisible marks or style of apostrophe or hyphen, and whether their yeh and kaf are Arabic or Persian. They're printed as they were first spelled.
+- Ids, names, languages and themes match whatever their case, spacing, invisible marks or style of apostrophe or hyphen, whether their yeh, kaf and digits are Arabic or Persian, and whether `ۀ` is one character or two. A plain heh makes another name, and so does `1` for `۱`.
 - A cell with nothing but spaces and invisible marks is blank.
 - A passage has the themes of all its rows. A Feast with no theme may get any passage.
 - A translation is the same passage, so a program never has one passage in two languages, and hearing it in one counts for all. An excerpt under its own id is another passage, and can be in one program with the whole.
@@ -42,7 +42,7 @@ None.
 - Any hearing on a Feast's date means that it was held. Each of its picks that heard.csv doesn't list on that date gets a warning, by date and then in the host's order. These follow the year's warnings about unknown passages and readers with no reading. A held Feast with no picks gets no warning.
 - The last warning lists the themes in passages.csv that no Feast has, held or not: each once, as first spelled, in the order of the rows. It's left out if there are none, or if no Feast has any theme.
 - These are refused, and nothing is written: an unknown column; a control character other than a tab or a line break; one text under two ids; the same pick twice at a Feast; and a pick whose Feast, passage, language or reader doesn't exist, or whose reader isn't listed for that Feast.
-- Two texts are one if they have the same letters and digits, whatever their case, spacing, punctuation, accents or Arabic vowel marks.
+- Two texts are one if they have the same letters and digits, whatever their case, spacing, punctuation, accents or Arabic vowel and recitation marks. What matches in a name matches in a text. So do `ٱ` and `ا`, and `ۀ` and a plain heh, with or without its hamza. That makes `ە` (U+06D5), which is `ۀ` without its hamza, a heh too.
 - The output folder is replaced whole, so a held Feast's pages go. It's refused if it holds a file that someone added or changed, apart from .DS_Store, Thumbs.db and desktop.ini, which are discarded. That's checked just before the new folder is written, so a file that's saved there during a run can be lost.
 - Each card starts a new sheet. Its passage is in 24-point type, and nothing on it is under 18. On every page, a text and its source keep their own spaces and line breaks.
 - The pages' own few words, such as "Hosted by" and the months, are in English.

@@ -8,7 +8,9 @@ pub fn name_key(typed: Str) -> Text {
     if not unicode.is_default_ignorable(c) { visible.push_char(usual_form(c)) }
   }
 
-  unicode.name_key(unicode.words(visible).join(" "))
+  // Unicode doesn't count the two ways of writing a heh with hamza as one.
+  spaced = unicode.words(visible).join(" ")
+  unicode.name_key(unicode.nfc(spaced).replace("\u{6c0}", "\u{647}\u{654}"))
 }
 
 // Texts match if they have the same letters and digits, since editions differ in all the rest. One
@@ -16,7 +18,7 @@ pub fn name_key(typed: Str) -> Text {
 pub fn wording_key(text: Str) -> Text {
   var letters = ""
   for typed in unicode.fold_full(unicode.nfkd(text)).chars {
-    c = usual_form(typed)
+    c = plain_letter(usual_form(typed))
     if is_part_of_wording(c) { letters.push_char(c) }
   }
 
@@ -28,8 +30,25 @@ fn is_part_of_wording(c: Char) -> Bool {
   if c.is_space() or unicode.is_punctuation_or_symbol(c) { return false }
   if unicode.is_default_ignorable(c) or c == '\u{640}' { return false }  // It stretches Arabic.
 
-  // Accents and Arabic vowel marks have no script of their own, whereas Indic and Thai vowels do.
-  unicode.script(c) != :inherited
+  category = unicode.category(c)
+  if category == :format { return false }  // One of these marks the end of a verse.
+
+  // Accents and the common Arabic vowel marks have no script of their own, whereas Indic and Thai
+  // vowels do. Arabic's other marks include small letters, such as a waw that lengthens a vowel.
+  match unicode.script(c) {
+    :inherited => false
+    :arabic => category is not :nonspacing_mark | :modifier_letter
+    else => true
+  }
+}
+
+// These letters have a mark that decomposing them doesn't cleanly take off.
+fn plain_letter(c: Char) -> Char {
+  match c {
+    '\u{671}' => '\u{627}'  // The alef with wasla
+    '\u{6d5}' => '\u{647}'  // U+06C0, the heh with hamza, leaves this ae and not a heh.
+    else => c
+  }
 }
 
 // Returns one character for all those that are typed in its place, and can hardly be told from it.
@@ -40,6 +59,7 @@ fn usual_form(c: Char) -> Char {
     '\u{2010}' | '\u{2011}' => '-'
     '\u{649}' | '\u{64a}' => '\u{6cc}'  // The Arabic yeh, and the Persian
     '\u{643}' => '\u{6a9}'              // The Arabic kaf, and the Persian
+    '\u{660}'..='\u{669}' => Char.of(u32(Int(c) - 0x660 + 0x6f0)) else panic("it's a Persian digit")
     else => c
   }
 }
