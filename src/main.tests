@@ -1318,3 +1318,88 @@ test "Persian names match with either heh with hamza, and either kind of digit" 
     }
   })
 }
+
+test "an id that starts with an apostrophe is found in heard.csv" with scenarios {
+  with_community(() => {
+    write_community(
+      passages: [
+        "'Abdu'l-Bahá 1,English,,Book 1,Bake two loaves.,45",
+        "other,English,,Book 2,The well gives to all.,45",
+      ],
+      readers: ["Ana,English,any"],
+      feasts: ["2027-03-21,Bahá,,1,English,"],
+      heard: ["2027-03-02,'Abdu'l-Bahá 1,,"],
+    )
+    expect run_command("c") == CommandResult {
+      stdout: """
+        2027-03-21  Bahá  0:55 of 1:00
+          1.  other  0:55  English  Ana
+
+        1 program, 0 warnings.
+
+        """,
+    }
+  })
+}
+
+test "such a name is found in a pick, a closing and a kept row, typed or as the schedule has it"
+    with scenarios {
+  with_community(() => {
+    write_community(
+      passages: [
+        "'Abdu'l-Bahá 1,English,,Book 1,Bake two loaves.,20",
+        "Abdu'l-Bahá 1,English,,Book 2,The well gives to all.,20",
+        "'ilm-1,English,,Book 3,A seed waits in the ground.,20",
+      ],
+      readers: ["Ana,English,any", "'Ali 2,English,any"],
+      feasts: [],
+      picks: ["2027-03-21,'ilm-1,,'Ali 2"],
+    )
+    write_sheet("c/feasts.csv", "date,name,minutes,languages,closing", [
+      "2027-03-21,Bahá,1,English,'Abdu'l-Bahá 1",
+      "2027-04-09,Jalál,1,English,",
+    ])
+    write_kept([
+      "2027-03-21,'ilm-1,English,'Ali 2",
+      "2027-03-21,'Abdu'l-Bahá 1,English,Ana",
+      "2027-04-09,''Abdu'l-Bahá 1,English,''Ali 2",
+      "2027-04-09,Abdu'l-Bahá 1,English,Ana",
+    ])
+    expect run_command("c --keep kept.csv") == CommandResult {
+      stdout: """
+        2027-03-21  Bahá  1:00 of 1:00  unchanged
+          1.  'ilm-1          0:30  English  'Ali 2  host's pick
+          2.  'Abdu'l-Bahá 1  0:30  English  Ana     closing
+
+        2027-04-09  Jalál  1:00 of 1:00  unchanged
+          1.  'Abdu'l-Bahá 1  0:30  English  'Ali 2
+          2.  Abdu'l-Bahá 1   0:30  English  Ana
+
+        2 programs, 0 warnings.
+        Changed: none.
+
+        """,
+    }
+  })
+}
+
+test "two names that a row of the schedule couldn't tell apart are refused" with scenarios {
+  with_community(() => {
+    write_community(
+      passages: ["=x,English,,Book 1,One.,20", "'=x,English,,Book 2,Two.,20"],
+      readers: ["’-Ana,@en,any", "-ana,English,any"],
+      feasts: ["2027-03-21,Bahá,,1,English; '@EN,"],
+    )
+    expect run_command("c --out o") == CommandResult {
+      exit_code: 1,
+      stderr: """
+        feast-programs: schedule.csv would write the id "=x" so that it matches "'=x". Rename one of them
+        feast-programs: schedule.csv would write the language "@en" so that it matches "'@EN". Rename one of them
+        feast-programs: schedule.csv would write the reader "-ana" so that it matches "’-Ana". Rename one of them
+
+        """,
+    }
+
+    expect read_file("o/plan.txt") is none
+  })
+}
