@@ -1,7 +1,5 @@
 // These tests run the real main on a simulated machine.
-import csv
 import time
-import unicode
 import server/scenarios {
   CommandResult, check_all_or_nothing, check_concurrent, read_file, remove_file, run_command,
   start_command, write_file,
@@ -958,15 +956,11 @@ fn expect_the_same_pages_when_kept(names: [Text]) {
   [first, second, language, reader] =
     names.map(name => csv_cell(name)) else panic("there are four names")
 
-  // picks.csv is read as a schedule is, so a ' in its ids may be taken for a spreadsheet's mark.
-  // The pick is therefore written as a schedule would have it.
-  var pick = csv.Writer.for_people(',')
-  pick.write_row(["2027-03-21", unicode.trim(names[1]), "", ""])
   write_community(
     passages: ["{first},{language},,Book,One.,20", "{second},{language},,Book,Two words.,20"],
     readers: ["{reader},{language},1"],
     feasts: ["2027-03-21,Bahá,,1,{language},", "2027-04-09,Jalál,,1,{language},"],
-    picks: [pick.take_text()],
+    picks: ["2027-03-21,{second},,"],
   )
   before = run_command("c --out o").stdout
   written_before = pages_and_schedule()
