@@ -19,11 +19,14 @@ None.
 13. Keeping never displaces a pick or a closing, or overrides what a reader has accepted. Only picks and closings run over.
 14. A Feast that has a closing ends with it.
 15. Where no Feast has a closing, the plan and the pages are the same as without that column.
+16. A name that we type as it is in its own sheet means that one, and never another.
 
 ## Other rules
 - Dates and names come from the community. The calendar isn't worked out, and there may be any number of Feasts, but only one on a date, of up to 1,440 minutes.
 - With `--dates`, the day and the month have one or two digits, and one date has either slashes or full stops, and not both. Without it, such a date is refused even if only one order would make sense.
 - Ids, names, languages and themes match whatever their case, spacing, invisible marks or style of apostrophe or hyphen, whether their yeh, kaf and digits are Arabic or Persian, and whether `ۀ` is one character or two. A plain heh makes another name, and so does `1` for `۱`.
+- In a closing, picks.csv, heard.csv and the kept file, a cell that matches none of our ids, languages or readers as it stands is read without any `'` that could be a spreadsheet's mark. So if we have only `Ali 2`, then `'Ali 2` means that reader. A name that's gone is shown without that `'`.
+- Two names that schedule.csv would confuse are refused even if neither is in a program. Our languages are all those in passages.csv, readers.csv and feasts.csv.
 - A cell with nothing but spaces and invisible marks is blank.
 - A passage has the themes of all its rows. A Feast with no theme may get any passage.
 - A translation is the same passage, so a program never has one passage in two languages, and hearing it in one counts for all. An excerpt under its own id is another passage, and can be in one program with the whole.

@@ -27,6 +27,8 @@ Copy example/, and edit its five files in a spreadsheet, saving each as "CSV UTF
 
 Write dates as 2027-03-21, and separate the items of a list by semicolons. Name languages and themes as you want them printed, in the same way in every sheet. A passage with no themes is general, and suits any Feast. Any sheet may have a `notes` column, and the last two may have just their headings.
 
+Type an id, a language or a reader as it is in its own sheet, even if it starts with an apostrophe, or paste it from schedule.csv. That file adds a `'` to a name such as `=x`, so that a spreadsheet won't run it as a formula, and a second one to a name such as `'Ali 2`. So you can't have two ids, two languages or two readers if it would write one so that it matches the other, as with `=x` and `'=x`. The run names both, and exits with 1.
+
 **To end a Feast with a set prayer,** put that passage's id in its `closing` cell, and otherwise leave the cell blank. It's then the last reading, whatever its themes and however lately it was heard, and any number of Feasts may have the same one. The plan marks it `closing`, and the pages and schedule.csv just have it last. An id that isn't in passages.csv is a mistake, but apart from that a held Feast's closing is ignored.
 
 A closing needs no row in picks.csv. To name its language or its reader, add one as that Feast's last pick, and it's still read only once. If other picks come after that row, it's a mistake, since the Feast couldn't both keep the host's order and end with its closing.

@@ -2,6 +2,7 @@
 import csv
 import time
 import ./feasts { Feast, KeptRow, Pick }
+import ./output
 import ./passages { Pace, Passage, Seconds, Version, minutes_in_a_day }
 import ./planner { Community, Hearing }
 import ./readers { Length, Reader }
@@ -28,6 +29,7 @@ pub fn read_community(texts: Sheets, pace: Pace, date_order: DateOrder? = none) 
   passage_themes = loader.themes.by_key.values()  // The Feasts haven't added theirs yet.
   loader.read_readers(texts.readers)
   loader.read_feasts(texts.feasts)
+  loader.check_scheduled_names()
   loader.read_picks(texts.picks)
   heard = loader.read_heard(texts.heard)
   loader.set_closings(heard)
@@ -163,8 +165,33 @@ fn Loader.read_feasts(edit self, text: Str) {
 
     @feasts[date] = feast
     if row.optional("closing") is some(cell) {
-      @closings[date] = @passage(csv.unescape_formula(cell))
+      @closings[date] = @passage(name_in(cell, @passages))
     }
+  })
+}
+
+// Returns the name in a cell that may have been typed, or pasted from schedule.csv. A ' is only
+// taken for that file's mark if the cell isn't one of our names as it stands.
+fn name_in<T>(cell: Str, ours: Map<Text, T>) -> Text {
+  unmarked = csv.unescape_formula(cell)
+  if unmarked != cell and ours.has(name_key(cell)) { cell } else { unmarked }
+}
+
+// `name_in` would take a row of schedule.csv for the wrong one of two names such as =x and '=x.
+fn Loader.check_scheduled_names(self) {
+  messages = clashes("id", @passages, passage => passage.id)
+    + clashes("language", @languages.by_key, language => language)
+    + clashes("reader", @readers, reader => reader.name)
+  if not messages.is_empty() { fail Mistakes { messages } }
+}
+
+fn clashes<T>(kind: Str, ours: Map<Text, T>, name_of: fn(T) -> Text) -> List<Text> {
+  ours.filter_map((_, item) => {
+    name = name_of(item)
+    cell = output.as_scheduled(name)
+    if cell == name { return none }
+    other = name_of(try ours.get(name_key(cell)))
+    "schedule.csv would write the {kind} \"{name}\" so that it matches \"{other}\". Rename one of them"
   })
 }
 
@@ -206,11 +233,11 @@ fn Loader.read_picks(edit self, text: Str) {
 }
 
 fn Loader.read_pick(self, row: Row, feast: Feast) -> Pick {
-  id = csv.unescape_formula(row.required("passage"))
+  id = name_in(row.required("passage"), @passages)
   passage = @passage(id)
   var pick = Pick { passage }
   if row.optional("language") is some(cell) {
-    language = csv.unescape_formula(cell)
+    language = name_in(cell, @languages.by_key)
     version = passage.versions.first_where(
       version => name_key(version.language) == name_key(language)
     ) else fail BadRow { message: "\"{id}\" has no text in {language}" }
@@ -218,7 +245,7 @@ fn Loader.read_pick(self, row: Row, feast: Feast) -> Pick {
   }
 
   if row.optional("reader") is some(cell) {
-    name = @reader(csv.unescape_formula(cell)).name
+    name = @reader(name_in(cell, @readers)).name
     if not feast.readers.any(present => present.name == name) {
       fail BadRow {
         message: "\"{name}\" isn't one of the readers that feasts.csv lists for {feast.date}",
@@ -236,8 +263,8 @@ fn Loader.read_pick(self, row: Row, feast: Feast) -> Pick {
 fn Loader.read_heard(self, text: Str) -> List<Hearing> {
   var heard = List<Hearing>()
   sheets.each_row(schedule_layout("heard.csv"), text, row => {
-    typed = csv.unescape_formula(row.required("passage"))
-    name = csv.unescape_formula(row.optional("reader") else "")
+    typed = name_in(row.required("passage"), @passages)
+    name = name_in(row.optional("reader") else "", @readers)
     heard.push(Hearing {
       date: row.date("date", @date_order),
       id: @passages.get(name_key(typed))?.id else typed,
@@ -276,16 +303,18 @@ fn Loader.read_kept(edit self, sheet: KeptSheet) {
     optional: ["reader"],
   }
 
-  var rows_by_date = Map<time.Date, List<KeptRow>>(), gone_ids = Names {}, gone_readers = Names {}
+  var rows_by_date = Map<time.Date, List<KeptRow>>()
+  var gone_ids = Names {}, gone_languages = Names {}, gone_readers = Names {}
   sheets.each_row(layout, sheet.text, row => {
     date = row.date("date", @date_order)
     if not @feasts.has(date) { fail no_feast_on(date) }
-    typed = csv.unescape_formula(row.required("passage"))
+    typed = name_in(row.required("passage"), @passages)
     id = @passages.get(name_key(typed))?.id else gone_ids.add(typed)
-    language = @languages.add(csv.unescape_formula(row.required("language")))
+    named = name_in(row.required("language"), @languages.by_key)
+    language = @languages.by_key.get(name_key(named)) else gone_languages.add(named)
     var kept = KeptRow { id, language, reader: none }
     if row.optional("reader") is some(cell) {
-      name = csv.unescape_formula(cell)
+      name = name_in(cell, @readers)
       kept.reader = @readers.get(name_key(name))?.name else gone_readers.add(name)
     }
 

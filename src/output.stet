@@ -69,7 +69,7 @@ pub fn files_for(year: [Program], plan: Str) -> List<File> {
 
 // Its rows can be pasted into picks.csv or heard.csv.
 fn schedule(year: [Program]) -> Text {
-  var sheet = csv.Writer.for_people(',')
+  var sheet = schedule_writer()
   sheet.write_row(["date", "passage", "language", "reader"])
   for program in year {
     for reading in program.readings {
@@ -84,6 +84,17 @@ fn schedule(year: [Program]) -> Text {
   }
 
   "\u{feff}{sheet.take_text()}"  // Without this mark, Excel doesn't read it as UTF-8.
+}
+
+// It adds a ' to a name that a spreadsheet could run as a formula, or that seems to have such a '.
+fn schedule_writer() -> csv.Writer { csv.Writer.for_people(',') }
+
+// Returns the cell that schedule.csv has for a name, as it's read back.
+pub fn as_scheduled(name: Str) -> Text {
+  var sheet = schedule_writer()
+  sheet.write_row([name])
+  rows = csv.rows(sheet.take_text(), ',') catch _ { panic("a Writer's text is well formed") }
+  rows[0][0]
 }
 
 pub fn replace_folder(folder: Path, files: [File]) {
