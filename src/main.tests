@@ -1397,3 +1397,23 @@ test "two names that a row of the schedule couldn't tell apart are refused" with
     expect read_file("o/plan.txt") is none
   })
 }
+
+test "a text that was saved as question marks is a mistake in its row" with scenarios {
+  with_community(() => {
+    write_community(
+      passages: [
+        "a,Persian,,Book 1,ای بنده من,20",
+        "b,Persian,,Book 2,12. ?? ???? ??,20",
+        "c,Persian,,Book 3,?? ???? ??,20",
+        "d,Persian,,Book 4,?? ???? ??,20",
+      ],
+      readers: ["Ana,Persian,any"],
+      feasts: ["2027-03-21,Bahá,,1,Persian,"],
+    )
+    message = `"text" has a ? but no letters, so it may have been lost in saving. Restore it, and save the sheet as "CSV UTF-8"`
+    expect run_command("c") == CommandResult {
+      exit_code: 1,
+      stderr: [3, 4, 5].map(row => "feast-programs: passages.csv, row {row}: {message}\n").join(""),
+    }
+  })
+}
