@@ -54,6 +54,34 @@ test "a source that can't be seen is no source" {
   expect passage_mistakes("x,English,,\u{200f},Text,") == [`passages.csv, row 5: "source" is blank`]
 }
 
+// A spreadsheet that saves in the wrong format puts a ? for each character that it can't write.
+fn saved_as_ascii(text: Str) -> Text {
+  text.char_list().map(c => if c <= '\u{7f}' { "{c}" } else { "?" }).join("")
+}
+
+const other_scripts = "بنده|光|काम|свет|φῶς|אור|แสง|빛|ብርሃን|𞤀𞤣"
+const not_letters = " |12|۱۲|. |?|؟|!|♪|\r\n|(|* * *|\u{200f}|\u{64e}"
+
+test "a text in any script is accepted, and is refused once saving has lost all its letters" (
+  word: u8,
+  before: List<u8>,
+  after: List<u8>,
+) {
+  start = before.map(number => one_of(not_letters, number)).join("")
+  end = after.map(number => one_of(not_letters, number)).join("")
+  text = "{start}{one_of(other_scripts, word)}{end}"
+  expect passage_mistakes("x,Other,,Book,\"{text}\",").is_empty()
+  lost = passage_mistakes("x,Other,,Book,\"{saved_as_ascii(text)}\",")
+  expect lost.size == 1
+    and lost[0].starts_with("passages.csv, row 5: ")
+    and lost[0].contains("lost in saving")
+
+  // One letter is enough, and a text that never had any is only refused for a ?.
+  expect passage_mistakes("x,Other,,Book,\"{saved_as_ascii(text)}a\",").is_empty()
+  signs = "{start}♪{end}"
+  expect passage_mistakes("x,Other,,Book,\"{signs}\",").is_empty() != signs.has('?')
+}
+
 test "a passage that's entered again from another edition is refused" {
   first = `x,English,,Book,"He said, ""Come--it is Bahá's day.""",`
   again = "y,English,,Other book,He said: “Come—it is Baha’s day”,"
