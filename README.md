@@ -17,6 +17,8 @@ It exits with 1 for mistakes in the sheets, which it lists by row, with 2 for a 
 ## Your community's sheets
 Copy example/, and edit its five files in a spreadsheet, saving each as "CSV UTF-8". The example's texts are made-up stand-ins, and not scripture.
 
+Another format can turn a text into `?? ???? ??`, so a text that has a `?` but no letter of any script is a mistake in its row. A text that's only partly damaged, and still has a letter, isn't noticed.
+
 | File | One row for each | Columns | Optional columns |
 |-|-|-|-|
 | passages.csv | passage in one language. Its translations share its `id` | `id`, `language`, `source`, `text` | `themes`; `seconds`, if you've timed it, as for a chant |

@@ -1,6 +1,7 @@
 // Turns the community's sheets into the values that the planner works with.
 import csv
 import time
+import unicode
 import ./feasts { Feast, KeptRow, Pick }
 import ./output
 import ./passages { Pace, Passage, Seconds, Version, minutes_in_a_day }
@@ -77,6 +78,12 @@ fn Loader.read_passages(edit self, text: Str, pace: Pace) {
     language = @languages.add(row.required("language"))
     version = Version(language, row.exact("source"), row.exact("text"), pace, timing(row))
 
+    if looks_lost(version.text) {
+      fail BadRow {
+        message: `"text" has a ? but no letters, so it may have been lost in saving. Restore it, and save the sheet as "CSV UTF-8"`,
+      }
+    }
+
     // One text under two ids could appear twice in a program.
     first_id = ids_by_wording.get_or_insert(wording_key(version.text), id)
     if name_key(first_id) != name_key(id) {
@@ -85,6 +92,11 @@ fn Loader.read_passages(edit self, text: Str, pace: Pace) {
 
     @add_version(id, version, @themes.add_all(row.list("themes")))
   })
+}
+
+// A spreadsheet puts a ? for each character that the format it's saving in doesn't have.
+fn looks_lost(text: Str) -> Bool {
+  text.has('?') and not text.chars.any(c => unicode.is_letter(c))
 }
 
 fn timing(row: Row) -> Seconds? {
