@@ -1417,3 +1417,33 @@ test "a text that was saved as question marks is a mistake in its row" with scen
     }
   })
 }
+
+test "a reader who's on no list, or only on a held Feast's, is pointed out too" with scenarios {
+  with_community(() => {
+    write_community(
+      passages: [
+        "a,English,,Book 1,Bake two loaves.,45",
+        "b,English,,Book 2,The well gives to all.,45",
+      ],
+      readers: [
+        "Ana,English,any", "Ben,English,any", "Cal,English,1", "Dee,English,any", "Eli,English,any",
+      ],
+      feasts: ["2027-03-21,Bahá,,1,English,Dee;Eli", "2027-04-09,Jalál,,1,English,Ana;Cal"],
+      heard: ["2027-03-21,a,English,Dee"],
+    )
+    expect run_command("c") == CommandResult {
+      stdout: """
+        2027-03-21  Bahá  already held, according to heard.csv
+
+        2027-04-09  Jalál  0:55 of 1:00
+          1.  b  0:55  English  Ana
+
+        ! Ben has no reading at any Feast.
+        ! Cal has no reading at any Feast.
+        ! Eli has no reading at any Feast.
+        1 program, 3 warnings.
+
+        """,
+    }
+  })
+}
