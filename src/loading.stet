@@ -38,6 +38,7 @@ pub fn read_community(texts: Sheets, pace: Pace, date_order: DateOrder? = none) 
   Community {
     passages: loader.passages.values(),
     passage_themes,
+    reader_names: loader.readers.map((_, reader) => reader.name),
     feasts: loader.feasts.values(),
     heard,
   }

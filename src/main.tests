@@ -1447,3 +1447,34 @@ test "a reader who's on no list, or only on a held Feast's, is pointed out too" 
     }
   })
 }
+
+// Each hearing is a date and a reader. The last two dates are those of other gatherings.
+test "each reader is in the schedule, or read at a held Feast, or is pointed out in the sheet's order" (
+  lists: [List<Small>; 2],
+  heard: [(Small, Small)?; 3],
+) with scenarios {
+  names = ["Dee", "Ana", "Cal", "Ben"]
+  dates = ["2027-03-21", "2027-04-09", "2027-03-02", "2027-03-20"]
+  hearings = heard.filter_map(hearing => hearing)
+  with_community(() => {
+    write_community(
+      passages: ["a,English,,Book,Words of a.,50"],
+      readers: names.map(name => "{name},English,any") + ["DEE,Español,any"],
+      feasts: List.filled_by(2, at => {
+        "{dates[at]},Feast,,1,English,{lists[at].map(reader => names[reader]).join(";")}"
+      }),
+      heard: hearings.map(((date, reader)) => "{dates[date]},a,English,{names[reader]}"),
+    )
+    run = run_command("c --out o")
+    scheduled = scheduled_rows()
+    var expected = List<Text>()
+    for at, name in names {
+      has_read = hearings.has((0, at)) or hearings.has((1, at))
+      if scheduled.is_empty() or has_read or scheduled.any(row => row.ends_with(name)) { continue }
+      expected.push("! {name} has no reading at any Feast.")
+    }
+
+    expect run.stdout.lines().filter(line => line.contains("has no reading")).join("\n")
+      == expected.join("\n")
+  })
+}

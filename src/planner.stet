@@ -18,6 +18,7 @@ pub data Hearing { date: time.Date, id: Text, reader: Text? = none }
 pub data Community {
   passages: List<Frozen<Passage>>,
   passage_themes: List<Text> = [],  // Each is here once, in the order of the sheet's rows.
+  reader_names: List<Text> = [],    // These are all of readers.csv, in its order.
   feasts: List<Feast>,
   heard: List<Hearing>,
 }

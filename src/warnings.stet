@@ -47,6 +47,11 @@ pub fn for_year(community: Community, year: [Program]) -> List<Text> {
   // A held Feast has no program, so each of its picks was either heard that day or is pointed out.
   claim accounts_for_picks(result, community, community.feasts)
 
+  // While there's a Feast to plan, nobody goes all year without a reading unnoticed.
+  claim year.size == 0 or every name in community.reader_names {
+    reads_at_a_feast(name, community, year) or result.has(no_reading(name))
+  }
+
   known = Set.of(community.passages.map(passage => passage.id))
   unknown = Set.of(community.heard.map(hearing => hearing.id)).difference(known)
   var listed = Set<Text>(), given_a_turn = Set.of(community.turns_taken())
@@ -58,10 +63,21 @@ pub fn for_year(community: Community, year: [Program]) -> List<Text> {
   }
 
   unknown.map(id => "heard.csv names \"{id}\", which isn't in passages.csv.")
-    + listed.difference(given_a_turn).map(name => "{name} has no reading at any Feast.")
+    + listed.difference(given_a_turn).map(name => no_reading(name))
     + unheard_picks(community)
     + unused_themes(community)
 }
+
+spec fn reads_at_a_feast(name: Str, community: Community, year: [Program]) -> Bool {
+  (any program in year {
+    any reading in program.readings { reading.reader is some(reader) and reader.name == name }
+  })
+    or any hearing in community.heard {
+      hearing.reader == name and any feast in community.feasts { feast.date == hearing.date }
+    }
+}
+
+fn no_reading(name: Str) -> Text { "{name} has no reading at any Feast." }
 
 // Another gathering that's recorded on a Feast's date makes that Feast look held.
 fn unheard_picks(community: Community) -> List<Text> {

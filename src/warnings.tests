@@ -48,6 +48,7 @@ test "a theme, a language or a translation that's missing is pointed out" {
 test "an unknown id in the history, and a reader who's left out, are pointed out" {
   community = Community {
     passages: [passage("a", [("en", 60)])],
+    reader_names: ["Ana", "Ben"],
     feasts: [Feast { ..feast(), readers: [reader("Ana", ["en"]), reader("Ben", ["ne"])] }],
     heard: ["a", "z", "z"].map(id => Hearing { date: day(-1), id }),
   }
