@@ -106,6 +106,7 @@ The proofs cover planning the programs and putting their texts into the pages, i
 **The year**
 - A Feast counts as held if heard.csv has any row on its date, and then gets no program. Every other Feast gets exactly one, in order of date, planned for its own picks, closing, readers, languages, themes and minutes.
 - Each pick of a held Feast is in heard.csv on that date, or gets a warning. That doesn't go for its closing.
+- While a Feast is left to plan, everyone in readers.csv has a reading in a program, or one in heard.csv at a held Feast, or gets a warning. The order of those warnings, and that the plan names nobody else in them, are only tested.
 
 **Each program**
 - The host's picks are all there, first and in order, except that a last pick that's also the closing is read at the end. Each is in any language that the host named, and one with a named reader never goes to anyone else.

@@ -33,8 +33,16 @@ pub fn Community.was_held(self, feast: Feast) -> Bool {
 // Returns the reader's name for each reading at a Feast that was held. Other gatherings don't
 // count, or a newcomer would be first in line until they'd caught up with years of history.
 pub fn Community.turns_taken(self) -> List<Text> {
+  claim every name: Text { result.has(name) == @has_had_a_turn(name) }
+
   dates = Set.of(@feasts.map(feast => feast.date))
   @heard.filter(hearing => dates.has(hearing.date)).filter_map(hearing => hearing.reader)
+}
+
+pub spec fn Community.has_had_a_turn(self, name: Str) -> Bool {
+  any hearing in @heard {
+    hearing.reader == name and any feast in @feasts { feast.date == hearing.date }
+  }
 }
 
 // Returns a program for each Feast that's still to be held, in order of date.

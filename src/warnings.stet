@@ -54,27 +54,38 @@ pub fn for_year(community: Community, year: [Program]) -> List<Text> {
 
   known = Set.of(community.passages.map(passage => passage.id))
   unknown = Set.of(community.heard.map(hearing => hearing.id)).difference(known)
-  var listed = Set<Text>(), given_a_turn = Set.of(community.turns_taken())
-  for program in year {
-    for reader in program.feast.readers { listed.add(reader.name) }
-    for reading in program.readings {
-      if reading.reader is some(reader) { given_a_turn.add(reader.name) }
-    }
-  }
-
   unknown.map(id => "heard.csv names \"{id}\", which isn't in passages.csv.")
-    + listed.difference(given_a_turn).map(name => no_reading(name))
+    + left_out(community, year).map(name => no_reading(name))
     + unheard_picks(community)
     + unused_themes(community)
+}
+
+// Returns the readers who have no reading all year, if there's still a Feast to give them one.
+fn left_out(community: Community, year: [Program]) -> List<Text> {
+  claim every name: Text {
+    result.has(name)
+      == (year.size > 0
+        and community.reader_names.has(name)
+        and not reads_at_a_feast(name, community, year))
+  }
+
+  if year.is_empty() { return [] }
+  var given_a_turn = Set.of(community.turns_taken())
+  for at, program in year {
+    invariant every name: Text {
+      given_a_turn.has(name) == reads_at_a_feast(name, community, year[..at])
+    }
+
+    given_a_turn.extend(program.readings.filter_map(reading => reading.reader?.name))
+  }
+
+  community.reader_names.filter(name => not given_a_turn.has(name))
 }
 
 spec fn reads_at_a_feast(name: Str, community: Community, year: [Program]) -> Bool {
   (any program in year {
     any reading in program.readings { reading.reader is some(reader) and reader.name == name }
-  })
-    or any hearing in community.heard {
-      hearing.reader == name and any feast in community.feasts { feast.date == hearing.date }
-    }
+  }) or community.has_had_a_turn(name)
 }
 
 fn no_reading(name: Str) -> Text { "{name} has no reading at any Feast." }
