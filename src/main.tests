@@ -1478,3 +1478,27 @@ test "each reader is in the schedule, or read at a held Feast, or is pointed out
       == expected.join("\n")
   })
 }
+
+test "Turkish names match across case" with scenarios {
+  with_community(() => {
+    write_community(
+      passages: [
+        "lamp,İngilizce,ışık,Book 1,Light the lamp.,20",
+        "dawn,İngilizce,ışık,Book 2,The birds begin while it is dark.,20",
+      ],
+      readers: ["Ana,ingilizce,any", "İpek,ingilizce,any"],
+      feasts: ["2027-03-21,Bahá,Işık,1,İngilizce,"],
+      picks: ["2027-03-21,dawn,,ipek"],
+    )
+    expect run_command("c") == CommandResult {
+      stdout: """
+        2027-03-21  Bahá  1:00 of 1:00
+          1.  dawn  0:30  İngilizce  İpek  host's pick
+          2.  lamp  0:30  İngilizce  Ana
+
+        1 program, 0 warnings.
+
+        """,
+    }
+  })
+}
