@@ -100,6 +100,7 @@ table Word | spellings: Str {
   servant  | "بند\u{6c0}|بنده\u{654}|بنده|بند\u{6d5}\u{654}|بند\u{fba5}"
   name     | "الاسم|\u{671}ل\u{671}سم|\u{fb50}لا\u{656}س\u{6e1}م\u{6d6}"
   verse    | "۱۹۰|١٩٠|\u{6dd}١۹٠"
+  lamp     | "ışık|IŞIK|Işık|işik|İŞİK"
   light    | "光"
   work     | "काम"
   less     | "कम"
@@ -252,19 +253,24 @@ test "a passage is on its Feast's theme, whichever keyboard or web page each was
 }
 
 // Each row has some ways in which one piece of a name gets typed.
-table Piece  | spellings: Str {
-  plain      | "a|A"
-  accented   | "á|Á|a\u{301}|a\u{200d}\u{301}"
-  apostrophe | "'|‘|’|‛|ʼ|ʻ|ʽ|ʾ|ʿ|ʹ|′|`|´|＇"
-  hyphen     | "-|\u{2010}|\u{2011}"
-  space      | " x|  x|\u{a0}x|\nx| \u{200f} x"
-  yeh        | "ی|ي|ى"
-  kaf        | "ک|ك"
-  heh        | "ه"
-  ae         | "\u{6d5}"
-  heh_hamza  | "\u{6c0}|ه\u{654}|\u{6d5}\u{654}|ه\u{200c}\u{654}"
-  with_kasra | "\u{6c0}\u{650}|ه\u{654}\u{650}|ه\u{650}\u{654}"
-  digit      | "۴|٤"
+table Piece   | spellings: Str {
+  plain       | "a|A"
+  accented    | "á|Á|a\u{301}|a\u{200d}\u{301}"
+  i           | "i|I|ı|İ|I\u{307}|i\u{307}"
+  i_acute     | "í|Í|ı\u{301}|İ\u{301}"
+  i_dot_below | "ị|Ị|ı\u{323}|İ\u{323}|Ị\u{307}"
+  z           | "z|Z"
+  z_dotted    | "ż|Ż|z\u{307}"
+  apostrophe  | "'|‘|’|‛|ʼ|ʻ|ʽ|ʾ|ʿ|ʹ|′|`|´|＇"
+  hyphen      | "-|\u{2010}|\u{2011}"
+  space       | " x|  x|\u{a0}x|\nx| \u{200f} x"
+  yeh         | "ی|ي|ى"
+  kaf         | "ک|ك"
+  heh         | "ه"
+  ae          | "\u{6d5}"
+  heh_hamza   | "\u{6c0}|ه\u{654}|\u{6d5}\u{654}|ه\u{200c}\u{654}"
+  with_kasra  | "\u{6c0}\u{650}|ه\u{654}\u{650}|ه\u{650}\u{654}"
+  digit       | "۴|٤"
 }
 
 const unseen = "||\u{ad}|\u{61c}|\u{200b}|\u{200c}|\u{200e}|\u{202b}|\u{2060}|\u{2067}|\u{feff}"
