@@ -24,7 +24,7 @@ None.
 ## Other rules
 - Dates and names come from the community. The calendar isn't worked out, and there may be any number of Feasts, but only one on a date, of up to 1,440 minutes.
 - With `--dates`, the day and the month have one or two digits, and one date has either slashes or full stops, and not both. Without it, such a date is refused even if only one order would make sense.
-- Ids, names, languages and themes match whatever their case, spacing, invisible marks or style of apostrophe or hyphen, whether their yeh, kaf and digits are Arabic or Persian, and whether `ۀ` is one character or two. A plain heh makes another name, and so does `1` for `۱`.
+- Ids, names, languages and themes match whatever their case, spacing, invisible marks or style of apostrophe or hyphen, whether their yeh, kaf and digits are Arabic or Persian, and whether a letter with a mark, such as `ۀ`, is one character or two. A plain heh makes another name, and so does `1` for `۱`.
 - In a closing, picks.csv, heard.csv and the kept file, a cell that matches none of our ids, languages or readers as it stands is read without any `'` that could be a spreadsheet's mark. So if we have only `Ali 2`, then `'Ali 2` means that reader. A name that's gone is shown without that `'`.
 - Two names that schedule.csv would confuse are refused even if neither is in a program. Our languages are all those in passages.csv, readers.csv and feasts.csv.
 - A cell with nothing but spaces and invisible marks is blank.

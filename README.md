@@ -27,7 +27,7 @@ Another format can turn a text into `?? ???? ??`, so a text that has a `?` but n
 | picks.csv | host's pick, in the order to be read | `date`, `passage` | `language`; `reader` |
 | heard.csv | passage read at an earlier gathering | `date`, `passage` | `language`; `reader` |
 
-Write dates as 2027-03-21, and separate the items of a list by semicolons. Name languages and themes as you want them printed, in the same way in every sheet. A passage with no themes is general, and suits any Feast. Any sheet may have a `notes` column, and the last two may have just their headings.
+Write dates as 2027-03-21, and separate the items of a list by semicolons. Name languages and themes as you want them printed, in the same way in every sheet. A sheet can't say whose capital `I` is, so `i`, `ı`, `I` and `İ` count as one letter, and names that differ only in those, such as `Sıla` and `Sila`, are one name. A passage with no themes is general, and suits any Feast. Any sheet may have a `notes` column, and the last two may have just their headings.
 
 Type an id, a language or a reader as it is in its own sheet, even if it starts with an apostrophe, or paste it from schedule.csv. That file adds a `'` to a name such as `=x`, so that a spreadsheet won't run it as a formula, and a second one to a name such as `'Ali 2`. So you can't have two ids, two languages or two readers if it would write one so that it matches the other, as with `=x` and `'=x`. The run names both, and exits with 1.
 

@@ -265,6 +265,7 @@ table Piece   | spellings: Str {
   hyphen      | "-|\u{2010}|\u{2011}"
   space       | " x|  x|\u{a0}x|\nx| \u{200f} x"
   yeh         | "ی|ي|ى"
+  yeh_hamza   | "\u{626}|ي\u{654}|ی\u{654}"
   kaf         | "ک|ك"
   heh         | "ه"
   ae          | "\u{6d5}"

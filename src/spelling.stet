@@ -5,12 +5,23 @@ import unicode
 pub fn name_key(typed: Str) -> Text {
   var visible = ""
   for c in typed.chars {
-    if not unicode.is_default_ignorable(c) { visible.push_char(usual_form(c)) }
+    if not unicode.is_default_ignorable(c) { visible.push_char(c) }
   }
 
   // Unicode doesn't count the two ways of writing a heh with hamza as one.
   spaced = unicode.words(visible).join(" ")
-  unicode.name_key(unicode.nfc(spaced).replace("\u{6c0}", "\u{647}\u{654}"))
+  folded = unicode.name_key(unicode.nfc(spaced).replace("\u{6c0}", "\u{647}\u{654}"))
+
+  // The Turkish İ folds to an i with a combining dot, which may come after the letter's other
+  // marks.
+  var key = "", is_on_i = false
+  for part in unicode.nfd(folded).chars {
+    c = usual_form(part)
+    if unicode.category(c) != :nonspacing_mark { is_on_i = c == 'i' }
+    if not (is_on_i and c == '\u{307}') { key.push_char(c) }
+  }
+
+  key
 }
 
 // Texts match if they have the same letters and digits, since editions differ in all the rest. One
@@ -57,6 +68,7 @@ fn usual_form(c: Char) -> Char {
     // Names such as Bahá’í are full of apostrophes, and each publisher has its own.
     '‘' | '’' | '‛' | '′' | '`' | '´' | '＇' | '\u{2b9}' | '\u{2bb}'..='\u{2bf}' => '\''
     '\u{2010}' | '\u{2011}' => '-'
+    'ı' => 'i'                          // Either may be meant by an I.
     '\u{649}' | '\u{64a}' => '\u{6cc}'  // The Arabic yeh, and the Persian
     '\u{643}' => '\u{6a9}'              // The Arabic kaf, and the Persian
     '\u{660}'..='\u{669}' => Char.of(u32(Int(c) - 0x660 + 0x6f0)) else panic("it's a Persian digit")
