@@ -140,7 +140,9 @@ The proofs cover planning the programs and putting their texts into the pages, i
 - **The style.** The tests work out which of its rules reach each part of the pages. They check the cards' large print and page breaks, that texts keep their line breaks, and that no rule could hide or clip one. How the pages look in a real browser hasn't been checked.
 - **Counting words,** on drawn texts and on Unicode's spaces, signs and punctuation marks. In a script without spaces, the count is an estimate.
 - **That each theme and language gets a reading.** Drawn Feasts are compared with every other choice of passages. If the picks, the closing and the kept readings leave more than ten themes and languages without one, a choice that serves more can be missed.
-- **Telling names and texts apart,** on drawn ones that are typed in different ways.
+- **Telling names and texts apart,** on drawn ones that are typed in different ways, on every letter in either case, and on Arabic's marks and digits.
+- **Finding a name that has apostrophes or a formula's signs.** Pairs of such ids, languages and readers are typed into every sheet, and pasted from schedule.csv. Each has to mean itself, unless that file would confuse the two and they're refused.
+- **Refusing a text that was lost in saving,** on drawn texts in ten scripts.
 - **Reading dates.** The plan and the saved files are the same, whichever forms are drawn for the sheets' dates.
 - **Recording a held Feast.** If it went as planned, the rest of a drawn year stays the same.
 - **Keeping a schedule when nothing has changed.** Drawn years get the same programs, and names full of awkward characters go through schedule.csv and give the same pages.
