@@ -42,7 +42,7 @@ None.
 - Where there's doubt, the word count is the higher one, so it can be a little above a word processor's. Any space (even of no width), sign or punctuation mark parts two words, except an apostrophe or a single hyphen. So `well-being` is one word, and `five--six` and `1,000` are two each.
 - In Chinese, Japanese and Yi each character counts as a word. In Thai, Lao, Khmer, Burmese, Tibetan, and the Tai, Javanese, Balinese and Buginese scripts, every four do.
 - There's a warning if picks run over, over a fifth of the time is unused, a theme or a language gets no reading, a reader gets none all year, or heard.csv names an unknown passage.
-- A reader gets that warning if they have no reading in a program and none in heard.csv at a held Feast, whether or not any Feast lists them. These warnings are in the order of readers.csv. If no Feast is left to plan, nobody gets one.
+- A reader is said to have no reading if they have none in a program and none in heard.csv at a held Feast, whether or not any Feast lists them. These warnings are in the order of readers.csv. If no Feast is left to plan, nobody gets one.
 - Any hearing on a Feast's date means that it was held. Each of its picks that heard.csv doesn't list on that date gets a warning, by date and then in the host's order. These follow the year's warnings about unknown passages and readers with no reading. A held Feast with no picks gets no warning.
 - The last warning lists the themes in passages.csv that no Feast has, held or not: each once, as first spelled, in the order of the rows. It's left out if there are none, or if no Feast has any theme.
 - These are refused, and nothing is written: an unknown column; a control character other than a tab or a line break; one text under two ids; the same pick twice at a Feast; and a pick whose Feast, passage, language or reader doesn't exist, or whose reader isn't listed for that Feast.
