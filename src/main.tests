@@ -6,40 +6,20 @@ import server/scenarios {
 }
 import ./browser
 import ./samples { day }
+import ./scenes/folders { Folder, pages_and_schedule, scheduled_rows, small_community }
 
-fn with_community(scene: fn()) {
-  files = [
-    (
-      "c/passages.csv",
-      """
-        id,language,themes,source,text
-        lamp,English,joy,Book 1,The lamp is lit.
-        lamp,Español,,Libro 1,La lámpara está encendida.
-        well,English,,Book 2,The well is deep.
-        """,
-    ),
-    ("c/readers.csv", "name,languages,max_words\nAna,Español,any\nBen,English,10"),
-    (
-      "c/feasts.csv",
-      """
-        date,name,themes,minutes,languages
-        2027-03-02,‘Alá’,,1,English
-        2027-03-21,Bahá,joy,1,English; Español
-        """,
-    ),
-    ("c/picks.csv", "date,passage\n2027-03-21,well"),
-    ("c/heard.csv", "date,passage\n2027-03-02,well"),
-  ]
+pub fn with_community(community: Folder, scene: fn()) {
+  files = community.files()
   scenarios.run(
     main,
     autostart: false,
-    files: files.map(((path, text)) => (path, text.bytes)),
+    files: files.map(((path, text)) => (path[..], text.bytes)),
     scene,
   )
 }
 
 test "the plan is shown with its warnings" with scenarios {
-  with_community(() => {
+  with_community(small_community(), () => {
     expect run_command("c") == CommandResult {
       stdout: """
         2027-03-02  ‘Alá’  already held, according to heard.csv
@@ -58,7 +38,7 @@ test "the plan is shown with its warnings" with scenarios {
 }
 
 test "the pace and the pause change what fits" with scenarios {
-  with_community(() => {
+  with_community(small_community(), () => {
     expect run_command("c --pace 8 --pause 0").stdout.contains("Bahá  1:00 of 1:00")
     expect run_command("c --pace 8 --pause 1").stdout.contains("Bahá  0:31 of 1:00")
     expect run_command("c --pace 0").exit_code == 2
@@ -67,7 +47,7 @@ test "the pace and the pause change what fits" with scenarios {
 }
 
 test "mistakes in a sheet end with 1, and a missing one with 2" with scenarios {
-  with_community(() => {
+  with_community(small_community(), () => {
     write_file("c/picks.csv", "date,passage\n2027-03-21,wall\n2027-03-21,")
     expect run_command("c") == CommandResult {
       exit_code: 1,
@@ -93,7 +73,7 @@ test "mistakes in a sheet end with 1, and a missing one with 2" with scenarios {
 }
 
 test "a reader that goes away ends the tool with 141" with scenarios {
-  with_community(() => {
+  with_community(small_community(), () => {
     process = start_command("c")
     process.close_output()
     expect process.wait_for_exit(1m) == 141
@@ -101,7 +81,7 @@ test "a reader that goes away ends the tool with 141" with scenarios {
 }
 
 test "--out writes each Feast's pages, the plan and the schedule" with scenarios {
-  with_community(() => {
+  with_community(small_community(), () => {
     run = run_command("c --out o")
     expect run == run_command("c") and read_file("o/plan.txt") == run.stdout
     expect read_file("o/schedule.csv")
@@ -162,7 +142,7 @@ test "what's in passages.csv is what's in the saved pages" (
 ) with scenarios {
   texts = [english.0.written("a"), spanish.0.written("b")]
   sources = [english.1.written("c"), spanish.1.written("d")]
-  with_community(() => {
+  with_community(small_community(), () => {
     var sheet = "id,language,source,text\r\n"
     for at, language in ["English", "Español"] {
       sheet.add("well,{language},{csv_cell(sources[at])},{csv_cell(texts[at])}\r\n")
@@ -180,7 +160,7 @@ test "what's in passages.csv is what's in the saved pages" (
 }
 
 test "the schedule can be used as picks, or as history" with scenarios {
-  with_community(() => {
+  with_community(small_community(), () => {
     write_file("c/readers.csv", "name,languages,max_words\n=Ana,Español,any\nBen,English,10")
     expect run_command("c --out o").exit_code == 0
     schedule = read_file("o/schedule.csv") else ""
@@ -195,18 +175,12 @@ test "the schedule can be used as picks, or as history" with scenarios {
   })
 }
 
-// Returns the rows of the schedule that was last written, without its headings.
-fn scheduled_rows() -> List<Text> {
-  schedule = read_file("o/schedule.csv") else panic("a schedule was written")
-  schedule.lines()[1..].map(row => "{row}")
-}
-
 fn record_as_heard(rows: [Text]) {
   write_file("c/heard.csv", "date,passage,language,reader\n{rows.join("\n")}")
 }
 
 test "someone who read at a held Feast has had their turn" with scenarios {
-  with_community(() => {
+  with_community(small_community(), () => {
     write_file("c/readers.csv", "name,languages,max_words\nAna,English,any\nBen,English,any")
     write_file("c/picks.csv", "date,passage")
     record_as_heard(["2027-03-02,well,English,ANA"])
@@ -239,7 +213,7 @@ test "recording Feasts that went as planned changes nothing about the rest of th
     picks_csv.add("\n{date},p{passage},{reader.map(number => "r{number}") else ""}")
   }
 
-  with_community(() => {
+  with_community(small_community(), () => {
     write_file("c/passages.csv", passages_csv)
     write_file("c/readers.csv", readers_csv)
     write_file("c/feasts.csv", feasts_csv)
@@ -276,7 +250,7 @@ fn run_on(
 }
 
 test "with a fifth of the time left, a passage that was just heard isn't added" with scenarios {
-  with_community(() => {
+  with_community(small_community(), () => {
     expect run_on(
       [("long", "", 230), ("tiny", "", 10)],
       feasts: ["2027-03-21,Bahá,,5,English"],
@@ -295,7 +269,7 @@ test "with a fifth of the time left, a passage that was just heard isn't added" 
 }
 
 test "with a second more than a fifth left, one that was heard lately is added" with scenarios {
-  with_community(() => {
+  with_community(small_community(), () => {
     expect run_on(
       [("long", "", 229), ("tiny", "", 10), ("wisp", "", 10)],
       feasts: ["2027-03-21,Bahá,,5,English"],
@@ -316,7 +290,7 @@ test "with a second more than a fifth left, one that was heard lately is added" 
 
 test "day 180 is too near for the last fifth, and so is a later pick, but day 181 isn't"
     with scenarios {
-  with_community(() => {
+  with_community(small_community(), () => {
     expect run_on(
       [("long", "", 230), ("tiny", "", 5), ("wisp", "", 5), ("next", "", 5)],
       feasts: ["2027-03-21,Bahá,,5,English", "2027-06-05,Núr,,1,English"],
@@ -343,7 +317,7 @@ test "day 180 is too near for the last fifth, and so is a later pick, but day 18
 }
 
 test "a theme gets its reading in the last fifth, even if that was just heard" with scenarios {
-  with_community(() => {
+  with_community(small_community(), () => {
     expect run_on(
       [("long", "", 230), ("tiny", "joy", 10)],
       feasts: ["2027-03-21,Bahá,joy,5,English"],
@@ -364,7 +338,7 @@ test "a theme gets its reading in the last fifth, even if that was just heard" w
 }
 
 test "a held Feast's picks that weren't heard that day are pointed out" with scenarios {
-  with_community(() => {
+  with_community(small_community(), () => {
     expect run_on(
       [("dawn", "", 50), ("lamp", "", 50), ("song", "", 50)],
       feasts: ["2027-03-21,Bahá,,2,English"],
@@ -391,7 +365,7 @@ test "every pick is in a program, or was heard that day, or is named in a warnin
 ) with scenarios {
   dates = ["2027-04-28", "2027-03-21", "2027-05-17", "2027-04-09"]
   picked = Set.of(picks).keys()
-  with_community(() => {
+  with_community(small_community(), () => {
     run = run_on(
       [("p0", "", 20), ("p1", "", 20), ("p2", "", 20), ("p3", "", 20)],
       feasts: dates.map(date => "{date},Feast,,1,English"),
@@ -416,7 +390,7 @@ test "every pick is in a program, or was heard that day, or is named in a warnin
 }
 
 test "themes that no Feast has are pointed out" with scenarios {
-  with_community(() => {
+  with_community(small_community(), () => {
     expect run_on(
       [
         ("dawn", "Joy", 50),
@@ -467,7 +441,7 @@ test "each theme in passages.csv is some Feast's, or is listed once where it fir
   }
 
   cells = asked.map(theme => theme.map(it => themes_cell([it])) else "")
-  with_community(() => {
+  with_community(small_community(), () => {
     write_file("c/passages.csv", sheet)
     write_file(
       "c/feasts.csv",
@@ -486,7 +460,7 @@ test "each theme in passages.csv is some Feast's, or is listed once where it fir
 }
 
 test "the year's warnings come in a fixed order, and all count" with scenarios {
-  with_community(() => {
+  with_community(small_community(), () => {
     write_file("c/readers.csv", "name,languages,max_words\nAna,English,any\nBen,Français,any")
     write_file(
       "c/feasts.csv",
@@ -507,7 +481,7 @@ test "the year's warnings come in a fixed order, and all count" with scenarios {
 
 test "with --dates, a spreadsheet's dates are read, and may be mixed with the usual ones"
     with scenarios {
-  with_community(() => {
+  with_community(small_community(), () => {
     expect run_on(
       [("dawn", "", 50), ("lamp", "", 50), ("song", "", 50)],
       feasts: ["9/4/2027,Jalál,,2,English"],
@@ -530,7 +504,7 @@ test "with --dates, a spreadsheet's dates are read, and may be mixed with the us
 
 test "without --dates, the order is never guessed" with scenarios {
   date = each("3/21/2027", "21.3.27", "4/4/2027")
-  with_community(() => {
+  with_community(small_community(), () => {
     expect run_on([("dawn", "", 50)], feasts: ["{date},Bahá,,1,English"]) == CommandResult {
       exit_code: 1,
       stderr: "feast-programs: feasts.csv, row 2: to read \"{date}\", add --dates mdy if the month is first, or --dates dmy if the day is\n",
@@ -539,7 +513,7 @@ test "without --dates, the order is never guessed" with scenarios {
 }
 
 test "--dates takes only mdy or dmy" with scenarios {
-  with_community(() => {
+  with_community(small_community(), () => {
     for order in ["mdy", "dmy"] { expect run_command("c --dates {order}") == run_command("c") }
     for other in ["", "=", " ymd", " MDY", " m", " mdyy", " 0"] {
       expect run_command("c --dates{other}").exit_code == 2
@@ -575,7 +549,7 @@ test "however the dates are written, the plan and the files are the same" (
   is_month_first: Bool,
 ) with scenarios {
   dates = [0, 19, 38, 0, 38, 0, -170].map(later => day(first + later))
-  with_community(() => {
+  with_community(small_community(), () => {
     var results = List<(CommandResult, Text?)>()
     for is_styled in [false, true] {
       cells = List.filled_by(
@@ -608,7 +582,7 @@ test "however the dates are written, the plan and the files are the same" (
 test "a file that a person added or changed is never replaced" with scenarios {
   name =
     each("printed.pdf", "2027-03-21-program.html", "drafts/a.txt", "notes.txt", ".DS_Store/a.txt")
-  with_community(() => {
+  with_community(small_community(), () => {
     expect run_command("c --out o").exit_code == 0
     write_file("o/{name}", "mine")
     expect run_command("c --out o") == CommandResult {
@@ -621,7 +595,7 @@ test "a file that a person added or changed is never replaced" with scenarios {
 }
 
 test "the community's own folder is never replaced, but a file manager's litter is" with scenarios {
-  with_community(() => {
+  with_community(small_community(), () => {
     expect run_command("c --out c").exit_code == 3 and read_file("c/picks.csv") is not none
     write_file("o/.DS_Store", "view")
     expect run_command("c --out o").exit_code == 0
@@ -629,14 +603,14 @@ test "the community's own folder is never replaced, but a file manager's litter 
 }
 
 test "a file that's named as the output folder is left alone" with scenarios {
-  with_community(() => {
+  with_community(small_community(), () => {
     write_file("o", "mine")
     expect run_command("c --out o").exit_code == 3 and read_file("o") == "mine"
   })
 }
 
 test "a person's copy of a page, under another name, is never replaced" with scenarios {
-  with_community(() => {
+  with_community(small_community(), () => {
     expect run_command("c --out o").exit_code == 0
     page = read_file("o/2027-03-21-cards.html") else panic("the cards were written")
     write_file("o/keep.html", page)
@@ -645,14 +619,17 @@ test "a person's copy of a page, under another name, is never replaced" with sce
 }
 
 test "whatever fails, the folder has the old plan or the new one" with scenarios {
-  with_community(() => {
+  with_community(small_community(), () => {
     expect run_command("c --out o --pace 1").exit_code == 0
     check_all_or_nothing("c --out o")
   })
 }
 
 test "two runs at once act as if one ran after the other" with scenarios {
-  with_community(() => check_concurrent("c --out o", "c --out o --pace 1", busy: ["busy"]))
+  with_community(
+    small_community(),
+    () => check_concurrent("c --out o", "c --out o --pace 1", busy: ["busy"]),
+  )
 }
 
 // Writes a sheet from its headings and its rows.
@@ -665,7 +642,7 @@ fn write_kept(rows: [Text]) {
 }
 
 test "a mistake in the file to keep ends with 1, and nothing is written" with scenarios {
-  with_community(() => {
+  with_community(small_community(), () => {
     write_kept(["2027-03-22,lamp,English,Ana"])
     expect run_command("c --keep kept.csv --out o") == CommandResult {
       exit_code: 1,
@@ -692,7 +669,7 @@ test "a mistake in the file to keep ends with 1, and nothing is written" with sc
 }
 
 test "a file to keep that can't be read ends with 2" with scenarios {
-  with_community(() => {
+  with_community(small_community(), () => {
     expect run_command("c --keep kept.csv") == CommandResult {
       exit_code: 2,
       stderr: "feast-programs: \"kept.csv\": no such file or folder\n",
@@ -704,7 +681,7 @@ test "a file to keep that can't be read ends with 2" with scenarios {
 
 test "with --keep, the plan ends with what has changed, even if the file has no rows"
     with scenarios {
-  with_community(() => {
+  with_community(small_community(), () => {
     write_kept([])
     expect run_command("c --keep kept.csv")
       == CommandResult { stdout: "{run_command("c").stdout}Changed: none.\n" }
@@ -727,7 +704,7 @@ fn write_community(
 
 test "a reader who's away changes one reading, and the new schedule can be kept in turn"
     with scenarios {
-  with_community(() => {
+  with_community(small_community(), () => {
     write_community(
       passages: [
         "dawn,English,,Book,Words of dawn.,50",
@@ -784,7 +761,7 @@ test "a reader who's away changes one reading, and the new schedule can be kept 
 }
 
 test "new picks go first, and push out the last row" with scenarios {
-  with_community(() => {
+  with_community(small_community(), () => {
     write_community(
       passages: [
         "dawn,English,,Book,Words of dawn.,50",
@@ -822,7 +799,7 @@ test "new picks go first, and push out the last row" with scenarios {
 }
 
 test "a row changes its language or is dropped if nobody can read it as it was" with scenarios {
-  with_community(() => {
+  with_community(small_community(), () => {
     write_community(
       passages: [
         "dawn,English,,Book,Words of dawn.,50",
@@ -863,7 +840,7 @@ test "a row changes its language or is dropped if nobody can read it as it was" 
 }
 
 test "a held Feast's rows are ignored, and a later Feast's count as hearings" with scenarios {
-  with_community(() => {
+  with_community(small_community(), () => {
     write_community(
       passages: [
         "rain,English,,Book,Words of rain.,50",
@@ -904,7 +881,7 @@ test "a held Feast's rows are ignored, and a later Feast's count as hearings" wi
 }
 
 test "a row for another theme is dropped, and --dates applies to the rows" with scenarios {
-  with_community(() => {
+  with_community(small_community(), () => {
     write_community(
       passages: [
         "dawn,English,,Book,Words of dawn.,50",
@@ -945,12 +922,6 @@ test "a row for another theme is dropped, and --dates applies to the rows" with 
   })
 }
 
-// Returns the hash and the name of each file that was written, apart from the plan.
-fn pages_and_schedule() -> List<Text> {
-  manifest = read_file("o/.feast-programs") else panic("the folder was written")
-  manifest.lines().filter(line => not line.ends_with("plan.txt")).map(line => "{line}")
-}
-
 // The second passage is picked, and is too long for the only reader.
 fn expect_the_same_pages_when_kept(names: [Text]) {
   [first, second, language, reader] =
@@ -975,16 +946,21 @@ test "keeping a run's own schedule gives the same pages, whatever is in the name
 ) with scenarios {
   var names = List.filled_by(4, at => wordings[at].written("n{at}"))
   names[2] = names[2].replace(";", "")  // That would make it a list of two languages.
-  with_community(() => expect_the_same_pages_when_kept(names))
+  with_community(small_community(), () => expect_the_same_pages_when_kept(names))
 }
 
 test "names that look like a spreadsheet's marks and formulas are kept" with scenarios {
   picked = each("'n1", " 'n1")
-  with_community(() => expect_the_same_pages_when_kept(["=n0", picked, "'=n2", "'n3"]))
+  with_community(small_community(), () => expect_the_same_pages_when_kept([
+    "=n0",
+    picked,
+    "'=n2",
+    "'n3",
+  ]))
 }
 
 test "a changed program's pages and schedule have no marks" with scenarios {
-  with_community(() => {
+  with_community(small_community(), () => {
     expect run_command("c --out o").exit_code == 0
     afresh = pages_and_schedule()
     write_kept(["2027-03-21,lamp,Español,Gone"])
@@ -995,7 +971,7 @@ test "a changed program's pages and schedule have no marks" with scenarios {
 
 test "the output folder's schedule isn't replaced once it's edited, even if it's being kept"
     with scenarios {
-  with_community(() => {
+  with_community(small_community(), () => {
     expect run_command("c --out o").exit_code == 0
     edited = "date,passage,language\n2027-03-21,lamp,English"
     write_file("o/schedule.csv", edited)
@@ -1006,7 +982,7 @@ test "the output folder's schedule isn't replaced once it's edited, even if it's
 
 test "whatever fails, the schedule that's being kept is still there or is replaced whole"
     with scenarios {
-  with_community(() => {
+  with_community(small_community(), () => {
     expect run_command("c --out o --pace 1").exit_code == 0
     check_all_or_nothing("c --keep o/schedule.csv --out o")
   })
@@ -1031,7 +1007,7 @@ fn write_with_closings(feasts: [Text], picks: [Text] = [], heard: [Text] = []) {
 
 test "a closing is last however lately it was heard, and gets its reader straight after the picks"
     with scenarios {
-  with_community(() => {
+  with_community(small_community(), () => {
     write_with_closings(
       feasts: ["2027-03-21,Bahá,joy,3,English,amen"],
       picks: ["2027-03-21,seed"],
@@ -1053,7 +1029,7 @@ test "a closing is last however lately it was heard, and gets its reader straigh
 }
 
 test "two Feasts may have the same closing, and another may have none" with scenarios {
-  with_community(() => {
+  with_community(small_community(), () => {
     write_with_closings(feasts: [
       "2027-03-21,Bahá,joy,2,English,amen",
       "2027-04-09,Jalál,joy,2,English, AMEN ",
@@ -1080,7 +1056,7 @@ test "two Feasts may have the same closing, and another may have none" with scen
 }
 
 test "a later Feast's closing counts as a hearing" with scenarios {
-  with_community(() => {
+  with_community(small_community(), () => {
     write_with_closings(feasts: [
       "2027-03-21,Bahá,joy,1,English,", "2027-04-09,Jalál,peace,2,English,dawn",
     ])
@@ -1101,7 +1077,7 @@ test "a later Feast's closing counts as a hearing" with scenarios {
 }
 
 test "a closing counts toward its Feast's themes and languages" with scenarios {
-  with_community(() => {
+  with_community(small_community(), () => {
     write_with_closings(feasts: ["2027-03-21,Bahá,peace,2,Español; English,paz"])
     write_sheet("c/passages.csv", "id,language,themes,source,text,seconds", [
       "paz,Español,peace,Libro 1,Guárdanos en paz.,50",
@@ -1128,7 +1104,7 @@ test "a closing counts toward its Feast's themes and languages" with scenarios {
 }
 
 test "a closing that runs over with the picks is kept" with scenarios {
-  with_community(() => {
+  with_community(small_community(), () => {
     write_with_closings(feasts: ["2027-03-21,Bahá,joy; peace,2,English,amen"], picks: [
       "2027-03-21,dawn", "2027-03-21,seed",
     ])
@@ -1148,7 +1124,7 @@ test "a closing that runs over with the picks is kept" with scenarios {
 }
 
 test "a closing that nobody may read stays, with a warning" with scenarios {
-  with_community(() => {
+  with_community(small_community(), () => {
     write_with_closings(feasts: ["2027-03-21,Bahá,joy; peace,2,English,amen"])
     write_sheet("c/readers.csv", "name,languages,max_words", ["Ana,English,7"])
     expect run_command("c") == CommandResult {
@@ -1166,7 +1142,7 @@ test "a closing that nobody may read stays, with a warning" with scenarios {
 }
 
 test "a held Feast's closing isn't a hearing" with scenarios {
-  with_community(() => {
+  with_community(small_community(), () => {
     write_with_closings(
       feasts: ["2027-03-21,Bahá,peace,2,English,dawn", "2027-04-09,Jalál,joy,3,English,amen"],
       heard: ["2027-03-21,well"],
@@ -1188,7 +1164,7 @@ test "a held Feast's closing isn't a hearing" with scenarios {
 }
 
 test "a closing that isn't in passages.csv ends with 1" with scenarios {
-  with_community(() => {
+  with_community(small_community(), () => {
     write_with_closings(feasts: ["2027-03-21,Bahá,joy,2,English,farewell"])
     expect run_command("c") == CommandResult {
       exit_code: 1,
@@ -1198,7 +1174,7 @@ test "a closing that isn't in passages.csv ends with 1" with scenarios {
 }
 
 test "the pages and the schedule have the closing last, with no mark" with scenarios {
-  with_community(() => {
+  with_community(small_community(), () => {
     write_with_closings(feasts: ["2027-03-21,Bahá,joy,3,English,amen"], picks: ["2027-03-21,seed"])
     expect run_command("c --out o").exit_code == 0
     expect scheduled_rows() == [
@@ -1217,7 +1193,7 @@ test "the pages and the schedule have the closing last, with no mark" with scena
 
 test "a schedule with a closing gives the same pages if it's kept, or used as picks"
     with scenarios {
-  with_community(() => {
+  with_community(small_community(), () => {
     write_with_closings(feasts: ["2027-03-21,Bahá,joy,3,English,amen"], picks: ["2027-03-21,seed"])
     expect run_command("c --out o").exit_code == 0
     afresh = pages_and_schedule()
@@ -1238,7 +1214,7 @@ test "the picks keep their order, nothing is read twice and the closing is last,
   ids = ["amen", "dawn", "bread", "seed"]
   picked = Set.of(picks).keys().map(at => "{ids[at]}")
   last = "{ids[closing]}"
-  with_community(() => {
+  with_community(small_community(), () => {
     write_with_closings(
       feasts: ["2027-03-21,Bahá,,3,English,{last}"],
       picks: picked.map(id => "2027-03-21,{id}"),
@@ -1256,7 +1232,7 @@ test "the picks keep their order, nothing is read twice and the closing is last,
 }
 
 test "a blank closing column changes nothing" with scenarios {
-  with_community(() => {
+  with_community(small_community(), () => {
     write_with_closings(feasts: ["2027-03-21,Bahá,joy,3,English,"], picks: ["2027-03-21,seed"])
     run = run_command("c --out o")
     blank = pages_and_schedule()
@@ -1274,7 +1250,7 @@ test "one Persian text is refused under a second id, though its edition has othe
     ("ای بند\u{6c0} من", "ای بند\u{647} من"),
     ("\u{6f1} قل\u{6e1} به\u{656} \u{671}لنور", "\u{661} قل به النور"),
   )
-  with_community(() => {
+  with_community(small_community(), () => {
     write_community(
       passages: ["a,Persian,,Book 1,{first},20", "b,Persian,,Book 2,{second},20"],
       readers: ["Ana,Persian,any"],
@@ -1288,7 +1264,7 @@ test "one Persian text is refused under a second id, though its edition has othe
 }
 
 test "Persian names match with either heh with hamza, and either kind of digit" with scenarios {
-  with_community(() => {
+  with_community(small_community(), () => {
     write_community(
       passages: [
         "p\u{6f1},English,خان\u{6c0} خدا,Book 1,Who is at the door?,10",
@@ -1314,7 +1290,7 @@ test "Persian names match with either heh with hamza, and either kind of digit" 
 }
 
 test "an id that starts with an apostrophe is found in heard.csv" with scenarios {
-  with_community(() => {
+  with_community(small_community(), () => {
     write_community(
       passages: [
         "'Abdu'l-Bahá 1,English,,Book 1,Bake two loaves.,45",
@@ -1338,7 +1314,7 @@ test "an id that starts with an apostrophe is found in heard.csv" with scenarios
 
 test "such a name is found in a pick, a closing and a kept row, typed or as the schedule has it"
     with scenarios {
-  with_community(() => {
+  with_community(small_community(), () => {
     write_community(
       passages: [
         "'Abdu'l-Bahá 1,English,,Book 1,Bake two loaves.,20",
@@ -1378,7 +1354,7 @@ test "such a name is found in a pick, a closing and a kept row, typed or as the 
 }
 
 test "two names that a row of the schedule couldn't tell apart are refused" with scenarios {
-  with_community(() => {
+  with_community(small_community(), () => {
     write_community(
       passages: ["=x,English,,Book 1,One.,20", "'=x,English,,Book 2,Two.,20"],
       readers: ["’-Ana,@en,any", "-ana,English,any"],
@@ -1399,7 +1375,7 @@ test "two names that a row of the schedule couldn't tell apart are refused" with
 }
 
 test "a text that was saved as question marks is a mistake in its row" with scenarios {
-  with_community(() => {
+  with_community(small_community(), () => {
     write_community(
       passages: [
         "a,Persian,,Book 1,ای بنده من,20",
@@ -1419,7 +1395,7 @@ test "a text that was saved as question marks is a mistake in its row" with scen
 }
 
 test "a reader who's on no list, or only on a held Feast's, is pointed out too" with scenarios {
-  with_community(() => {
+  with_community(small_community(), () => {
     write_community(
       passages: [
         "a,English,,Book 1,Bake two loaves.,45",
@@ -1456,7 +1432,7 @@ test "each reader is in the schedule, or read at a held Feast, or is pointed out
   names = ["Dee", "Ana", "Cal", "Ben"]
   dates = ["2027-03-21", "2027-04-09", "2027-03-02", "2027-03-20"]
   hearings = heard.filter_map(hearing => hearing)
-  with_community(() => {
+  with_community(small_community(), () => {
     write_community(
       passages: ["a,English,,Book,Words of a.,50"],
       readers: names.map(name => "{name},English,any") + ["DEE,Español,any"],
@@ -1480,7 +1456,7 @@ test "each reader is in the schedule, or read at a held Feast, or is pointed out
 }
 
 test "Turkish names match across case" with scenarios {
-  with_community(() => {
+  with_community(small_community(), () => {
     write_community(
       passages: [
         "lamp,İngilizce,ışık,Book 1,Light the lamp.,20",
