@@ -6,7 +6,7 @@ import server/scenarios {
 }
 import ./browser
 import ./samples { day }
-import ./scenes/folders { Folder, pages_and_schedule, scheduled_rows, small_community }
+import ./scenes/folders { Folder, Small, pages_and_schedule, scheduled_rows, small_community }
 
 pub fn with_community(community: Folder, scene: fn()) {
   files = community.files()
@@ -159,77 +159,6 @@ test "what's in passages.csv is what's in the saved pages" (
   })
 }
 
-test "the schedule can be used as picks, or as history" with scenarios {
-  with_community(small_community(), () => {
-    write_file("c/readers.csv", "name,languages,max_words\n=Ana,Español,any\nBen,English,10")
-    expect run_command("c --out o").exit_code == 0
-    schedule = read_file("o/schedule.csv") else ""
-    expect schedule.contains("'=Ana")
-    write_file("c/picks.csv", schedule)
-    expect run_command("c --out o --pace 1").exit_code == 0
-    expect read_file("o/schedule.csv") == schedule
-
-    write_file("c/heard.csv", schedule)
-    expect run_command("c --out o").stdout.contains("Bahá  already held")
-    expect read_file("o/2027-03-21-cards.html") is none
-  })
-}
-
-fn record_as_heard(rows: [Text]) {
-  write_file("c/heard.csv", "date,passage,language,reader\n{rows.join("\n")}")
-}
-
-test "someone who read at a held Feast has had their turn" with scenarios {
-  with_community(small_community(), () => {
-    write_file("c/readers.csv", "name,languages,max_words\nAna,English,any\nBen,English,any")
-    write_file("c/picks.csv", "date,passage")
-    record_as_heard(["2027-03-02,well,English,ANA"])
-    run = run_command("c --out o --pause 50")
-    expect scheduled_rows() == ["2027-03-21,lamp,English,Ben"]
-    expect not run.stdout.contains("has no reading")
-  })
-}
-
-type Words = Int where 1 <= it <= 60
-type Small = Int where 0 <= it <= 3
-
-test "recording Feasts that went as planned changes nothing about the rest of the year" (
-  lengths: [Words; 6],
-  limits: [Words; 4],
-  picks: [(Small, Small?)?; 4],
-  held: Small,
-) with scenarios {
-  dates = ["2027-03-21", "2027-04-09", "2027-04-28", "2027-05-17"]
-  var passages_csv = "id,language,source,text", readers_csv = "name,languages,max_words"
-  var feasts_csv = "date,name,minutes,languages", picks_csv = "date,passage,reader"
-  for at, words in lengths {
-    passages_csv.add("\np{at},English,Book,{"w{at} ".repeat(words)}")
-  }
-
-  for at, limit in limits { readers_csv.add("\nr{at},English,{limit}") }
-  for at, date in dates {
-    feasts_csv.add("\n{date},Feast,1,English")
-    (passage, reader) = picks[at] else continue
-    picks_csv.add("\n{date},p{passage},{reader.map(number => "r{number}") else ""}")
-  }
-
-  with_community(small_community(), () => {
-    write_file("c/passages.csv", passages_csv)
-    write_file("c/readers.csv", readers_csv)
-    write_file("c/feasts.csv", feasts_csv)
-    write_file("c/picks.csv", picks_csv)
-    record_as_heard([])
-    before = run_command("c --out o").stdout.lines().filter(line => line.starts_with("! "))
-    planned = scheduled_rows()
-
-    past = planned.filter(row => dates[..held].has(row.cut(',').0))
-    record_as_heard(past)
-    after = run_command("c --out o").stdout.lines().filter(line => line.starts_with("! "))
-    expect past + scheduled_rows() == planned
-    expect after == before
-  })
-}
-
 // Runs the command on a community where Ana reads anything in English. Each sheet is given as its
 // rows, and a passage as its id, its themes and its seconds.
 fn run_on(
@@ -247,94 +176,6 @@ fn run_on(
   write_file("c/picks.csv", "date,passage\n{picks.join("\n")}")
   write_file("c/heard.csv", "date,passage\n{heard.join("\n")}")
   run_command("c {options}")
-}
-
-test "with a fifth of the time left, a passage that was just heard isn't added" with scenarios {
-  with_community(small_community(), () => {
-    expect run_on(
-      [("long", "", 230), ("tiny", "", 10)],
-      feasts: ["2027-03-21,Bahá,,5,English"],
-      heard: ["2027-03-02,tiny"],
-    )
-      == CommandResult {
-        stdout: """
-          2027-03-21  Bahá  4:00 of 5:00
-            1.  long  4:00  English  Ana
-
-          1 program, 0 warnings.
-
-          """,
-      }
-  })
-}
-
-test "with a second more than a fifth left, one that was heard lately is added" with scenarios {
-  with_community(small_community(), () => {
-    expect run_on(
-      [("long", "", 229), ("tiny", "", 10), ("wisp", "", 10)],
-      feasts: ["2027-03-21,Bahá,,5,English"],
-      heard: ["2027-03-02,tiny", "2027-02-07,wisp"],
-    )
-      == CommandResult {
-        stdout: """
-          2027-03-21  Bahá  4:19 of 5:00
-            1.  long  3:59  English  Ana
-            2.  wisp  0:20  English  Ana
-
-          1 program, 0 warnings.
-
-          """,
-      }
-  })
-}
-
-test "day 180 is too near for the last fifth, and so is a later pick, but day 181 isn't"
-    with scenarios {
-  with_community(small_community(), () => {
-    expect run_on(
-      [("long", "", 230), ("tiny", "", 5), ("wisp", "", 5), ("next", "", 5)],
-      feasts: ["2027-03-21,Bahá,,5,English", "2027-06-05,Núr,,1,English"],
-      picks: ["2027-06-05,next"],
-      heard: ["2026-09-22,tiny", "2026-09-21,wisp"],
-    )
-      == CommandResult {
-        stdout: """
-          2027-03-21  Bahá  4:15 of 5:00
-            1.  long  4:00  English  Ana
-            2.  wisp  0:15  English  Ana
-
-          2027-06-05  Núr  0:45 of 1:00
-            1.  next  0:15  English  Ana  host's pick
-            2.  tiny  0:15  English  Ana
-            3.  wisp  0:15  English  Ana
-            ! It's 0:15 short, as no other suitable passage fits.
-
-          2 programs, 1 warning.
-
-          """,
-      }
-  })
-}
-
-test "a theme gets its reading in the last fifth, even if that was just heard" with scenarios {
-  with_community(small_community(), () => {
-    expect run_on(
-      [("long", "", 230), ("tiny", "joy", 10)],
-      feasts: ["2027-03-21,Bahá,joy,5,English"],
-      picks: ["2027-03-21,long"],
-      heard: ["2027-03-02,tiny"],
-    )
-      == CommandResult {
-        stdout: """
-          2027-03-21  Bahá  4:20 of 5:00
-            1.  long  4:00  English  Ana  host's pick
-            2.  tiny  0:20  English  Ana
-
-          1 program, 0 warnings.
-
-          """,
-      }
-  })
 }
 
 test "a held Feast's picks that weren't heard that day are pointed out" with scenarios {

@@ -124,6 +124,9 @@ pub fn small_community() -> Folder {
   }
 }
 
+// A drawn test chooses among four Feasts, passages or readers, so that its choices often overlap.
+pub type Small = Int where 0 <= it <= 3
+
 // The rest read what was saved with `--out o`.
 pub fn saved(name: Str) -> Text { read_file("o/{name}") else panic("the file was written") }
 
