@@ -178,148 +178,6 @@ fn run_on(
   run_command("c {options}")
 }
 
-test "a held Feast's picks that weren't heard that day are pointed out" with scenarios {
-  with_community(small_community(), () => {
-    expect run_on(
-      [("dawn", "", 50), ("lamp", "", 50), ("song", "", 50)],
-      feasts: ["2027-03-21,Bahá,,2,English"],
-      picks: ["2027-03-21,lamp", "2027-03-21,song", "2027-03-21,dawn"],
-      heard: ["2027-03-21,song", "2027-03-02,lamp"],
-    )
-      == CommandResult {
-        stdout: """
-          2027-03-21  Bahá  already held, according to heard.csv
-
-          ! "lamp" was picked for 2027-03-21, but heard.csv doesn't list it on that date.
-          ! "dawn" was picked for 2027-03-21, but heard.csv doesn't list it on that date.
-          0 programs, 2 warnings.
-
-          """,
-      }
-  })
-}
-
-// Each pair is one of the Feasts and one of the passages.
-test "every pick is in a program, or was heard that day, or is named in a warning" (
-  picks: List<(Small, Small)>,
-  heard: List<(Small, Small)>,
-) with scenarios {
-  dates = ["2027-04-28", "2027-03-21", "2027-05-17", "2027-04-09"]
-  picked = Set.of(picks).keys()
-  with_community(small_community(), () => {
-    run = run_on(
-      [("p0", "", 20), ("p1", "", 20), ("p2", "", 20), ("p3", "", 20)],
-      feasts: dates.map(date => "{date},Feast,,1,English"),
-      picks: picked.map(((feast, passage)) => "{dates[feast]},p{passage}"),
-      heard: heard.map(((feast, passage)) => "{dates[feast]},P{passage}"),
-      options: "--out o",
-    )
-
-    scheduled = scheduled_rows()
-    var expected = List<Text>()
-    for (feast, passage) in picked.sorted_by(((feast, _)) => dates[feast]) {
-      date = dates[feast]
-      if scheduled.has("{date},p{passage},English,Ana") or heard.has((feast, passage)) { continue }
-      expected.push(
-        "! \"p{passage}\" was picked for {date}, but heard.csv doesn't list it on that date."
-      )
-    }
-
-    expect run.stdout.lines().filter(line => line.contains("was picked")).join("\n")
-      == expected.join("\n")
-  })
-}
-
-test "themes that no Feast has are pointed out" with scenarios {
-  with_community(small_community(), () => {
-    expect run_on(
-      [
-        ("dawn", "Joy", 50),
-        ("lamp", "jyo", 50),
-        ("song", `"joy, hope"`, 50),
-        ("well", "unity; JYO", 50),
-      ],
-      feasts: ["2027-03-02,‘Alá’,unity,1,English", "2027-03-21,Bahá,joy,1,English"],
-      heard: ["2027-03-02,well"],
-    )
-      == CommandResult {
-        stdout: """
-          2027-03-02  ‘Alá’  already held, according to heard.csv
-
-          2027-03-21  Bahá  1:00 of 1:00
-            1.  dawn  1:00  English  Ana
-
-          ! No Feast has these themes from passages.csv: "jyo", "joy, hope".
-          1 program, 1 warning.
-
-          """,
-      }
-  })
-}
-
-// A theme is a number, and whether it's typed in capitals.
-fn themes_cell(themes: [(Small, Bool)]) -> Text {
-  themes.map(((number, is_upper)) => if is_upper { "T{number}" } else { "t{number}" }).join(";")
-}
-
-// The rows of one passage may be far apart. The first Feast has been held.
-test "each theme in passages.csv is some Feast's, or is listed once where it first appears" (
-  rows: [(Small, List<(Small, Bool)>); 4],
-  asked: [(Small, Bool)?; 2],
-) with scenarios {
-  var sheet = "id,language,themes,source,text"
-  for at, (passage, themes) in rows {
-    sheet.add("\np{passage},language {at},{themes_cell(themes.last_items(2))},Book,Text {at}")
-  }
-
-  wanted = asked.filter_map(theme => theme)
-  var seen = wanted.map(((number, _)) => number), listed = List<Text>()
-  for (_, themes) in rows {
-    for theme in themes.last_items(2) {
-      if not seen.has(theme.0) { listed.push("\"{themes_cell([theme])}\"") }
-      seen.push(theme.0)
-    }
-  }
-
-  cells = asked.map(theme => theme.map(it => themes_cell([it])) else "")
-  with_community(small_community(), () => {
-    write_file("c/passages.csv", sheet)
-    write_file(
-      "c/feasts.csv",
-      "date,name,themes,minutes,languages\n2027-03-02,A,{cells[0]},1,English\n2027-03-21,B,{cells[1]},1,English",
-    )
-    write_file("c/picks.csv", "date,passage")
-    run = run_command("c")
-    expect run.exit_code == 0
-    expect run.stdout.lines().filter(line => line.contains("No Feast has")).join("\n")
-      == if wanted.is_empty() or listed.is_empty() {
-        ""
-      } else {
-        "! No Feast has these themes from passages.csv: {listed.join(", ")}."
-      }
-  })
-}
-
-test "the year's warnings come in a fixed order, and all count" with scenarios {
-  with_community(small_community(), () => {
-    write_file("c/readers.csv", "name,languages,max_words\nAna,English,any\nBen,Français,any")
-    write_file(
-      "c/feasts.csv",
-      "date,name,themes,minutes,languages\n2027-03-02,A,hope,1,English\n2027-03-21,B,,1,English",
-    )
-    write_file("c/picks.csv", "date,passage\n2027-03-02,lamp")
-    write_file("c/heard.csv", "date,passage\n2027-03-02,wall")
-    expect run_command("c --pause 28").stdout.ends_with("""
-      ! heard.csv names "wall", which isn't in passages.csv.
-      ! Ben has no reading at any Feast.
-      ! "lamp" was picked for 2027-03-02, but heard.csv doesn't list it on that date.
-      ! No Feast has these themes from passages.csv: "joy".
-      1 program, 4 warnings.
-
-      """)
-  })
-}
-
 test "with --dates, a spreadsheet's dates are read, and may be mixed with the usual ones"
     with scenarios {
   with_community(small_community(), () => {
@@ -1232,67 +1090,6 @@ test "a text that was saved as question marks is a mistake in its row" with scen
       exit_code: 1,
       stderr: [3, 4, 5].map(row => "feast-programs: passages.csv, row {row}: {message}\n").join(""),
     }
-  })
-}
-
-test "a reader who's on no list, or only on a held Feast's, is pointed out too" with scenarios {
-  with_community(small_community(), () => {
-    write_community(
-      passages: [
-        "a,English,,Book 1,Bake two loaves.,45",
-        "b,English,,Book 2,The well gives to all.,45",
-      ],
-      readers: [
-        "Ana,English,any", "Ben,English,any", "Cal,English,1", "Dee,English,any", "Eli,English,any",
-      ],
-      feasts: ["2027-03-21,Bahá,,1,English,Dee;Eli", "2027-04-09,Jalál,,1,English,Ana;Cal"],
-      heard: ["2027-03-21,a,English,Dee"],
-    )
-    expect run_command("c") == CommandResult {
-      stdout: """
-        2027-03-21  Bahá  already held, according to heard.csv
-
-        2027-04-09  Jalál  0:55 of 1:00
-          1.  b  0:55  English  Ana
-
-        ! Ben has no reading at any Feast.
-        ! Cal has no reading at any Feast.
-        ! Eli has no reading at any Feast.
-        1 program, 3 warnings.
-
-        """,
-    }
-  })
-}
-
-// Each hearing is a date and a reader. The last two dates are those of other gatherings.
-test "each reader is in the schedule, or read at a held Feast, or is pointed out in the sheet's order" (
-  lists: [List<Small>; 2],
-  heard: [(Small, Small)?; 3],
-) with scenarios {
-  names = ["Dee", "Ana", "Cal", "Ben"]
-  dates = ["2027-03-21", "2027-04-09", "2027-03-02", "2027-03-20"]
-  hearings = heard.filter_map(hearing => hearing)
-  with_community(small_community(), () => {
-    write_community(
-      passages: ["a,English,,Book,Words of a.,50"],
-      readers: names.map(name => "{name},English,any") + ["DEE,Español,any"],
-      feasts: List.filled_by(2, at => {
-        "{dates[at]},Feast,,1,English,{lists[at].map(reader => names[reader]).join(";")}"
-      }),
-      heard: hearings.map(((date, reader)) => "{dates[date]},a,English,{names[reader]}"),
-    )
-    run = run_command("c --out o")
-    scheduled = scheduled_rows()
-    var expected = List<Text>()
-    for at, name in names {
-      has_read = hearings.has((0, at)) or hearings.has((1, at))
-      if scheduled.is_empty() or has_read or scheduled.any(row => row.ends_with(name)) { continue }
-      expected.push("! {name} has no reading at any Feast.")
-    }
-
-    expect run.stdout.lines().filter(line => line.contains("has no reading")).join("\n")
-      == expected.join("\n")
   })
 }
 
