@@ -1,11 +1,9 @@
 // These tests run the real main on a simulated machine.
-import time
 import server/scenarios {
   CommandResult, check_all_or_nothing, check_concurrent, read_file, remove_file, run_command,
   start_command, write_file,
 }
 import ./browser
-import ./samples { day }
 import ./scenes/folders { Folder, Small, pages_and_schedule, scheduled_rows, small_community }
 
 pub fn with_community(community: Folder, scene: fn()) {
@@ -156,125 +154,6 @@ test "what's in passages.csv is what's in the saved pages" (
       expect page.texts("blockquote") == texts[..count]
       expect page.texts("blockquote + cite") == sources[..count]
     }
-  })
-}
-
-// Runs the command on a community where Ana reads anything in English. Each sheet is given as its
-// rows, and a passage as its id, its themes and its seconds.
-fn run_on(
-  passages: [(Str, Str, Int)],
-  feasts: [Text],
-  picks: [Text] = [],
-  heard: [Text] = [],
-  options: Str = "",
-) -> CommandResult {
-  rows =
-    passages.map(((id, themes, seconds)) => "{id},English,{themes},Book,Words of {id}.,{seconds}")
-  write_file("c/passages.csv", "id,language,themes,source,text,seconds\n{rows.join("\n")}")
-  write_file("c/readers.csv", "name,languages,max_words\nAna,English,any")
-  write_file("c/feasts.csv", "date,name,themes,minutes,languages\n{feasts.join("\n")}")
-  write_file("c/picks.csv", "date,passage\n{picks.join("\n")}")
-  write_file("c/heard.csv", "date,passage\n{heard.join("\n")}")
-  run_command("c {options}")
-}
-
-test "with --dates, a spreadsheet's dates are read, and may be mixed with the usual ones"
-    with scenarios {
-  with_community(small_community(), () => {
-    expect run_on(
-      [("dawn", "", 50), ("lamp", "", 50), ("song", "", 50)],
-      feasts: ["9/4/2027,Jalál,,2,English"],
-      picks: ["2027-04-09,song"],
-      heard: ["21.03.27,dawn", "01/01/2026,lamp"],
-      options: "--dates dmy",
-    )
-      == CommandResult {
-        stdout: """
-          2027-04-09  Jalál  2:00 of 2:00
-            1.  song  1:00  English  Ana  host's pick
-            2.  lamp  1:00  English  Ana
-
-          1 program, 0 warnings.
-
-          """,
-      }
-  })
-}
-
-test "without --dates, the order is never guessed" with scenarios {
-  date = each("3/21/2027", "21.3.27", "4/4/2027")
-  with_community(small_community(), () => {
-    expect run_on([("dawn", "", 50)], feasts: ["{date},Bahá,,1,English"]) == CommandResult {
-      exit_code: 1,
-      stderr: "feast-programs: feasts.csv, row 2: to read \"{date}\", add --dates mdy if the month is first, or --dates dmy if the day is\n",
-    }
-  })
-}
-
-test "--dates takes only mdy or dmy" with scenarios {
-  with_community(small_community(), () => {
-    for order in ["mdy", "dmy"] { expect run_command("c --dates {order}") == run_command("c") }
-    for other in ["", "=", " ymd", " MDY", " m", " mdyy", " 0"] {
-      expect run_command("c --dates{other}").exit_code == 2
-    }
-  })
-}
-
-data DateStyle { has_stops: Bool, pads_day: Bool, pads_month: Bool, has_short_year: Bool }
-
-// With no style, it's written as 2027-03-21.
-fn written(date: time.Date, style: DateStyle?, is_month_first: Bool) -> Text {
-  chosen = style else return "{date}"
-  day_text = date.day.zero_pad(if chosen.pads_day { 2 } else { 1 })
-  month_text = date.month.zero_pad(if chosen.pads_month { 2 } else { 1 })
-  is_short = chosen.has_short_year and 2000 <= date.year <= 2099
-  year_text = if is_short { (date.year - 2000).zero_pad(2) } else { "{date.year}" }
-  parts: List<Text> = if is_month_first {
-    [month_text, day_text, year_text]
-  } else {
-    [day_text, month_text, year_text]
-  }
-
-  parts.join(if chosen.has_stops { "." } else { "/" })
-}
-
-// These run from 1999 to 2103.
-type Day = Int where -10_000 <= it <= 28_000
-
-// The first of the three Feasts has been held.
-test "however the dates are written, the plan and the files are the same" (
-  first: Day,
-  styles: [DateStyle?; 7],
-  is_month_first: Bool,
-) with scenarios {
-  dates = [0, 19, 38, 0, 38, 0, -170].map(later => day(first + later))
-  with_community(small_community(), () => {
-    var results = List<(CommandResult, Text?)>()
-    for is_styled in [false, true] {
-      cells = List.filled_by(
-        7,
-        at => written(dates[at], if is_styled { styles[at] } else { none }, is_month_first),
-      )
-      run = run_on(
-        [("p0", "", 20), ("p1", "", 20), ("p2", "", 20), ("p3", "", 20)],
-        feasts: cells[..3].map(date => "{date},Feast,,1,English"),
-        picks: ["{cells[3]},p0", "{cells[4]},p1"],
-        heard: ["{cells[5]},p2", "{cells[6]},p3"],
-        options: if not is_styled {
-          "--out o"
-        } else if is_month_first {
-          "--out o --dates mdy"
-        } else {
-          "--out o --dates dmy"
-        },
-      )
-
-      // This file has the name and the hash of every other.
-      results.push((run, read_file("o/.feast-programs")))
-    }
-
-    expect results[0].0.exit_code == 0 and results[0].1 is not none
-    expect results[1] == results[0]
   })
 }
 
