@@ -1,4 +1,5 @@
 import unicode
+import ./awkward { csv_cell }
 import ./output
 import ./samples { day }
 
@@ -70,16 +71,16 @@ test "a text in any script is accepted, and is refused once saving has lost all 
   start = before.map(number => one_of(not_letters, number)).join("")
   end = after.map(number => one_of(not_letters, number)).join("")
   text = "{start}{one_of(other_scripts, word)}{end}"
-  expect passage_mistakes("x,Other,,Book,\"{text}\",").is_empty()
-  lost = passage_mistakes("x,Other,,Book,\"{saved_as_ascii(text)}\",")
+  expect passage_mistakes("x,Other,,Book,{csv_cell(text)},").is_empty()
+  lost = passage_mistakes("x,Other,,Book,{csv_cell(saved_as_ascii(text))},")
   expect lost.size == 1
     and lost[0].starts_with("passages.csv, row 5: ")
     and lost[0].contains("lost in saving")
 
   // One letter is enough, and a text that never had any is only refused for a ?.
-  expect passage_mistakes("x,Other,,Book,\"{saved_as_ascii(text)}a\",").is_empty()
+  expect passage_mistakes("x,Other,,Book,{csv_cell(saved_as_ascii(text) + "a")},").is_empty()
   signs = "{start}♪{end}"
-  expect passage_mistakes("x,Other,,Book,\"{signs}\",").is_empty() != signs.has('?')
+  expect passage_mistakes("x,Other,,Book,{csv_cell(signs)},").is_empty() != signs.has('?')
 }
 
 test "a passage that's entered again from another edition is refused" {
@@ -116,7 +117,7 @@ fn edition(words: [Word], numbers: [u8; 16]) -> Text {
   }
 
   text.add(one_of(between_words, numbers[7]))
-  "\"{text.replace("\"", "\"\"")}\""
+  csv_cell(text)
 }
 
 test "two ids are refused if their texts have the same words, and only then" (
@@ -288,7 +289,7 @@ fn typed(pieces: [Piece], numbers: [u8; 16]) -> Text {
     name.add(one_of(piece.spellings, numbers[at % 8]) + one_of(unseen, numbers[8 + at % 8]))
   }
 
-  "\"{name}\""
+  csv_cell(name)
 }
 
 test "a name that's typed in two ways is one id, language, theme or reader" (
@@ -347,8 +348,6 @@ fn names_with_signs() -> List<Text> {
   )
 }
 
-fn quoted(name: Str) -> Text { "\"{name}\"" }
-
 // Returns the cell that schedule.csv has for the name, without its quotes.
 fn in_schedule(name: Str) -> Text {
   pick = Pick { passage: samples.passage(name, [("en", 1)]) }
@@ -368,12 +367,12 @@ fn sheets_naming(ids: [Text], languages: [Text], readers: [Text], is_pasted: Boo
   }
 
   for at in 0..2 {
-    own = [ids[at], languages[at], readers[at]].map(name => quoted(name))
+    own = [ids[at], languages[at], readers[at]].map(name => csv_cell(name))
     cells = [ids[at], languages[at], readers[at]].map(
-      name => quoted(if is_pasted { in_schedule(name) } else { name })
+      name => csv_cell(if is_pasted { in_schedule(name) } else { name })
     )
     for language in languages {
-      texts.passages += "\n{own[0]},{quoted(language)},Book,Text {at}"
+      texts.passages += "\n{own[0]},{csv_cell(language)},Book,Text {at}"
     }
 
     texts.readers += "\n{own[2]},{own[1]},any"
@@ -403,8 +402,8 @@ test "a name means itself in every sheet, typed or pasted from the schedule, or 
           or name_key(in_schedule(other)) == name_key(one) {
         found = mistakes(texts)
         expect found.size == 1
-          and found[0].contains(quoted(one))
-          and found[0].contains(quoted(other))
+          and found[0].contains("\"{one}\"")
+          and found[0].contains("\"{other}\"")
         continue
       }
 

@@ -3,7 +3,7 @@ import server/scenarios {
   CommandResult, check_all_or_nothing, check_concurrent, read_file, remove_file, run_command,
   start_command, write_file,
 }
-import ./browser
+import ./awkward { Wording, csv_cell }
 import ./scenes/folders { Folder, Small, pages_and_schedule, scheduled_rows, small_community }
 
 pub fn with_community(community: Folder, scene: fn()) {
@@ -76,138 +76,6 @@ test "a reader that goes away ends the tool with 141" with scenarios {
     process.close_output()
     expect process.wait_for_exit(1m) == 141
   })
-}
-
-test "--out writes each Feast's pages, the plan and the schedule" with scenarios {
-  with_community(small_community(), () => {
-    run = run_command("c --out o")
-    expect run == run_command("c") and read_file("o/plan.txt") == run.stdout
-    expect read_file("o/schedule.csv")
-      == "\u{feff}date,passage,language,reader\r\n2027-03-21,well,English,Ben\r\n2027-03-21,lamp,Español,Ana\r\n"
-    for kind in ["program", "cards", "translations"] {
-      page = read_file("o/2027-03-21-{kind}.html") else ""
-      expect page.contains("<body class=\"{kind}\">")
-        and page.contains("La lámpara está encendida.")
-    }
-  })
-}
-
-// These are what a spreadsheet, a CSV reader or a browser is most likely to change.
-const awkward_pieces: List<Text> = [
-  " ",
-  "\t",
-  "\n",
-  "\r\n",
-  "\"",
-  "'",
-  ",",
-  ";",
-  "=",
-  "\\",
-  "<!--",
-  "</blockquote>",
-  "&amp;",
-  "--",
-  "’",
-  "e\u{301}",
-  "É",
-  "ﬁ",
-  "\u{a0}",
-  "\u{200b}",
-  "\u{200f}",
-  "\u{feff}",
-  "\u{2028}",
-  "می",
-  "🌹",
-]
-
-// It has a letter somewhere, since a blank cell is refused.
-data Wording { before: List<u8>, after: List<u8> }
-
-fn Wording.written(self, letter: Str) -> Text {
-  [before, after] = [@before, @after].map(numbers => {
-    numbers.map(number => awkward_pieces[Int(number) % awkward_pieces.size]).join("")
-  }) else panic("there are two sides")
-
-  "{before}{letter}{after}"
-}
-
-fn csv_cell(text: Str) -> Text { "\"{text.replace("\"", "\"\"")}\"" }
-
-test "what's in passages.csv is what's in the saved pages" (
-  english: (Wording, Wording),
-  spanish: (Wording, Wording),
-) with scenarios {
-  texts = [english.0.written("a"), spanish.0.written("b")]
-  sources = [english.1.written("c"), spanish.1.written("d")]
-  with_community(small_community(), () => {
-    var sheet = "id,language,source,text\r\n"
-    for at, language in ["English", "Español"] {
-      sheet.add("well,{language},{csv_cell(sources[at])},{csv_cell(texts[at])}\r\n")
-    }
-
-    write_file("c/passages.csv", sheet)
-    write_file("c/picks.csv", "date,passage,language\n2027-03-21,well,English")
-    expect run_command("c --out o").exit_code == 0
-    for (kind, count) in [("program", 1), ("cards", 1), ("translations", 2)] {
-      page = browser.open(read_file("o/2027-03-21-{kind}.html") else panic("it was written"))
-      expect page.texts("blockquote") == texts[..count]
-      expect page.texts("blockquote + cite") == sources[..count]
-    }
-  })
-}
-
-test "a file that a person added or changed is never replaced" with scenarios {
-  name =
-    each("printed.pdf", "2027-03-21-program.html", "drafts/a.txt", "notes.txt", ".DS_Store/a.txt")
-  with_community(small_community(), () => {
-    expect run_command("c --out o").exit_code == 0
-    write_file("o/{name}", "mine")
-    expect run_command("c --out o") == CommandResult {
-      exit_code: 3,
-      stderr: "feast-programs: nothing was written, since \"{name.cut('/').0}\" in o would be lost. Move it away, or choose another folder\n",
-    }
-
-    expect read_file("o/{name}") == "mine"
-  })
-}
-
-test "the community's own folder is never replaced, but a file manager's litter is" with scenarios {
-  with_community(small_community(), () => {
-    expect run_command("c --out c").exit_code == 3 and read_file("c/picks.csv") is not none
-    write_file("o/.DS_Store", "view")
-    expect run_command("c --out o").exit_code == 0
-  })
-}
-
-test "a file that's named as the output folder is left alone" with scenarios {
-  with_community(small_community(), () => {
-    write_file("o", "mine")
-    expect run_command("c --out o").exit_code == 3 and read_file("o") == "mine"
-  })
-}
-
-test "a person's copy of a page, under another name, is never replaced" with scenarios {
-  with_community(small_community(), () => {
-    expect run_command("c --out o").exit_code == 0
-    page = read_file("o/2027-03-21-cards.html") else panic("the cards were written")
-    write_file("o/keep.html", page)
-    expect run_command("c --out o").exit_code == 3 and read_file("o/keep.html") == page
-  })
-}
-
-test "whatever fails, the folder has the old plan or the new one" with scenarios {
-  with_community(small_community(), () => {
-    expect run_command("c --out o --pace 1").exit_code == 0
-    check_all_or_nothing("c --out o")
-  })
-}
-
-test "two runs at once act as if one ran after the other" with scenarios {
-  with_community(
-    small_community(),
-    () => check_concurrent("c --out o", "c --out o --pace 1", busy: ["busy"]),
-  )
 }
 
 // Writes a sheet from its headings and its rows.
