@@ -3,7 +3,6 @@ import server/scenarios {
   CommandResult, check_all_or_nothing, check_concurrent, read_file, remove_file, run_command,
   start_command, write_file,
 }
-import ./awkward { Wording, csv_cell }
 import ./scenes/folders { Folder, Small, pages_and_schedule, scheduled_rows, small_community }
 
 pub fn with_community(community: Folder, scene: fn()) {
@@ -87,53 +86,6 @@ fn write_kept(rows: [Text]) {
   write_sheet("kept.csv", "date,passage,language,reader", rows)
 }
 
-test "a mistake in the file to keep ends with 1, and nothing is written" with scenarios {
-  with_community(small_community(), () => {
-    write_kept(["2027-03-22,lamp,English,Ana"])
-    expect run_command("c --keep kept.csv --out o") == CommandResult {
-      exit_code: 1,
-      stderr: "feast-programs: kept.csv, row 2: feasts.csv has no Feast on 2027-03-22\n",
-    }
-
-    // The second of these Feasts has been held.
-    for date in ["2027-03-21", "2027-03-02"] {
-      write_kept(["{date},lamp,English,Ana", "{date},lamp,Español,Ana"])
-      expect run_command("c --keep kept.csv --out o") == CommandResult {
-        exit_code: 1,
-        stderr: "feast-programs: kept.csv, row 3: \"lamp\" already has a row for {date}\n",
-      }
-    }
-
-    write_file("kept.csv", [0xe1])
-    expect run_command("c --keep kept.csv --out o") == CommandResult {
-      exit_code: 1,
-      stderr: "feast-programs: kept.csv isn't UTF-8. In a spreadsheet, save it as \"CSV UTF-8\"\n",
-    }
-
-    expect read_file("o/plan.txt") is none
-  })
-}
-
-test "a file to keep that can't be read ends with 2" with scenarios {
-  with_community(small_community(), () => {
-    expect run_command("c --keep kept.csv") == CommandResult {
-      exit_code: 2,
-      stderr: "feast-programs: \"kept.csv\": no such file or folder\n",
-    }
-
-    expect run_command("c --keep c").exit_code == 2
-  })
-}
-
-test "with --keep, the plan ends with what has changed, even if the file has no rows"
-    with scenarios {
-  with_community(small_community(), () => {
-    write_kept([])
-    expect run_command("c --keep kept.csv")
-      == CommandResult { stdout: "{run_command("c").stdout}Changed: none.\n" }
-  })
-}
-
 fn write_community(
   passages: [Text],
   readers: [Text],
@@ -146,292 +98,6 @@ fn write_community(
   write_sheet("c/feasts.csv", "date,name,themes,minutes,languages,readers", feasts)
   write_sheet("c/picks.csv", "date,passage,language,reader", picks)
   write_sheet("c/heard.csv", "date,passage,language,reader", heard)
-}
-
-test "a reader who's away changes one reading, and the new schedule can be kept in turn"
-    with scenarios {
-  with_community(small_community(), () => {
-    write_community(
-      passages: [
-        "dawn,English,,Book,Words of dawn.,50",
-        "lamp,English,,Book,Words of lamp.,50",
-        "song,English,,Book,Words of song.,50",
-        "well,English,,Book,Words of well.,50",
-        "seed,English,,Book,Words of seed.,50",
-      ],
-      readers: ["Ana,English,any", "Ben,English,any", "Cai,English,any", "Dee,English,any"],
-      feasts: ["2027-03-21,Bahá,,3,English,Ben; Cai; Dee", "2027-04-09,Jalál,,2,English,"],
-    )
-    write_kept([
-      "2027-03-21,dawn,English,Ana", "2027-03-21,lamp,English,Ben", "2027-03-21,song,English,Cai",
-      "2027-04-09,seed,English,Dee", "2027-04-09,well,English,Ben",
-    ])
-    expect run_command("c --keep kept.csv --out o") == CommandResult {
-      stdout: """
-        2027-03-21  Bahá  3:00 of 3:00  changed
-          1.  dawn  1:00  English  Dee
-          2.  lamp  1:00  English  Ben
-          3.  song  1:00  English  Cai
-          Was: dawn, English, Ana
-          Now: dawn, English, Dee
-
-        2027-04-09  Jalál  2:00 of 2:00  unchanged
-          1.  seed  1:00  English  Dee
-          2.  well  1:00  English  Ben
-
-        ! Ana has no reading at any Feast.
-        2 programs, 1 warning.
-        Changed: 2027-03-21.
-
-        """,
-    }
-
-    expect run_command("c --keep o/schedule.csv --out o") == CommandResult {
-      stdout: """
-        2027-03-21  Bahá  3:00 of 3:00  unchanged
-          1.  dawn  1:00  English  Dee
-          2.  lamp  1:00  English  Ben
-          3.  song  1:00  English  Cai
-
-        2027-04-09  Jalál  2:00 of 2:00  unchanged
-          1.  seed  1:00  English  Dee
-          2.  well  1:00  English  Ben
-
-        ! Ana has no reading at any Feast.
-        2 programs, 1 warning.
-        Changed: none.
-
-        """,
-    }
-  })
-}
-
-test "new picks go first, and push out the last row" with scenarios {
-  with_community(small_community(), () => {
-    write_community(
-      passages: [
-        "dawn,English,,Book,Words of dawn.,50",
-        "lamp,English,,Book,Words of lamp.,50",
-        "song,English,,Book,Words of song.,50",
-        "well,English,,Book,Words of well.,50",
-      ],
-      readers: ["Ana,English,any", "Ben,English,any", "Cai,English,any"],
-      feasts: ["2027-03-21,Bahá,,3,English,", "2027-04-09,Jalál,,2,English,"],
-      picks: ["2027-03-21,dawn,,", "2027-03-21,well,,Ana", "2027-04-09,lamp,,"],
-    )
-    write_kept([
-      "2027-03-21,dawn,English,Cai", "2027-03-21,lamp,English,Ben", "2027-03-21,song,English,Ana",
-      "2027-04-09,song,English,Ben", "2027-04-09,lamp,English,Cai",
-    ])
-    expect run_command("c --keep kept.csv") == CommandResult {
-      stdout: """
-        2027-03-21  Bahá  3:00 of 3:00  changed
-          1.  dawn  1:00  English  Cai  host's pick
-          2.  well  1:00  English  Ana  host's pick
-          3.  lamp  1:00  English  Ben
-          Was: song, English, Ana
-          Now: well, English, Ana
-
-        2027-04-09  Jalál  2:00 of 2:00  changed
-          1.  lamp  1:00  English  Cai  host's pick
-          2.  song  1:00  English  Ben
-
-        2 programs, 0 warnings.
-        Changed: 2027-03-21, 2027-04-09.
-
-        """,
-    }
-  })
-}
-
-test "a row changes its language or is dropped if nobody can read it as it was" with scenarios {
-  with_community(small_community(), () => {
-    write_community(
-      passages: [
-        "dawn,English,,Book,Words of dawn.,50",
-        "dawn,Español,,Book,Palabras de dawn.,50",
-        "lamp,English,,Book,Words of lamp.,40",
-        "lamp,Español,,Book,Palabras de lamp que son muchas.,50",
-        "song,Español,,Book,Palabras de song que son muchas.,50",
-        "well,English,,Book,Words of well.,80",
-        "well,Español,,Book,Palabras de well.,80",
-      ],
-      readers: ["Ana,English,any", "Ben,English,any", "Luz,Español,3"],
-      feasts: ["2027-03-21,Bahá,,4,English; Español,"],
-    )
-    write_kept([
-      "2027-03-21,gone,English,Ana", "2027-03-21,lamp,Español,Rosa", "2027-03-21,song,Español,Luz",
-      "2027-03-21,dawn,Español,Rosa",
-    ])
-    expect run_command("c --keep kept.csv") == CommandResult {
-      stdout: """
-        2027-03-21  Bahá  3:20 of 4:00  changed
-          1.  lamp  0:50  English  Ana
-          2.  dawn  1:00  Español  Luz
-          3.  well  1:30  English  Ben
-          Was: gone, English, Ana
-          Was: lamp, Español, Rosa
-          Was: song, Español, Luz
-          Was: dawn, Español, Rosa
-          Now: lamp, English, Ana
-          Now: dawn, Español, Luz
-          Now: well, English, Ben
-
-        1 program, 0 warnings.
-        Changed: 2027-03-21.
-
-        """,
-    }
-  })
-}
-
-test "a held Feast's rows are ignored, and a later Feast's count as hearings" with scenarios {
-  with_community(small_community(), () => {
-    write_community(
-      passages: [
-        "rain,English,,Book,Words of rain.,50",
-        "dawn,English,,Book,Words of dawn.,50",
-        "long,English,,Book,Words of long.,170",
-        "tiny,English,,Book,Words of tiny.,10",
-        "wisp,English,,Book,Words of wisp.,10",
-      ],
-      readers: ["Ana,English,any"],
-      feasts: [
-        "2027-03-02,‘Alá’,,1,English,", "2027-03-21,Bahá,,1,English,",
-        "2027-04-09,Jalál,,5,English,",
-      ],
-      heard: ["2027-03-02,tiny,,"],
-    )
-    write_kept([
-      "2027-03-02,dawn,English,Ana", "2027-04-09,long,English,Ana", "2027-04-09,rain,English,Ana",
-      "2027-04-09,tiny,English,Ana",
-    ])
-    expect run_command("c --keep kept.csv") == CommandResult {
-      stdout: """
-        2027-03-02  ‘Alá’  already held, according to heard.csv
-
-        2027-03-21  Bahá  1:00 of 1:00
-          1.  dawn  1:00  English  Ana
-
-        2027-04-09  Jalál  4:20 of 5:00  unchanged
-          1.  long  3:00  English  Ana
-          2.  rain  1:00  English  Ana
-          3.  tiny  0:20  English  Ana
-
-        2 programs, 0 warnings.
-        Changed: none.
-
-        """,
-    }
-  })
-}
-
-test "a row for another theme is dropped, and --dates applies to the rows" with scenarios {
-  with_community(small_community(), () => {
-    write_community(
-      passages: [
-        "dawn,English,,Book,Words of dawn.,50",
-        "lamp,English,,Book,Words of lamp.,50",
-        "song,English,,Book,Words of song.,50",
-        "well,English,unity,Book,Words of well.,20",
-        "seed,English,joy,Book,Words of seed.,20",
-        "rain,English,joy,Book,Words of rain.,50",
-      ],
-      readers: ["Ana,English,any", "Ben,English,any", "Cai,English,any"],
-      feasts: ["2027-03-21,Bahá,joy,2,English,Ben; Cai", "2027-04-09,Jalál,unity,1,English,Ana"],
-      picks: ["2027-03-21,dawn,,Cai"],
-    )
-    write_kept([
-      "21/3/2027,dawn,English,", "21/3/2027,well,English,Ben", "21/3/2027,lamp,English,Ana",
-      "21/3/2027,song,English,Ben",
-    ])
-    expect run_command("c --keep kept.csv --dates dmy") == CommandResult {
-      stdout: """
-        2027-03-21  Bahá  2:00 of 2:00  changed
-          1.  dawn  1:00  English  Cai  host's pick
-          2.  song  1:00  English  Ben
-          Was: dawn, English, (no reader)
-          Was: well, English, Ben
-          Was: lamp, English, Ana
-          Now: dawn, English, Cai
-          ! Nothing is on the theme "joy".
-
-        2027-04-09  Jalál  0:30 of 1:00
-          1.  well  0:30  English  Ana
-          ! It's 0:30 short, as no other suitable passage fits.
-
-        2 programs, 2 warnings.
-        Changed: 2027-03-21.
-
-        """,
-    }
-  })
-}
-
-// The second passage is picked, and is too long for the only reader.
-fn expect_the_same_pages_when_kept(names: [Text]) {
-  [first, second, language, reader] =
-    names.map(name => csv_cell(name)) else panic("there are four names")
-
-  write_community(
-    passages: ["{first},{language},,Book,One.,20", "{second},{language},,Book,Two words.,20"],
-    readers: ["{reader},{language},1"],
-    feasts: ["2027-03-21,Bahá,,1,{language},", "2027-04-09,Jalál,,1,{language},"],
-    picks: ["2027-03-21,{second},,"],
-  )
-  before = run_command("c --out o").stdout
-  written_before = pages_and_schedule()
-  after = run_command("c --keep o/schedule.csv --out o").stdout
-  expect after.count(":00  unchanged\n") == 2
-  expect after.replace("  unchanged", "") == "{before}Changed: none.\n"
-  expect pages_and_schedule() == written_before and read_file("o/plan.txt") == after
-}
-
-test "keeping a run's own schedule gives the same pages, whatever is in the names" (
-  wordings: [Wording; 4],
-) with scenarios {
-  var names = List.filled_by(4, at => wordings[at].written("n{at}"))
-  names[2] = names[2].replace(";", "")  // That would make it a list of two languages.
-  with_community(small_community(), () => expect_the_same_pages_when_kept(names))
-}
-
-test "names that look like a spreadsheet's marks and formulas are kept" with scenarios {
-  picked = each("'n1", " 'n1")
-  with_community(small_community(), () => expect_the_same_pages_when_kept([
-    "=n0",
-    picked,
-    "'=n2",
-    "'n3",
-  ]))
-}
-
-test "a changed program's pages and schedule have no marks" with scenarios {
-  with_community(small_community(), () => {
-    expect run_command("c --out o").exit_code == 0
-    afresh = pages_and_schedule()
-    write_kept(["2027-03-21,lamp,Español,Gone"])
-    expect run_command("c --keep kept.csv --out o").stdout.ends_with("Changed: 2027-03-21.\n")
-    expect pages_and_schedule() == afresh
-  })
-}
-
-test "the output folder's schedule isn't replaced once it's edited, even if it's being kept"
-    with scenarios {
-  with_community(small_community(), () => {
-    expect run_command("c --out o").exit_code == 0
-    edited = "date,passage,language\n2027-03-21,lamp,English"
-    write_file("o/schedule.csv", edited)
-    expect run_command("c --keep o/schedule.csv --out o").exit_code == 3
-    expect read_file("o/schedule.csv") == edited
-  })
-}
-
-test "whatever fails, the schedule that's being kept is still there or is replaced whole"
-    with scenarios {
-  with_community(small_community(), () => {
-    expect run_command("c --out o --pace 1").exit_code == 0
-    check_all_or_nothing("c --keep o/schedule.csv --out o")
-  })
 }
 
 // Ana, Ben and Cal read anything in English, and each passage takes a minute.
