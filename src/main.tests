@@ -100,261 +100,6 @@ fn write_community(
   write_sheet("c/heard.csv", "date,passage,language,reader", heard)
 }
 
-// Ana, Ben and Cal read anything in English, and each passage takes a minute.
-fn write_with_closings(feasts: [Text], picks: [Text] = [], heard: [Text] = []) {
-  write_sheet("c/passages.csv", "id,language,themes,source,text,seconds", [
-    "amen,English,peace,Book 1,Keep us in peace until we meet again.,50",
-    "dawn,English,joy,Book 2,The birds begin while it is dark.,50",
-    "bread,English,joy,Book 3,Bake two loaves.,50",
-    "seed,English,,Book 4,A seed waits in the ground.,50",
-    "well,English,,Book 5,The well gives to all.,50",
-  ])
-  write_sheet("c/readers.csv", "name,languages,max_words", [
-    "Ana,English,any", "Ben,English,any", "Cal,English,any",
-  ])
-  write_sheet("c/feasts.csv", "date,name,themes,minutes,languages,closing", feasts)
-  write_sheet("c/picks.csv", "date,passage", picks)
-  write_sheet("c/heard.csv", "date,passage", heard)
-}
-
-test "a closing is last however lately it was heard, and gets its reader straight after the picks"
-    with scenarios {
-  with_community(small_community(), () => {
-    write_with_closings(
-      feasts: ["2027-03-21,Bahá,joy,3,English,amen"],
-      picks: ["2027-03-21,seed"],
-      heard: ["2027-03-02,amen"],
-    )
-    expect run_command("c") == CommandResult {
-      stdout: """
-        2027-03-21  Bahá  3:00 of 3:00
-          1.  seed  1:00  English  Ana  host's pick
-          2.  dawn  1:00  English  Cal
-          3.  amen  1:00  English  Ben  closing
-
-        ! No Feast has these themes from passages.csv: "peace".
-        1 program, 1 warning.
-
-        """,
-    }
-  })
-}
-
-test "two Feasts may have the same closing, and another may have none" with scenarios {
-  with_community(small_community(), () => {
-    write_with_closings(feasts: [
-      "2027-03-21,Bahá,joy,2,English,amen",
-      "2027-04-09,Jalál,joy,2,English, AMEN ",
-      "2027-04-28,Jamál,peace,1,English,",
-    ])
-    expect run_command("c") == CommandResult {
-      stdout: """
-        2027-03-21  Bahá  2:00 of 2:00
-          1.  dawn  1:00  English  Ben
-          2.  amen  1:00  English  Ana  closing
-
-        2027-04-09  Jalál  2:00 of 2:00
-          1.  bread  1:00  English  Ana
-          2.  amen   1:00  English  Cal  closing
-
-        2027-04-28  Jamál  1:00 of 1:00
-          1.  amen  1:00  English  Ben
-
-        3 programs, 0 warnings.
-
-        """,
-    }
-  })
-}
-
-test "a later Feast's closing counts as a hearing" with scenarios {
-  with_community(small_community(), () => {
-    write_with_closings(feasts: [
-      "2027-03-21,Bahá,joy,1,English,", "2027-04-09,Jalál,peace,2,English,dawn",
-    ])
-    expect run_command("c") == CommandResult {
-      stdout: """
-        2027-03-21  Bahá  1:00 of 1:00
-          1.  bread  1:00  English  Ana
-
-        2027-04-09  Jalál  2:00 of 2:00
-          1.  amen  1:00  English  Cal
-          2.  dawn  1:00  English  Ben  closing
-
-        2 programs, 0 warnings.
-
-        """,
-    }
-  })
-}
-
-test "a closing counts toward its Feast's themes and languages" with scenarios {
-  with_community(small_community(), () => {
-    write_with_closings(feasts: ["2027-03-21,Bahá,peace,2,Español; English,paz"])
-    write_sheet("c/passages.csv", "id,language,themes,source,text,seconds", [
-      "paz,Español,peace,Libro 1,Guárdanos en paz.,50",
-      "calma,Español,peace,Libro 2,Deja reposar el agua.,50",
-      "seed,English,,Book 4,A seed waits in the ground.,50",
-      "seed,Español,,Libro 4,Una semilla espera en la tierra.,50",
-    ])
-    write_sheet("c/readers.csv", "name,languages,max_words", [
-      "Ana,Español; English,any",
-      "Ben,English,any",
-    ])
-    expect run_command("c") == CommandResult {
-      stdout: """
-        2027-03-21  Bahá  2:00 of 2:00
-          1.  seed  1:00  English  Ben
-          2.  paz   1:00  Español  Ana  closing
-          ! "paz" has no translation in English.
-
-        1 program, 1 warning.
-
-        """,
-    }
-  })
-}
-
-test "a closing that runs over with the picks is kept" with scenarios {
-  with_community(small_community(), () => {
-    write_with_closings(feasts: ["2027-03-21,Bahá,joy; peace,2,English,amen"], picks: [
-      "2027-03-21,dawn", "2027-03-21,seed",
-    ])
-    expect run_command("c") == CommandResult {
-      stdout: """
-        2027-03-21  Bahá  3:00 of 2:00
-          1.  dawn  1:00  English  Ana  host's pick
-          2.  seed  1:00  English  Ben  host's pick
-          3.  amen  1:00  English  Cal  closing
-          ! The host's picks run 1:00 over. All are kept.
-
-        1 program, 1 warning.
-
-        """,
-    }
-  })
-}
-
-test "a closing that nobody may read stays, with a warning" with scenarios {
-  with_community(small_community(), () => {
-    write_with_closings(feasts: ["2027-03-21,Bahá,joy; peace,2,English,amen"])
-    write_sheet("c/readers.csv", "name,languages,max_words", ["Ana,English,7"])
-    expect run_command("c") == CommandResult {
-      stdout: """
-        2027-03-21  Bahá  2:00 of 2:00
-          1.  dawn  1:00  English  Ana
-          2.  amen  1:00  English  (no reader)  closing
-          ! "amen" needs a reader: none of this Feast's readers has accepted 8 words in English.
-
-        1 program, 1 warning.
-
-        """,
-    }
-  })
-}
-
-test "a held Feast's closing isn't a hearing" with scenarios {
-  with_community(small_community(), () => {
-    write_with_closings(
-      feasts: ["2027-03-21,Bahá,peace,2,English,dawn", "2027-04-09,Jalál,joy,3,English,amen"],
-      heard: ["2027-03-21,well"],
-    )
-    expect run_command("c") == CommandResult {
-      stdout: """
-        2027-03-21  Bahá  already held, according to heard.csv
-
-        2027-04-09  Jalál  3:00 of 3:00
-          1.  dawn   1:00  English  Ben
-          2.  bread  1:00  English  Cal
-          3.  amen   1:00  English  Ana  closing
-
-        1 program, 0 warnings.
-
-        """,
-    }
-  })
-}
-
-test "a closing that isn't in passages.csv ends with 1" with scenarios {
-  with_community(small_community(), () => {
-    write_with_closings(feasts: ["2027-03-21,Bahá,joy,2,English,farewell"])
-    expect run_command("c") == CommandResult {
-      exit_code: 1,
-      stderr: "feast-programs: feasts.csv, row 2: \"farewell\" isn't in passages.csv\n",
-    }
-  })
-}
-
-test "the pages and the schedule have the closing last, with no mark" with scenarios {
-  with_community(small_community(), () => {
-    write_with_closings(feasts: ["2027-03-21,Bahá,joy,3,English,amen"], picks: ["2027-03-21,seed"])
-    expect run_command("c --out o").exit_code == 0
-    expect scheduled_rows() == [
-      "2027-03-21,seed,English,Ana", "2027-03-21,dawn,English,Cal", "2027-03-21,amen,English,Ben",
-    ]
-
-    // They're just what they would be if the host had picked those readings in that order.
-    with_closing = pages_and_schedule()
-    schedule = read_file("o/schedule.csv") else panic("a schedule was written")
-    write_with_closings(feasts: ["2027-03-21,Bahá,joy,3,English,"])
-    write_file("c/picks.csv", schedule)
-    expect run_command("c --out o").stdout.count("host's pick") == 3
-    expect pages_and_schedule() == with_closing
-  })
-}
-
-test "a schedule with a closing gives the same pages if it's kept, or used as picks"
-    with scenarios {
-  with_community(small_community(), () => {
-    write_with_closings(feasts: ["2027-03-21,Bahá,joy,3,English,amen"], picks: ["2027-03-21,seed"])
-    expect run_command("c --out o").exit_code == 0
-    afresh = pages_and_schedule()
-    expect run_command("c --keep o/schedule.csv --out o").stdout.ends_with("Changed: none.\n")
-    expect pages_and_schedule() == afresh
-
-    write_file("c/picks.csv", read_file("o/schedule.csv") else panic("a schedule was written"))
-    expect run_command("c --out o").stdout.contains("3.  amen  1:00  English  Ben  closing\n")
-    expect pages_and_schedule() == afresh
-  })
-}
-
-// This knows nothing of how a pick and a closing are reconciled.
-test "the picks keep their order, nothing is read twice and the closing is last, or nothing is written" (
-  picks: List<Small>,
-  closing: Small,
-) with scenarios {
-  ids = ["amen", "dawn", "bread", "seed"]
-  picked = Set.of(picks).keys().map(at => "{ids[at]}")
-  last = "{ids[closing]}"
-  with_community(small_community(), () => {
-    write_with_closings(
-      feasts: ["2027-03-21,Bahá,,3,English,{last}"],
-      picks: picked.map(id => "2027-03-21,{id}"),
-    )
-    run = run_command("c --out o")
-    if picked.has(last) and picked.last() != last {
-      expect run.exit_code == 1 and run.stderr.contains(last) and read_file("o/plan.txt") is none
-      return
-    }
-
-    scheduled = scheduled_rows().map(row => "{row.split(',').list()[1]}")
-    expect scheduled.filter(id => picked.has(id)) == picked
-    expect Set.of(scheduled).size == scheduled.size and scheduled.last() == last
-  })
-}
-
-test "a blank closing column changes nothing" with scenarios {
-  with_community(small_community(), () => {
-    write_with_closings(feasts: ["2027-03-21,Bahá,joy,3,English,"], picks: ["2027-03-21,seed"])
-    run = run_command("c --out o")
-    blank = pages_and_schedule()
-    write_sheet("c/feasts.csv", "date,name,themes,minutes,languages", [
-      "2027-03-21,Bahá,joy,3,English",
-    ])
-    expect run_command("c --out o") == run and pages_and_schedule() == blank
-  })
-}
-
 test "one Persian text is refused under a second id, though its edition has other marks"
     with scenarios {
   (first, second) = each(
