@@ -283,3 +283,79 @@ test "a blank closing column changes nothing" with scenarios {
     expect run_command("c --out o") == run and pages_and_schedule() == blank
   })
 }
+
+// One Feast of three minutes in English. Its closing, "amen", has a Spanish text too.
+fn translated_closing() -> Folder {
+  Folder {
+    passages: [
+      passage("amen", 50, "English", "Keep us in peace."),
+      passage("amen", 50, "Español", "Guárdanos en paz."),
+      passage("dawn", 50, "English", "The birds begin while it is dark."),
+      passage("seed", 50, "English", "A seed waits in the ground."),
+    ],
+    readers: [reader("Ana"), reader("Ben"), reader("Luz", "Español")],
+    feasts: [feast("2027-03-21", "Bahá", 3, closing: "amen")],
+  }
+}
+
+test "a last pick names the closing's language and reader" with scenarios {
+  community = Folder {
+    ..translated_closing(),
+    picks: [reading("2027-03-21", "seed"), reading("2027-03-21", "amen", "Español", "Luz")],
+  }
+
+  with_community(community, () => {
+    expect run_command("c") == CommandResult {
+      stdout: """
+        2027-03-21  Bahá  3:00 of 3:00
+          1.  seed  1:00  English  Ana  host's pick
+          2.  dawn  1:00  English  Ben
+          3.  amen  1:00  Español  Luz  closing
+
+        1 program, 0 warnings.
+
+        """,
+    }
+  })
+}
+
+test "a closing that's picked before another passage ends with 1" with scenarios {
+  community = Folder {
+    ..translated_closing(),
+    picks: [reading("2027-03-21", "amen"), reading("2027-03-21", "seed")],
+  }
+
+  with_community(community, () => {
+    expect run_command("c") == CommandResult {
+      exit_code: 1,
+      stderr: "feast-programs: picks.csv: \"amen\" is the closing for 2027-03-21, but other picks come after it. Remove that pick, or put it last\n",
+    }
+  })
+}
+
+test "a closing's kept row goes last, wherever it is in the file" with scenarios {
+  community = Folder {
+    ..translated_closing(),
+    readers: [reader("Ana"), reader("Ben")],
+    kept: [
+      reading("2027-03-21", "amen", "English", "Ben"),
+      reading("2027-03-21", "seed", "English", "Ben"),
+      reading("2027-03-21", "dawn", "English", "Ana"),
+    ],
+  }
+
+  with_community(community, () => {
+    expect run_command("c --keep kept.csv") == CommandResult {
+      stdout: """
+        2027-03-21  Bahá  3:00 of 3:00  changed
+          1.  seed  1:00  English  Ben
+          2.  dawn  1:00  English  Ana
+          3.  amen  1:00  English  Ben  closing
+
+        1 program, 0 warnings.
+        Changed: 2027-03-21.
+
+        """,
+    }
+  })
+}

@@ -137,6 +137,20 @@ test "two names that a row of the schedule couldn't tell apart are refused" with
   })
 }
 
+test "one such pair of ids is enough to stop the run" with scenarios {
+  community = Folder {
+    passages: [passage("=x", text: "One."), passage("'=x", text: "Two.")],
+    feasts: [feast("2027-03-21", "Bahá", 1)],
+  }
+
+  with_community(community, () => {
+    expect run_command("c") == CommandResult {
+      exit_code: 1,
+      stderr: "feast-programs: schedule.csv would write the id \"=x\" so that it matches \"'=x\". Rename one of them\n",
+    }
+  })
+}
+
 test "one Persian text is refused under a second id, though its edition has other marks"
     with scenarios {
   (first, second) = each(

@@ -1,11 +1,12 @@
 // What --out writes, and what it never replaces.
 import server/scenarios {
-  CommandResult, check_all_or_nothing, check_concurrent, read_file, run_command, write_file,
+  CommandResult, check_all_or_nothing, check_concurrent, main_host, read_file, run_command,
+  write_file,
 }
 import ../awkward { Wording, csv_cell }
 import ../browser
 import ../main { with_community }
-import ./folders { Folder, passage, reading, saved, small_community }
+import ./folders { Folder, feast, passage, reading, saved, small_community }
 
 test "--out writes each Feast's pages, the plan and the schedule" with scenarios {
   with_community(small_community(), () => {
@@ -71,6 +72,28 @@ test "the community's own folder is never replaced, but a file manager's litter 
     expect run_command("c --out c").exit_code == 3 and read_file("c/picks.csv") is not none
     write_file("o/.DS_Store", "view")
     expect run_command("c --out o").exit_code == 0
+  })
+}
+
+test "naming the community's folder for the output changes no file" with scenarios {
+  community = Folder {
+    passages: [
+      passage("amen", 50, "English", "Keep us in peace."),
+      passage("amen", 50, "Español", "Guárdanos en paz."),
+      passage("dawn", 50, "English", "The birds begin while it is dark."),
+      passage("seed", 50, "English", "A seed waits in the ground."),
+    ],
+    feasts: [feast("2027-03-21", "Bahá", 1)],
+  }
+
+  with_community(community, () => {
+    before = main_host().edit_disk((edit disk) => disk.files)
+    expect run_command("c --out c") == CommandResult {
+      exit_code: 3,
+      stderr: "feast-programs: nothing was written, since \"feasts.csv\" in c would be lost. Move it away, or choose another folder\n",
+    }
+
+    expect before.size == 5 and main_host().edit_disk((edit disk) => disk.files) == before
   })
 }
 
