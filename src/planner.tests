@@ -1,10 +1,13 @@
 import random
 import ./changes
-import ./feasts { KeptRow, Pick }
+import ./feasts { Pick }
 import ./model { Entry, could_fill, length_of, readable_versions, set_readings, would_read }
 import ./programs { Reading }
-import ./readers { Reader }
 import ./samples { day, feast, passage, reader, row }
+import ./sketches {
+  Day, FeastSketch, KeptYear, Language, PassageSketch, PickSketch, ReaderSketch, Small, Words,
+  crowded_community, feast_seconds, last_fifth, sketched_community, sketched_history,
+}
 
 // Returns each program as its passages and their languages.
 fn outline(
@@ -195,93 +198,7 @@ test "at a Feast with rows, new readings go between those and the closing" {
     == "c:en a:en b:en"
 }
 
-// Generated communities draw on few names, so that themes, languages and picks overlap.
-type Language = en | es | fa
-type Theme = joy | unity
-type Words = Int where 1 <= it <= 70
-type Small = Int where 0 <= it <= 9
-data PassageSketch { first: (Language, Words), more: List<(Language, Words)>, themes: List<Theme> }
-data ReaderSketch { languages: List<Language>, limit: Words? }
-
-// Each number chooses among the passages, the passage's versions or the community's readers.
-data PickSketch { passage: Small, language: Small?, reader: Small? }
-
-data FeastSketch {
-  themes: List<Theme>,
-  languages: List<Language>,
-  absent: Small,
-  picks: List<PickSketch>,
-  closing: PickSketch?,
-}
-
-fn sketched_passage(number: Int, sketch: PassageSketch) -> Frozen<Passage> {
-  var versions: List<(Str, Int)> = [(sketch.first.0.name, sketch.first.1)]
-  for (language, words) in sketch.more {
-    if not versions.any(((had, _)) => had == language.name) {
-      versions.push((language.name, words))
-    }
-  }
-
-  passage("p{number}", versions, sketch.themes.map(theme => "{theme.name}"))
-}
-
-fn sketched_picks(
-  sketches: [PickSketch],
-  passages: [Frozen<Passage>],
-  readers: [Frozen<Reader>],
-) -> List<Pick> {
-  var picks = List<Pick>()
-  for sketch in sketches {
-    if passages.is_empty() { break }
-    chosen = passages[sketch.passage % passages.size]
-    if picks.any(earlier => earlier.passage.id == chosen.id) { continue }
-    var pick = Pick { passage: chosen }
-    if sketch.language is some(number) {
-      pick.language = chosen.versions[number % chosen.versions.size].language
-    }
-
-    if sketch.reader is some(number) and not readers.is_empty() {
-      pick.reader = readers[number % readers.size].name
-    }
-
-    picks.push(pick)
-  }
-
-  picks
-}
-
-fn sketched_community(
-  passage_sketches: [PassageSketch],
-  reader_sketches: [ReaderSketch],
-  feast_sketches: [FeastSketch],
-) -> Community {
-  passages = List.filled_by(passage_sketches.size, at => sketched_passage(at, passage_sketches[at]))
-  readers = List.filled_by(reader_sketches.size, at => {
-    sketch = reader_sketches[at]
-    languages = sketch.languages.map(language => language.name)
-    reader(
-      "r{at}",
-      languages,
-      if sketch.limit is some(words) { :up_to(words) } else { :any_length },
-    )
-  })
-
-  var feasts = List<Feast>()
-  for at, sketch in feast_sketches {
-    picks = sketched_picks(sketch.picks, passages, readers)
-    feasts.push(Feast {
-      ..on_day(at * 19, picks),
-      closing: sketched_picks([sketch.closing].filter_map(it => it), passages, readers)
-        .first_where(closing => picks.all(pick => pick.passage.id != closing.passage.id)),
-      minutes: 2,
-      themes: sketch.themes.map(theme => "{theme.name}"),
-      languages: Set.of(sketch.languages).keys().map(language => "{language.name}"),
-      readers: readers.filter(person => person.name != "r{sketch.absent}"),
-    })
-  }
-
-  Community { passages, feasts, heard: [] }
-}
+// The tests from here on draw their communities, mostly by sketches.tests.
 
 fn picks_as_hearings(year: [Program]) -> List<Hearing> {
   year.flat_map(program => {
@@ -299,6 +216,18 @@ fn as_chosen(program: Program) -> List<Reading> {
   readings
 }
 
+// A passage that could have been added is only left out of the last fifth, for being heard too
+// near.
+fn expect_no_room_for_more(program: Program, community: Community, known: [Hearing]) {
+  asked = program.feast
+  ids = program.readings.map(reading => reading.passage.id)
+  room = feast_seconds - program.readings.sum(reading => length_of(reading.version))
+  for left in community.passages {
+    if ids.has(left.id) or not could_fill(asked, left, room) { continue }
+    expect room <= last_fifth and model.days_of_rest(known, left.id, asked.date) <= 180
+  }
+}
+
 test "every program keeps the rules, and has no room for a passage that may fill it" (
   passages: List<PassageSketch>,
   readers: List<ReaderSketch>,
@@ -313,17 +242,14 @@ test "every program keeps the rules, and has no room for a passage that may fill
     picks = set_readings(asked)
     readings = as_chosen(program)
     ids = readings.map(reading => reading.passage.id)
-    room = 120 - readings.sum(reading => length_of(reading.version))
+    room = feast_seconds - readings.sum(reading => length_of(reading.version))
     expect Set.of(ids).size == ids.size
     expect ids[..picks.size] == picks.map(pick => pick.passage.id)
     expect room >= 0 or ids.size == picks.size
-    for left in community.passages {
-      if ids.has(left.id) or not could_fill(asked, left, room) { continue }
-      expect room <= 24 and model.days_of_rest(known, left.id, asked.date) <= 180
-    }
+    expect_no_room_for_more(program, community, known)
 
     known += ids.map(id => Hearing { date: asked.date, id })
-    for added in readings[picks.size..] { expect could_fill(asked, added.passage, 120) }
+    for added in readings[picks.size..] { expect could_fill(asked, added.passage, feast_seconds) }
 
     for reading in program.readings {
       if reading.reader is some(person) {
@@ -359,11 +285,12 @@ test "with one language, the year matches a plain model" (
     heard.push(Hearing { date: day(-1 - days_ago), id: "p{at}" })
   }
 
+  length = feast().minutes * 60
   var expected = List<Text>()
   for today in [0, 19, 38, 57] {
-    var room = 60, labels = List<Text>()
+    var room = length, labels = List<Text>()
     loop {
-      rest_needed = if room <= 12 { 181 } else { 1 }
+      rest_needed = if room <= length / 5 { 181 } else { 1 }
       open = List
         .filled_by(lengths.size, at => at)
         .filter(at => today - last_heard[at] >= rest_needed and lengths[at] <= room)
@@ -378,17 +305,6 @@ test "with one language, the year matches a plain model" (
 
   expect outline(passages, [0, 19, 38, 57].map(number => on_day(number)), heard)
     == expected.join(" / ")
-}
-
-// Some of these days are Feasts, which were then held, and some are after the last Feast.
-type Day = Int where -60 <= it <= 200
-
-fn sketched_history(sketches: [(Small, Day)]) -> List<Hearing> {
-  sketches.map(((number, when)) => Hearing {
-    date: day(when),
-    id: "p{number}",
-    reader: "r{number}",
-  })
 }
 
 fn schedule_of(year: [Program]) -> List<Entry> {
@@ -465,25 +381,20 @@ test "the last fifth is filled with what isn't heard within 180 days, and with n
   var known = community.heard + picks_as_hearings(year)
   for program in year {
     asked = program.feast
-    var room = 120
+    var room = feast_seconds
     readings = as_chosen(program)
     for at, reading in readings {
       only_fills_time = at >= set_readings(asked).size
         and unmet_by(readings[..at], asked) == unmet_by(readings[..at + 1], asked)
-      if only_fills_time and room <= 24 {
+      if only_fills_time and room <= last_fifth {
         expect model.days_of_rest(known, reading.passage.id, asked.date) > 180
       }
 
       room -= length_of(reading.version)
     }
 
-    ids = program.readings.map(reading => reading.passage.id)
-    for left in community.passages {
-      if ids.has(left.id) or not could_fill(asked, left, room) { continue }
-      expect room <= 24 and model.days_of_rest(known, left.id, asked.date) <= 180
-    }
-
-    known += ids.map(id => Hearing { date: asked.date, id })
+    expect_no_room_for_more(program, community, known)
+    known += program.readings.map(reading => Hearing { date: asked.date, id: reading.passage.id })
   }
 }
 
@@ -499,29 +410,6 @@ test "one very short passage among 300 isn't heard twice within 180 days" {
   for at in 1..dates.size { expect time.days_between(dates[at - 1], dates[at]) > 180 }
 }
 
-// Time is short here: two Feasts each ask for every theme and language within two minutes. Each
-// may have a pick, and a closing.
-fn crowded_community(
-  passages: [PassageSketch],
-  limits: [Words; 3],
-  picks: [(PickSketch?, PickSketch?); 2],
-) -> Community {
-  readers = List.filled_by(3, at => ReaderSketch {
-    languages: [Language.all[at]],
-    limit: max(limits[at], 71 - limits[at]),
-  })
-
-  feasts = picks.map(((pick, closing)) => FeastSketch {
-    themes: copy Theme.all,
-    languages: copy Language.all,
-    absent: 9,
-    picks: if pick is some(one) { [one] } else { [] },
-    closing,
-  })
-
-  sketched_community(passages, readers, feasts)
-}
-
 test "no other choice of passages would give more of a Feast's themes and languages a reading" (
   passages: [PassageSketch; 7],
   limits: [Words; 3],
@@ -532,7 +420,7 @@ test "no other choice of passages would give more of a Feast's themes and langua
     asked = program.feast
     picked = copy as_chosen(program)[..set_readings(asked).size]
     open = community.passages.filter(it => picked.all(reading => reading.passage.id != it.id))
-    room = 120 - picked.sum(reading => length_of(reading.version))
+    room = feast_seconds - picked.sum(reading => length_of(reading.version))
     (themes, languages) = unmet_by(picked, asked)
     fewest = model.selections(asked, open, room, themes, languages).map(it => it.unmet).min()
     left = unmet_by(program.readings, asked)
@@ -547,49 +435,6 @@ test "when time is short, the year still matches the plain model" (
 ) {
   community = crowded_community(passages, limits, picks)
   expect schedule_of(plan_year(community)) == model.schedule_for(community)
-}
-
-// A row may name a passage or a reader that the community doesn't have.
-data RowSketch { passage: Small, language: Language, reader: Small? }
-
-// Two Feasts that were handed out under other sheets. Most of their rows can still be read.
-data KeptYear {
-  passages: [(Words, Words?, Words?, Theme?); 9],
-  limits: [(Words?, Language?); 3],
-  feasts: [(FeastSketch, [RowSketch?; 7]); 2],
-  heard: List<(Small, Day)>,
-}
-
-fn KeptYear.community(self) -> Community {
-  passages = @passages.map(((english, spanish, persian, theme)) => PassageSketch {
-    first: (:en, english),
-    more: [(Language.es, spanish), (Language.fa, persian)].filter_map(
-      ((language, words)) => (language, try words)
-    ),
-    themes: if theme is some(one) { [one] } else { [] },
-  })
-
-  readers = @limits.map(((limit, unknown)) => ReaderSketch {
-    languages: Language.all.filter(language => unknown != language),
-    limit,
-  })
-
-  feasts =
-    @feasts.map(((sketch, _)) => FeastSketch { ..sketch, picks: copy sketch.picks.first_items(3) })
-  var community = sketched_community(passages, readers, feasts)
-  community.heard = sketched_history(@heard)
-  for at, (_, sketches) in @feasts {
-    var kept = List<KeptRow>()
-    for sketch in sketches.filter_map(sketch => sketch) {
-      id = "p{sketch.passage}"
-      if kept.any(earlier => earlier.id == id) { continue }
-      kept.push(row(id, sketch.language.name, sketch.reader.map(number => "r{number % 4}")))
-    }
-
-    community.feasts[at].kept = kept
-  }
-
-  community
 }
 
 test "with kept rows, the year matches the plain model" (sketch: KeptYear) {
@@ -648,9 +493,9 @@ test "a row only changes if its Feast can't have it, and keeping breaks no rule"
     readings = as_chosen(program)
     rows = readings.map(reading => reading.as_row())
     expect rows[..picks.size].map(it => it.id) == picks.map(pick => pick.passage.id)
-    expect readings.sum(it => length_of(it.version)) <= 120 or rows.size == picks.size
+    expect readings.sum(it => length_of(it.version)) <= feast_seconds or rows.size == picks.size
 
-    var room = 120
+    var room = feast_seconds
     for at, reading in readings {
       expect reading.reader is some(person)
           and asked.readers.has(person)
