@@ -2,10 +2,10 @@
 import csv
 import time
 import unicode
+import ./communities { Community, Hearing }
 import ./feasts { Feast, KeptRow, Pick }
 import ./output
 import ./passages { Pace, Passage, Seconds, Version, minutes_in_a_day }
-import ./planner { Community, Hearing }
 import ./readers { Length, Reader }
 import ./sheets { BadRow, DateOrder, Layout, Mistakes, Row }
 import ./spelling { name_key, wording_key }

@@ -1,6 +1,7 @@
 import unicode
 import ./awkward { csv_cell }
 import ./output
+import ./planner
 import ./samples { day }
 
 const passages_csv = """

@@ -1,9 +1,9 @@
 // A slow, plain planner, written from README.md and NOTES.md. It calls none of the real one's
 // rules, and takes a word to last a second, as the samples do.
 import time
+import ./communities { Community, Hearing }
 import ./feasts { Feast, KeptRow, Pick }
 import ./passages { Passage, Version }
-import ./planner { Community, Hearing }
 import ./readers { Reader }
 
 pub fn length_of(version: Version) -> Int { version.text.words().count() }

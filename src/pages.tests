@@ -1,7 +1,8 @@
 import ./browser { Medium }
+import ./communities { Community }
 import ./feasts { Pick }
 import ./passages { Passage }
-import ./planner { Community }
+import ./planner
 import ./samples { feast, passage, reader }
 
 fn plan(take gathering: Feast) -> Program {

@@ -1,8 +1,8 @@
 // Builds communities from values that a test can draw. They use few names, so that themes,
 // languages and picks overlap.
+import ./communities { Community, Hearing }
 import ./feasts { Feast, KeptRow, Pick }
 import ./passages { Passage }
-import ./planner { Community, Hearing }
 import ./readers { Reader }
 import ./samples { day, feast, passage, reader, row }
 

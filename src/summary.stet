@@ -1,8 +1,8 @@
 // The year's plan as it's shown in the terminal.
 import unicode
 import ./changes
+import ./communities { Community }
 import ./feasts { KeptRow }
-import ./planner { Community }
 import ./programs { Program }
 import ./warnings { minutes_and_seconds }
 

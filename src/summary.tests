@@ -1,4 +1,5 @@
 import ./feasts { Feast, Pick }
+import ./planner
 import ./samples { day, feast, passage, row }
 
 // Ana reads the host's two picks, in English.

@@ -1,6 +1,6 @@
 // What a person should look at before the programs are handed out.
+import ./communities { Community }
 import ./feasts { Feast, Pick }
-import ./planner { Community }
 import ./programs { Program, Reading }
 
 pub fn minutes_and_seconds(seconds: Int) -> Text { "{seconds / 60}:{(seconds % 60).zero_pad(2)}" }

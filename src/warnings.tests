@@ -1,6 +1,7 @@
+import ./communities { Hearing }
 import ./feasts { Feast }
 import ./passages { Passage }
-import ./planner { Hearing }
+import ./planner
 import ./samples { day, feast, passage, reader }
 
 fn warnings_for(take gathering: Feast, take passages: List<Frozen<Passage>> = []) -> List<Text> {
