@@ -1,6 +1,6 @@
 // Starts a program from its host's picks and its closing, and from what it had when it was handed
 // out.
-part staying, proofs/keeping
+part claims/keeping, proofs/keeping
 
 import ./casting { Casting }
 import ./feasts { Feast, KeptRow }

@@ -1,6 +1,6 @@
 // Plans a year: each Feast has its host's picks, its closing and any kept rows, and the time that's
 // left is filled.
-part filling, proofs/filling
+part claims/filling, proofs/filling
 
 import time
 import ./casting { Casting }
