@@ -1,16 +1,20 @@
 // Plans a year: each Feast has its host's picks, its closing and any kept rows, and the time that's
 // left is filled.
-part claims/filling, proofs/filling
+part proofs/filling
 
 import time
+import ./adding { add_first, add_if_possible, has_no_filler, only_appends }
 import ./casting { Casting }
-import ./communities { Community, Hearing }
+import ./claims/filling {
+  adds_only_from, chosen_before, has_room_for, is_added, is_expected, is_full, is_heard_near,
+  is_heard_on, is_in_history, only_fills_last_fifth, repeats_no_filler,
+}
+import ./communities { Community }
 import ./covering
 import ./feasts { Feast }
 import ./keeping
-import ./passages { Passage, Version }
-import ./programs { Program, Reading, is_suitable }
-import ./readers { is_willing }
+import ./passages { Passage }
+import ./programs { Program }
 import ./rotation { Rotation }
 
 // Returns a program for each Feast that's still to be held, in order of date.
@@ -100,28 +104,6 @@ fn first_rotation(community: Community) -> Rotation {
   }
 
   rotation
-}
-
-spec fn adds_only_from(program: Program, passages: [Frozen<Passage>]) -> Bool {
-  every i in program.feast.picks.size..program.closing_at() {
-    passages.has(program.readings[i].passage)
-  }
-}
-
-// The program is as it was before, apart from some of these passages just before any closing.
-spec fn only_appends(program: Program, before: Program, passages: [Frozen<Passage>]) -> Bool {
-  identical(program.feast, before.feast)
-    and before.closing_at() <= program.closing_at()
-    and (every i in 0..before.closing_at() { identical(program.readings[i], before.readings[i]) })
-    and identical(program.readings[program.closing_at()..], before.readings[before.closing_at()..])
-    and every i in before.closing_at()..program.closing_at() {
-      passages.has(program.readings[i].passage)
-    }
-}
-
-spec fn has_one_more(program: Program, before: Program, added: Reading) -> Bool {
-  at = before.closing_at()
-  identical(program.readings, before.readings[..at] + [added] + before.readings[at..])
 }
 
 fn add_new_readings(
@@ -219,51 +201,4 @@ fn cover_by_rank(edit program: Program, ranked: [Frozen<Passage>], edit casting:
 // One reading can cover both a theme and a language. Some theme or language has to be missing.
 fn fair_share(program: Program) -> Int {
   program.seconds_left() / max(program.unheard_themes().size, program.unheard_languages().size)
-}
-
-fn add_first(
-  edit program: Program,
-  ranked: [Frozen<Passage>],
-  edit casting: Casting,
-  is_wanted: fn(Version) -> Bool,
-) {
-  claim identical(program.feast, old program.feast)
-  claim identical(program, old program)
-    or (program.added().last() is some(added)
-      and has_one_more(program, old program, added)
-      and ranked.has(added.passage)
-      and is_wanted(added.version))
-
-  for passage in ranked {
-    if add_if_possible(edit program, passage, edit casting, is_wanted) { return }
-  }
-}
-
-fn add_if_possible(
-  edit program: Program,
-  passage: Frozen<Passage>,
-  edit casting: Casting,
-  is_wanted: fn(Version) -> Bool,
-) -> Bool {
-  claim if not result { identical(program, old program) }
-  claim if result {
-    program.added().last() is some(added)
-      and has_one_more(program, old program, added)
-      and added.passage == passage
-      and is_wanted(added.version)
-  }
-
-  // These follow from those, and keep the proof about the last fifth quick.
-  claim if result {
-    identical(chosen_before(program, (old program).closing_at()), old program.readings)
-  }
-
-  claim every at in 0..(old program).closing_at() {
-    identical(chosen_before(program, at), chosen_before(old program, at))
-  }
-
-  reading = casting.cast_to_add(program, passage, is_wanted) else return false
-  casting.record(reading)
-  program.add(reading)
-  true
 }

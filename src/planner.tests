@@ -1,7 +1,9 @@
 import random
 import ./changes
+import ./communities { Hearing }
 import ./feasts { Pick }
 import ./model { Entry, could_fill, length_of, readable_versions, set_readings, would_read }
+import ./passages { Version }
 import ./programs { Reading }
 import ./samples { day, feast, passage, reader, row }
 import ./sketches {

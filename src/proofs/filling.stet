@@ -20,10 +20,3 @@ spec fn is_filled_from(program: Program, passages: [Frozen<Passage>], rotation: 
       or (program.is_nearly_full() and not may_fill_last_fifth(program.feast, passage, rotation))
   }
 }
-
-// Whatever has been added in the last fifth serves a theme or a language.
-spec fn has_no_filler(program: Program) -> Bool {
-  every at in program.feast.picks.size..program.closing_at() {
-    not only_fills_last_fifth(program.feast, chosen_before(program, at), program.readings[at])
-  }
-}
