@@ -3,7 +3,7 @@
 part proofs/filling
 
 import time
-import ./adding { add_first, add_if_possible, has_no_filler, only_appends }
+import ./adding { add_if_possible, has_no_filler, only_appends }
 import ./casting { Casting }
 import ./claims/filling {
   adds_only_from, chosen_before, has_room_for, is_added, is_expected, is_full, is_heard_near,
@@ -117,7 +117,7 @@ fn add_new_readings(
   claim is_filled_from(program, ranked, rotation)
 
   feast = program.feast
-  cover_themes_and_languages(edit program, ranked, edit casting)
+  covering.cover_themes_and_languages(edit program, ranked, edit casting)
   for at, passage in ranked {
     invariant only_appends(program, old program, ranked)
     invariant if has_no_filler(old program) { has_rested_filler(program, rotation) }
@@ -131,74 +131,4 @@ fn add_new_readings(
 // A program that has been handed out isn't printed again just for that.
 fn may_fill_last_fifth(feast: Feast, passage: Passage, rotation: Rotation) -> Bool {
   feast.kept.is_empty() and rotation.is_well_rested(passage.id, feast.date)
-}
-
-// Gives each of the Feast's themes and languages one reading. The search prefers short passages to
-// rested ones, so its answer is only used if following the ranking would leave more without.
-fn cover_themes_and_languages(
-  edit program: Program,
-  ranked: [Frozen<Passage>],
-  edit casting: Casting,
-) {
-  claim only_appends(program, old program, ranked)
-  claim if has_no_filler(old program) { has_no_filler(program) }
-
-  var by_rank = program, casting_by_rank = casting
-  cover_by_rank(edit by_rank, ranked, edit casting_by_rank)
-  unmet = by_rank.unheard_themes().size + by_rank.unheard_languages().size
-  if unmet > 0 and covering.best_cover(program, ranked) is some(cover) and cover.unmet < unmet {
-    for (at, language) in cover.readings {
-      invariant only_appends(program, old program, ranked)
-      invariant if has_no_filler(old program) { has_no_filler(program) }
-
-      passage = ranked[at]
-      serves = not program.has_language(language)
-        or program.unheard_themes().any(theme => passage.themes.has(theme))
-      was_added =
-        add_if_possible(edit program, passage, edit casting, it => it.language == language)
-      if not (serves and was_added) {
-        panic("each of a cover's readings fits, and serves a theme or a language that had none")
-      }
-    }
-  } else {
-    program = by_rank
-    casting = casting_by_rank
-  }
-}
-
-// At first, each theme and language may take only its share of the time, so that one long passage
-// doesn't crowd out the others.
-fn cover_by_rank(edit program: Program, ranked: [Frozen<Passage>], edit casting: Casting) {
-  claim only_appends(program, old program, ranked)
-  claim if has_no_filler(old program) { has_no_filler(program) }
-
-  themes = program.feast.themes
-  languages = program.feast.languages
-  for keeps_to_share in [true, false] {
-    invariant if has_no_filler(old program) { has_no_filler(program) }
-
-    for theme in themes {
-      invariant if has_no_filler(old program) { has_no_filler(program) }
-
-      if program.has_theme(theme) { continue }
-      limit = if keeps_to_share { fair_share(program) } else { program.seconds_left() }
-      on_theme = ranked.filter(passage => passage.themes.has(theme))
-      add_first(edit program, on_theme, edit casting, version => version.seconds <= limit)
-    }
-
-    for language in languages {
-      invariant if has_no_filler(old program) { has_no_filler(program) }
-
-      if program.has_language(language) { continue }
-      limit = if keeps_to_share { fair_share(program) } else { program.seconds_left() }
-      add_first(edit program, ranked, edit casting, version => {
-        version.language == language and version.seconds <= limit
-      })
-    }
-  }
-}
-
-// One reading can cover both a theme and a language. Some theme or language has to be missing.
-fn fair_share(program: Program) -> Int {
-  program.seconds_left() / max(program.unheard_themes().size, program.unheard_languages().size)
 }
