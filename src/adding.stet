@@ -40,10 +40,10 @@ pub fn add_if_possible(
 
   // These follow from those, and keep the proof about the last fifth quick.
   claim if result {
-    identical(chosen_before(program, (old program).closing_at()), old program.readings)
+    identical(chosen_before(program, (old program).added_end()), old program.readings)
   }
 
-  claim every at in 0..(old program).closing_at() {
+  claim every at in 0..(old program).added_end() {
     identical(chosen_before(program, at), chosen_before(old program, at))
   }
 

@@ -97,7 +97,7 @@ pub type Program {
     every j in 0..i { @readings[j].passage.id != @readings[i].passage.id }
   }
   // The host's picks are all there, first and in their order.
-  claim @feast.picks.size <= closing_place(@feast, @readings)
+  claim @feast.picks.size <= end_of_added(@feast, @readings)
   claim every i in 0..@feast.picks.size { honors(@readings[i], @feast.picks[i], @feast) }
   claim every i in 0..@feast.picks.size { keeps_its_row(@readings[i], @feast.picks[i], @feast) }
   // A Feast that has a closing ends with it.
@@ -107,8 +107,8 @@ pub type Program {
     if reading.reader is some(reader) { @feast.readers.has(reader) }
   }
   // Only the host's picks and the closing can make it run over.
-  claim closing_place(@feast, @readings) == @feast.picks.size or @seconds <= @feast.minutes * 60
-  claim every i in @feast.picks.size..closing_place(@feast, @readings) {
+  claim end_of_added(@feast, @readings) == @feast.picks.size or @seconds <= @feast.minutes * 60
+  claim every i in @feast.picks.size..end_of_added(@feast, @readings) {
     belongs_at(@feast, @readings[i])
   }
 
@@ -118,7 +118,7 @@ spec fn ends_with_closing(readings: [Reading], feast: Feast) -> Bool {
   honors(last, closing, feast) and keeps_its_row(last, closing, feast)
 }
 
-spec fn closing_place(feast: Feast, readings: [Reading]) -> Int {
+spec fn end_of_added(feast: Feast, readings: [Reading]) -> Int {
   if feast.closing is none { readings.size } else { readings.size - 1 }
 }
 
@@ -137,7 +137,7 @@ pub spec fn is_suitable(feast: Feast, passage: Passage) -> Bool {
 }
 
 pub spec fn are_picks_and_closing(readings: [Reading], feast: Feast) -> Bool {
-  closing_place(feast, readings) == feast.picks.size
+  end_of_added(feast, readings) == feast.picks.size
     and ends_with_closing(readings, feast)
     and every i in 0..feast.picks.size {
       honors(readings[i], feast.picks[i], feast)
@@ -146,22 +146,30 @@ pub spec fn are_picks_and_closing(readings: [Reading], feast: Feast) -> Bool {
 }
 
 // Starts a program with a reading for each of the host's picks, and then for the closing.
-pub fn Program.new(take feast: Feast, take picked: List<Reading>) -> Program {
-  proved require are_picks_and_closing(picked, feast)
+pub fn Program.new(take feast: Feast, take picks_and_closing: List<Reading>) -> Program {
+  proved require are_picks_and_closing(picks_and_closing, feast)
 
-  seconds = picked.sum(reading => reading.version.seconds)
-  Program { feast, readings: picked, seconds }
+  seconds = picks_and_closing.sum(reading => reading.version.seconds)
+  Program { feast, readings: picks_and_closing, seconds }
 }
 
-// Returns the place of the closing, or the end of the readings if the Feast has none.
-pub fn Program.closing_at(self) -> Size {
-  claim result == closing_place(@feast, @readings)
+// Returns where the added readings end. Only a closing comes after them.
+pub fn Program.added_end(self) -> Size {
+  claim result == end_of_added(@feast, @readings)
 
   if @feast.closing is none { @readings.size } else { @readings.size - 1 }
 }
 
+// Returns what the host asked for at this place, or none if the reading there was added.
+pub fn Program.pick_or_closing_at(self, at: Size) -> read Pick? {
+  require at < @readings.size
+
+  if at < @feast.picks.size { return @feast.picks[at] }
+  if at < @added_end() { none } else { @feast.closing }
+}
+
 // Returns the readings between the picks and the closing.
-pub fn Program.added(self) -> [Reading] { @readings[@feast.picks.size..@closing_at()] }
+pub fn Program.added(self) -> [Reading] { @readings[@feast.picks.size..@added_end()] }
 
 // This is negative if the host's picks and the closing run over.
 pub fn Program.seconds_left(self) -> Int { @feast.minutes * 60 - @seconds }
@@ -202,12 +210,12 @@ pub fn Program.can_add(self, reading: Reading) -> Bool {
 pub fn Program.add(edit self, take reading: Reading) {
   proved require @can_add(reading)
 
-  @insert(@closing_at(), reading)
+  @insert(@added_end(), reading)
 }
 
 // Adds a reading anywhere between the picks and the closing.
 pub fn Program.insert(edit self, at: Size, take reading: Reading) {
-  require @feast.picks.size <= at <= @closing_at()
+  require @feast.picks.size <= at <= @added_end()
   proved require @can_add(reading)
 
   @seconds += reading.version.seconds

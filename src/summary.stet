@@ -66,7 +66,7 @@ fn program_text(program: Program) -> Text {
 
 fn mark(program: Program, at: Size) -> Str {
   if at < program.feast.picks.size { return "host's pick" }
-  if at == program.closing_at() { "closing" } else { "" }
+  if at < program.added_end() { "" } else { "closing" }
 }
 
 fn row_text(row: KeptRow) -> Text {

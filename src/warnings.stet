@@ -8,13 +8,10 @@ pub fn minutes_and_seconds(seconds: Int) -> Text { "{seconds / 60}:{(seconds % 6
 pub fn for_program(program: Program) -> List<Text> {
   feast = program.feast
   var warnings = List<Text>()
-  for at, pick in feast.picks {
-    if program.readings[at].reader is none { warnings.push(no_reader(pick, program.readings[at])) }
-  }
-
-  if feast.closing is some(closing) {
-    last = program.readings[program.closing_at()]
-    if last.reader is none { warnings.push(no_reader(closing, last)) }
+  for at, reading in program.readings {
+    if reading.reader is none and program.pick_or_closing_at(at) is some(asked) {
+      warnings.push(no_reader(asked, reading))
+    }
   }
 
   left = program.seconds_left()

@@ -8,14 +8,14 @@ import ../programs { Program, Reading, is_suitable }
 import ../readers { is_willing }
 
 pub spec fn adds_only_from(program: Program, passages: [Frozen<Passage>]) -> Bool {
-  every i in program.feast.picks.size..program.closing_at() {
+  every i in program.feast.picks.size..program.added_end() {
     passages.has(program.readings[i].passage)
   }
 }
 
 // `earlier` has the programs that were planned before this one.
 pub spec fn repeats_no_filler(community: Community, earlier: [Program], program: Program) -> Bool {
-  every at in program.feast.picks.size..program.closing_at() {
+  every at in program.feast.picks.size..program.added_end() {
     not only_fills_last_fifth(program.feast, chosen_before(program, at), program.readings[at])
       or (program.feast.kept.size == 0
         and not is_heard_near(
@@ -29,7 +29,7 @@ pub spec fn repeats_no_filler(community: Community, earlier: [Program], program:
 
 // The closing is read last, but it's there before anything is added.
 pub spec fn chosen_before(program: Program, at: Int) -> [Reading] {
-  program.readings[..at] + program.readings[program.closing_at()..]
+  program.readings[..at] + program.readings[program.added_end()..]
 }
 
 pub spec fn is_full(community: Community, earlier: [Program], program: Program) -> Bool {
@@ -104,6 +104,6 @@ pub spec fn is_expected(community: Community, feasts: [Feast], id: Str, date: ti
 }
 
 pub spec fn is_added(program: Program, id: Str, date: time.Date) -> Bool {
-  added = program.readings[program.feast.picks.size..program.closing_at()]
+  added = program.readings[program.feast.picks.size..program.added_end()]
   program.feast.date == date and any reading in added { reading.passage.id == id }
 }

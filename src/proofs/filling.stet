@@ -8,7 +8,7 @@ spec fn has_every_hearing(rotation: Rotation, community: Community, earlier: [Pr
 }
 
 spec fn has_rested_filler(program: Program, rotation: Rotation) -> Bool {
-  every at in program.feast.picks.size..program.closing_at() {
+  every at in program.feast.picks.size..program.added_end() {
     not only_fills_last_fifth(program.feast, chosen_before(program, at), program.readings[at])
       or may_fill_last_fifth(program.feast, program.readings[at].passage, rotation)
   }

@@ -96,18 +96,15 @@ proof fn still_keeps(program: Program, before: Program, passages: [Frozen<Passag
 // New readings take nothing from the kept ones.
 pub proof fn keeps_when_extended(program: Program, before: Program, passages: [Frozen<Passage>]) {
   require keeps_what_it_can(before, passages), identical(program.feast, before.feast)
-  require before.closing_at() <= program.closing_at()
-  require every i in 0..before.closing_at() { identical(program.readings[i], before.readings[i]) }
-  require identical(
-    program.readings[program.closing_at()..],
-    before.readings[before.closing_at()..],
-  )
+  require before.added_end() <= program.added_end()
+  require every i in 0..before.added_end() { identical(program.readings[i], before.readings[i]) }
+  require identical(program.readings[program.added_end()..], before.readings[before.added_end()..])
   claim keeps_what_it_can(program, passages)
 
-  at = before.closing_at()
+  at = before.added_end()
   prove identical(
     program.readings,
-    before.readings[..at] + program.readings[at..program.closing_at()] + before.readings[at..],
+    before.readings[..at] + program.readings[at..program.added_end()] + before.readings[at..],
   )
 
   still_keeps(program, before, passages)
