@@ -19,25 +19,25 @@ pub fn Casting.new(turns_taken: [Text] = []) -> Casting {
 }
 
 // Starts a Feast, and returns a reading for each of its host's picks, and then for its closing.
-// `booked` has other readings whose turns count from the start.
-pub fn Casting.start_feast(edit self, feast: Feast, booked: [Reading] = []) -> List<Reading> {
+// `as_kept` has the readings in the Feast's other kept rows, whose turns count from the start.
+pub fn Casting.start_feast(edit self, feast: Feast, as_kept: [Reading] = []) -> List<Reading> {
   claim programs.are_picks_and_closing(result, feast)
 
-  picks = feast.picks_and_closing()
+  picks_and_closing = feast.picks_and_closing()
   @turns_today.clear()
   @languages_today.clear()
 
   // Whoever the host named or a row keeps has a turn coming, if they're willing, so the picks
   // before theirs should go to others.
-  for reading in booked { @count_turn_of(reading) }
-  for pick in picks {
-    if is_booked(pick, feast) { @count_turn_of(@cast_pick(pick, feast)) }
+  for reading in as_kept { @count_turn_of(reading) }
+  for pick in picks_and_closing {
+    if is_reader_settled(pick, feast) { @count_turn_of(@cast_pick(pick, feast)) }
   }
 
   var readings = List<Reading>()
-  for pick in picks {
+  for pick in picks_and_closing {
     reading = @cast_pick(pick, feast)
-    if is_booked(pick, feast) { @count_language(reading) } else { @record(reading) }
+    if is_reader_settled(pick, feast) { @count_language(reading) } else { @record(reading) }
     readings.push(reading)
   }
 
@@ -77,7 +77,7 @@ pub fn Casting.cast_to_add(
 }
 
 // Returns the fairest reading of a version that `allows` accepts, or none if nobody may read one.
-pub fn Casting.cast(
+fn Casting.cast(
   self,
   passage: Frozen<Passage>,
   readers: [Frozen<Reader>],
@@ -220,6 +220,6 @@ fn has_a_reader(versions: [Version], readers: [Frozen<Reader>]) -> Bool {
 }
 
 // The pick's reader is known before anyone else is chosen.
-fn is_booked(pick: Pick, feast: Feast) -> Bool {
+fn is_reader_settled(pick: Pick, feast: Feast) -> Bool {
   pick.reader is not none or pick_as_it_was(pick, feast) is not none
 }

@@ -17,10 +17,10 @@ pub fn start_program(feast: Feast, passages: [Frozen<Passage>], edit casting: Ca
   claim keeps_what_it_can(result, passages)
 
   candidates = candidates_for(feast, passages)
-  booked = booked_readings(feast, candidates)
-  var program = Program(feast, casting.start_feast(feast, booked))
-  add_as_they_were(edit program, booked, edit casting)
-  proof all_that_can_stay_have(program, passages, candidates, booked)
+  as_kept = readings_as_kept(feast, candidates)
+  var program = Program(feast, casting.start_feast(feast, as_kept))
+  add_as_they_were(edit program, as_kept, edit casting)
+  proof all_that_can_stay_have(program, passages, candidates, as_kept)
   spec before = program
   recast_the_rest(edit program, candidates, edit casting)
   proof still_keeps(program, before, passages)
@@ -37,8 +37,8 @@ fn candidates_for(feast: Feast, passages: [Frozen<Passage>]) -> List<Candidate> 
 }
 
 // Returns each row's own reading, if its reader is there and willing.
-fn booked_readings(feast: Feast, candidates: [Candidate]) -> List<Reading> {
-  claim are_the_booked(result, feast, candidates)
+fn readings_as_kept(feast: Feast, candidates: [Candidate]) -> List<Reading> {
+  claim are_the_readings_as_kept(result, feast, candidates)
 
   candidates.filter_map(candidate => {
     Candidate { row, passage } = candidate
@@ -48,13 +48,13 @@ fn booked_readings(feast: Feast, candidates: [Candidate]) -> List<Reading> {
   })
 }
 
-fn add_as_they_were(edit program: Program, booked: [Reading], edit casting: Casting) {
-  claim only_adds(program, old program, booked)
-  claim every reading in booked { not program.can_add(reading) }
+fn add_as_they_were(edit program: Program, as_kept: [Reading], edit casting: Casting) {
+  claim only_adds(program, old program, as_kept)
+  claim every reading in as_kept { not program.can_add(reading) }
 
-  for at, reading in booked {
-    invariant only_adds(program, old program, booked)
-    invariant every earlier in booked[..at] { not program.can_add(earlier) }
+  for at, reading in as_kept {
+    invariant only_adds(program, old program, as_kept)
+    invariant every earlier in as_kept[..at] { not program.can_add(earlier) }
 
     if not program.can_add(reading) { continue }
     casting.count_language(reading)

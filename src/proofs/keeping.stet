@@ -23,22 +23,26 @@ spec fn are_the_candidates(
     }
 }
 
-spec fn are_the_booked(booked: [Reading], feast: Feast, candidates: [Candidate]) -> Bool {
-  (every reading in booked {
-    any it in candidates { is_booked_for(reading, it, feast) }
+spec fn are_the_readings_as_kept(
+  as_kept: [Reading],
+  feast: Feast,
+  candidates: [Candidate],
+) -> Bool {
+  (every reading in as_kept {
+    any it in candidates { is_reading_of(reading, it, feast) }
   })
     and every it in candidates {
       every version in it.passage.versions {
         if is_still_willing(feast, it.row, version) {
-          any reading in booked {
-            is_booked_for(reading, it, feast) and reading.version == version
+          any reading in as_kept {
+            is_reading_of(reading, it, feast) and reading.version == version
           }
         }
       }
     }
 }
 
-spec fn is_booked_for(reading: Reading, candidate: Candidate, feast: Feast) -> Bool {
+spec fn is_reading_of(reading: Reading, candidate: Candidate, feast: Feast) -> Bool {
   reading.passage == candidate.passage
     and reading.version.language == candidate.row.language
     and reading.reader is some(reader)
@@ -68,18 +72,18 @@ proof fn all_that_can_stay_have(
   program: Program,
   passages: [Frozen<Passage>],
   candidates: [Candidate],
-  booked: [Reading],
+  as_kept: [Reading],
 ) {
   require are_the_candidates(candidates, program.feast, passages)
-  require are_the_booked(booked, program.feast, candidates)
-  require every reading in program.added() { booked.has(reading) }
-  require every reading in booked { not program.can_add(reading) }
+  require are_the_readings_as_kept(as_kept, program.feast, candidates)
+  require every reading in program.added() { as_kept.has(reading) }
+  require every reading in as_kept { not program.can_add(reading) }
   claim keeps_what_it_can(program, passages) and has_only_rows(program, passages)
 
   feast = program.feast
 
   // So far there are only picks, the closing, and rows as they were,
-  prove every reading in booked { feast.kept.has(reading.as_row()) }
+  prove every reading in as_kept { feast.kept.has(reading.as_row()) }
   prove every reading in program.readings {
     feast.is_set(reading.passage.id) or feast.kept.has(reading.as_row())
   }
