@@ -4,6 +4,7 @@ import time
 import unicode
 import ./communities { Community, Hearing }
 import ./feasts { Feast, KeptRow, Pick }
+import ./names { Names }
 import ./output
 import ./passages { Pace, Passage, Seconds, Version, minutes_in_a_day }
 import ./readers { Length, Reader }
@@ -27,7 +28,7 @@ pub data KeptSheet { file: Text, text: Text }
 pub fn read_community(texts: Sheets, pace: Pace, date_order: DateOrder? = none) -> Community {
   var loader = Loader { date_order }
   loader.read_passages(texts.passages, pace)
-  passage_themes = loader.themes.by_key.values()  // The Feasts haven't added theirs yet.
+  passage_themes = loader.themes.values()  // The Feasts haven't added theirs yet.
   loader.read_readers(texts.readers)
   loader.read_feasts(texts.feasts)
   loader.check_scheduled_names()
@@ -38,30 +39,18 @@ pub fn read_community(texts: Sheets, pace: Pace, date_order: DateOrder? = none) 
   Community {
     passages: loader.passages.values(),
     passage_themes,
-    reader_names: loader.readers.map((_, reader) => reader.name),
+    reader_names: loader.readers.values().map(reader => reader.name),
     feasts: loader.feasts.values(),
     heard,
   }
 }
 
-// Gives each name of one kind the spelling that it had first, so that other modules can use `==`.
-type Names { by_key: Map<Text, Text> = Map() }
-
-fn Names.add(edit self, typed: Str) -> Text { @by_key.get_or_insert(name_key(typed), typed) }
-
-fn Names.add_all(edit self, typed: [Text]) -> List<Text> {
-  var names = List<Text>()
-  for name in typed { names.push_unique(@add(name)) }
-  names
-}
-
-// The maps of passages and readers are by `name_key`.
 type Loader {
   date_order: DateOrder? = none,
-  languages: Names = Names {},
-  themes: Names = Names {},
-  passages: Map<Text, Frozen<Passage>> = Map(),
-  readers: Map<Text, Frozen<Reader>> = Map(),
+  languages: Names<Text> = Names(),
+  themes: Names<Text> = Names(),
+  passages: Names<Frozen<Passage>> = Names(),
+  readers: Names<Frozen<Reader>> = Names(),
   feasts: Map<time.Date, Feast> = Map(),
   closings: Map<time.Date, Frozen<Passage>> = Map(),  // These wait for the picks and the history.
 }
@@ -76,7 +65,7 @@ fn Loader.read_passages(edit self, text: Str, pace: Pace) {
   var ids_by_wording = Map<Text, Text>()
   sheets.each_row(layout, text, row => {
     id = row.required("id")
-    language = @languages.add(row.required("language"))
+    language = names.add(edit @languages, row.required("language"))
     version = Version(language, row.exact("source"), row.exact("text"), pace, timing(row))
 
     if looks_lost(version.text) {
@@ -91,7 +80,7 @@ fn Loader.read_passages(edit self, text: Str, pace: Pace) {
       fail BadRow { message: "this is the same text as the passage \"{first_id}\"" }
     }
 
-    @add_version(id, version, @themes.add_all(row.list("themes")))
+    @add_version(id, version, names.add_all(edit @themes, row.list("themes")))
   })
 }
 
@@ -107,7 +96,7 @@ fn timing(row: Row) -> Seconds? {
 
 fn Loader.add_version(edit self, id: Str, version: Version, themes: [Text]) {
   var passage = Passage { id, themes: copy themes, versions: [version] }
-  if @passages.get(name_key(id)) is some(earlier) {
+  if @passages.get(id) is some(earlier) {
     if earlier.version_in(version.language) is not none {
       fail BadRow { message: "\"{earlier.id}\" already has a text in {version.language}" }
     }
@@ -120,7 +109,7 @@ fn Loader.add_version(edit self, id: Str, version: Version, themes: [Text]) {
     }
   }
 
-  @passages[name_key(id)] = Frozen.of(passage)
+  @passages.put(id, Frozen.of(passage))
 }
 
 fn Loader.read_readers(edit self, text: Str) {
@@ -133,8 +122,8 @@ fn Loader.read_readers(edit self, text: Str) {
   sheets.each_row(layout, text, row => {
     name = row.required("name")
     length = accepted_length(row)
-    var reader = @readers.get(name_key(name))?.value else Reader { name, accepted: Map() }
-    for language in @languages.add_all(row.required_list("languages")) {
+    var reader = @readers.get(name)?.value else Reader { name, accepted: Map() }
+    for language in names.add_all(edit @languages, row.required_list("languages")) {
       if reader.accepted.has(language) {
         fail BadRow { message: "\"{reader.name}\" already has a row for {language}" }
       }
@@ -142,7 +131,7 @@ fn Loader.read_readers(edit self, text: Str) {
       reader.accepted[language] = length
     }
 
-    @readers[name_key(name)] = Frozen.of(reader)
+    @readers.put(name, Frozen.of(reader))
   })
 }
 
@@ -164,62 +153,64 @@ fn Loader.read_feasts(edit self, text: Str) {
   sheets.each_row(layout, text, row => {
     date = row.date("date", @date_order)
     if @feasts.has(date) { fail BadRow { message: "there's already a Feast on {date}" } }
-    named = row.list("readers").map(name => @reader(name))
+    named = row.list("readers").map(name => copy (@readers.get(name) else fail no_reader(name)))
     feast = Feast {
       date,
       name: row.required("name"),
       host: row.optional("host"),
-      themes: @themes.add_all(row.list("themes")),
+      themes: names.add_all(edit @themes, row.list("themes")),
       minutes: row.number("minutes", minutes_in_a_day),
-      languages: @languages.add_all(row.required_list("languages")),
+      languages: names.add_all(edit @languages, row.required_list("languages")),
       readers: if named.is_empty() { @readers.values() } else { named },
       picks: [],
     }
 
     @feasts[date] = feast
     if row.optional("closing") is some(cell) {
-      @closings[date] = @passage(name_in(cell, @passages))
+      @closings[date] = known_passage(look_up(cell, @passages))
     }
   })
 }
 
-// Returns the name in a cell that may have been typed, or pasted from schedule.csv. A ' is only
-// taken for that file's mark if the cell isn't one of our names as it stands.
-fn name_in<T>(cell: Str, ours: Map<Text, T>) -> Text {
+// The name in a cell, and what it stands for if it's one of ours.
+data Lookup<T> { typed: Text, found: T? }
+
+// The cell may have been typed, or pasted from schedule.csv. A ' is only taken for that file's mark
+// if the cell isn't one of our names as it stands.
+fn look_up<T: Copy>(cell: Str, ours: Names<T>) -> Lookup<T> {
   unmarked = csv.unescape_formula(cell)
-  if unmarked != cell and ours.has(name_key(cell)) { cell } else { unmarked }
+  if unmarked != cell and ours.get(cell) is some(found) { return Lookup { typed: cell, found } }
+  Lookup { typed: unmarked, found: ours.get(unmarked) }
 }
 
-// `name_in` would take a row of schedule.csv for the wrong one of two names such as =x and '=x.
+// `look_up` would take a row of schedule.csv for the wrong one of two names such as =x and '=x.
 fn Loader.check_scheduled_names(self) {
   messages = clashes("id", @passages, passage => passage.id)
-    + clashes("language", @languages.by_key, language => language)
+    + clashes("language", @languages, language => language)
     + clashes("reader", @readers, reader => reader.name)
   if not messages.is_empty() { fail Mistakes { messages } }
 }
 
-fn clashes<T>(kind: Str, ours: Map<Text, T>, name_of: fn(T) -> Text) -> List<Text> {
-  ours.filter_map((_, item) => {
+fn clashes<T: Copy>(kind: Str, ours: Names<T>, name_of: fn(T) -> Text) -> List<Text> {
+  ours.values().filter_map(item => {
     name = name_of(item)
     cell = output.as_scheduled(name)
     if cell == name { return none }
-    other = name_of(try ours.get(name_key(cell)))
+    other = name_of(try ours.get(cell))
     "schedule.csv would write the {kind} \"{name}\" so that it matches \"{other}\". Rename one of them"
   })
-}
-
-fn Loader.passage(self, id: Str) -> Frozen<Passage> {
-  @passages.get(name_key(id)) else fail BadRow { message: "\"{id}\" isn't in passages.csv" }
-}
-
-fn Loader.reader(self, name: Str) -> Frozen<Reader> {
-  @readers.get(name_key(name)) else fail BadRow { message: "\"{name}\" isn't in readers.csv" }
 }
 
 // Rows of the schedule that this program writes can be pasted into either of these sheets.
 fn schedule_layout(file: Str) -> Layout {
   Layout { file, required: ["date", "passage"], optional: ["language", "reader"] }
 }
+
+fn known_passage(id: Lookup<Frozen<Passage>>) -> Frozen<Passage> {
+  id.found else fail BadRow { message: "\"{id.typed}\" isn't in passages.csv" }
+}
+
+fn no_reader(name: Str) -> BadRow { BadRow { message: "\"{name}\" isn't in readers.csv" } }
 
 fn no_feast_on(date: time.Date) -> BadRow {
   BadRow { message: "feasts.csv has no Feast on {date}" }
@@ -246,19 +237,21 @@ fn Loader.read_picks(edit self, text: Str) {
 }
 
 fn Loader.read_pick(self, row: Row, feast: Feast) -> Pick {
-  id = name_in(row.required("passage"), @passages)
-  passage = @passage(id)
+  id = look_up(row.required("passage"), @passages)
+  passage = known_passage(id)
   var pick = Pick { passage }
   if row.optional("language") is some(cell) {
-    language = name_in(cell, @languages.by_key)
-    version = passage.versions.first_where(
-      version => name_key(version.language) == name_key(language)
-    ) else fail BadRow { message: "\"{id}\" has no text in {language}" }
-    pick.language = version.language
+    language = look_up(cell, @languages)
+    if not passage.versions.any(version => language.found == version.language) {
+      fail BadRow { message: "\"{id.typed}\" has no text in {language.typed}" }
+    }
+
+    pick.language = language.found
   }
 
   if row.optional("reader") is some(cell) {
-    name = @reader(name_in(cell, @readers)).name
+    reader = look_up(cell, @readers)
+    name = reader.found?.name else fail no_reader(reader.typed)
     if not feast.readers.any(present => present.name == name) {
       fail BadRow {
         message: "\"{name}\" isn't one of the readers that feasts.csv lists for {feast.date}",
@@ -276,12 +269,11 @@ fn Loader.read_pick(self, row: Row, feast: Feast) -> Pick {
 fn Loader.read_heard(self, text: Str) -> List<Hearing> {
   var heard = List<Hearing>()
   sheets.each_row(schedule_layout("heard.csv"), text, row => {
-    typed = name_in(row.required("passage"), @passages)
-    name = name_in(row.optional("reader") else "", @readers)
+    passage = look_up(row.required("passage"), @passages)
     heard.push(Hearing {
       date: row.date("date", @date_order),
-      id: @passages.get(name_key(typed))?.id else typed,
-      reader: @readers.get(name_key(name))?.name,
+      id: passage.found?.id else passage.typed,
+      reader: row.optional("reader").map(cell => look_up(cell, @readers))?.found?.name,
     })
   })
 
@@ -317,18 +309,18 @@ fn Loader.read_kept(edit self, sheet: KeptSheet) {
   }
 
   var rows_by_date = Map<time.Date, List<KeptRow>>()
-  var gone_ids = Names {}, gone_languages = Names {}, gone_readers = Names {}
+  var gone_ids = Names<Text>(), gone_languages = Names<Text>(), gone_readers = Names<Text>()
   sheets.each_row(layout, sheet.text, row => {
     date = row.date("date", @date_order)
     if not @feasts.has(date) { fail no_feast_on(date) }
-    typed = name_in(row.required("passage"), @passages)
-    id = @passages.get(name_key(typed))?.id else gone_ids.add(typed)
-    named = name_in(row.required("language"), @languages.by_key)
-    language = @languages.by_key.get(name_key(named)) else gone_languages.add(named)
+    passage = look_up(row.required("passage"), @passages)
+    id = passage.found?.id else names.add(edit gone_ids, passage.typed)
+    named = look_up(row.required("language"), @languages)
+    language = named.found else names.add(edit gone_languages, named.typed)
     var kept = KeptRow { id, language, reader: none }
     if row.optional("reader") is some(cell) {
-      name = name_in(cell, @readers)
-      kept.reader = @readers.get(name_key(name))?.name else gone_readers.add(name)
+      reader = look_up(cell, @readers)
+      kept.reader = reader.found?.name else names.add(edit gone_readers, reader.typed)
     }
 
     edit rows = rows_by_date.get_or_insert(date, [])
