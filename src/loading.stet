@@ -1,13 +1,12 @@
 // Turns the community's sheets into the values that the planner works with.
-import csv
 import time
 import unicode
 import ./communities { Community, Hearing }
 import ./feasts { Feast, KeptRow, Pick }
 import ./names { Names }
-import ./output
 import ./passages { Pace, Passage, Seconds, Version, minutes_in_a_day }
 import ./readers { Length, Reader }
+import ./schedule { Lookup }
 import ./sheets { BadRow, DateOrder, Layout, Mistakes, Row }
 import ./spelling { name_key, wording_key }
 
@@ -167,43 +166,17 @@ fn Loader.read_feasts(edit self, text: Str) {
 
     @feasts[date] = feast
     if row.optional("closing") is some(cell) {
-      @closings[date] = known_passage(look_up(cell, @passages))
+      @closings[date] = known_passage(schedule.look_up(cell, @passages))
     }
   })
 }
 
-// The name in a cell, and what it stands for if it's one of ours.
-data Lookup<T> { typed: Text, found: T? }
-
-// The cell may have been typed, or pasted from schedule.csv. A ' is only taken for that file's mark
-// if the cell isn't one of our names as it stands.
-fn look_up<T: Copy>(cell: Str, ours: Names<T>) -> Lookup<T> {
-  unmarked = csv.unescape_formula(cell)
-  if unmarked != cell and ours.get(cell) is some(found) { return Lookup { typed: cell, found } }
-  Lookup { typed: unmarked, found: ours.get(unmarked) }
-}
-
-// `look_up` would take a row of schedule.csv for the wrong one of two names such as =x and '=x.
+// Each row of schedule.csv has to mean the same when it's read back.
 fn Loader.check_scheduled_names(self) {
-  messages = clashes("id", @passages, passage => passage.id)
-    + clashes("language", @languages, language => language)
-    + clashes("reader", @readers, reader => reader.name)
+  messages = schedule.clashes("id", @passages, passage => passage.id)
+    + schedule.clashes("language", @languages, language => language)
+    + schedule.clashes("reader", @readers, reader => reader.name)
   if not messages.is_empty() { fail Mistakes { messages } }
-}
-
-fn clashes<T: Copy>(kind: Str, ours: Names<T>, name_of: fn(T) -> Text) -> List<Text> {
-  ours.values().filter_map(item => {
-    name = name_of(item)
-    cell = output.as_scheduled(name)
-    if cell == name { return none }
-    other = name_of(try ours.get(cell))
-    "schedule.csv would write the {kind} \"{name}\" so that it matches \"{other}\". Rename one of them"
-  })
-}
-
-// Rows of the schedule that this program writes can be pasted into either of these sheets.
-fn schedule_layout(file: Str) -> Layout {
-  Layout { file, required: ["date", "passage"], optional: ["language", "reader"] }
 }
 
 fn known_passage(id: Lookup<Frozen<Passage>>) -> Frozen<Passage> {
@@ -218,8 +191,8 @@ fn no_feast_on(date: time.Date) -> BadRow {
 
 fn Loader.read_picks(edit self, text: Str) {
   var picks_by_date = Map<time.Date, List<Pick>>()
-  sheets.each_row(schedule_layout("picks.csv"), text, row => {
-    date = row.date("date", @date_order)
+  sheets.each_row(schedule.pasted_layout("picks.csv"), text, row => {
+    date = schedule.date_in(row, @date_order)
     feast = @feasts.get(date) else fail no_feast_on(date)
     pick = @read_pick(row, feast)
     edit picks = picks_by_date.get_or_insert(date, [])
@@ -237,11 +210,10 @@ fn Loader.read_picks(edit self, text: Str) {
 }
 
 fn Loader.read_pick(self, row: Row, feast: Feast) -> Pick {
-  id = look_up(row.required("passage"), @passages)
+  id = schedule.passage_in(row, @passages)
   passage = known_passage(id)
   var pick = Pick { passage }
-  if row.optional("language") is some(cell) {
-    language = look_up(cell, @languages)
+  if schedule.language_in(row, @languages) is some(language) {
     if not passage.versions.any(version => language.found == version.language) {
       fail BadRow { message: "\"{id.typed}\" has no text in {language.typed}" }
     }
@@ -249,8 +221,7 @@ fn Loader.read_pick(self, row: Row, feast: Feast) -> Pick {
     pick.language = language.found
   }
 
-  if row.optional("reader") is some(cell) {
-    reader = look_up(cell, @readers)
+  if schedule.reader_in(row, @readers) is some(reader) {
     name = reader.found?.name else fail no_reader(reader.typed)
     if not feast.readers.any(present => present.name == name) {
       fail BadRow {
@@ -268,12 +239,12 @@ fn Loader.read_pick(self, row: Row, feast: Feast) -> Pick {
 // reader who isn't known may have left or been a guest, and has no turns to share.
 fn Loader.read_heard(self, text: Str) -> List<Hearing> {
   var heard = List<Hearing>()
-  sheets.each_row(schedule_layout("heard.csv"), text, row => {
-    passage = look_up(row.required("passage"), @passages)
+  sheets.each_row(schedule.pasted_layout("heard.csv"), text, row => {
+    passage = schedule.passage_in(row, @passages)
     heard.push(Hearing {
-      date: row.date("date", @date_order),
+      date: schedule.date_in(row, @date_order),
       id: passage.found?.id else passage.typed,
-      reader: row.optional("reader").map(cell => look_up(cell, @readers))?.found?.name,
+      reader: schedule.reader_in(row, @readers)?.found?.name,
     })
   })
 
@@ -302,24 +273,17 @@ fn Loader.set_closings(edit self, heard: [Hearing]) {
 
 // A name that's gone from the other sheets is kept, so that the plan can say what was there.
 fn Loader.read_kept(edit self, sheet: KeptSheet) {
-  layout = Layout {
-    file: sheet.file,
-    required: ["date", "passage", "language"],
-    optional: ["reader"],
-  }
-
   var rows_by_date = Map<time.Date, List<KeptRow>>()
   var gone_ids = Names<Text>(), gone_languages = Names<Text>(), gone_readers = Names<Text>()
-  sheets.each_row(layout, sheet.text, row => {
-    date = row.date("date", @date_order)
+  sheets.each_row(schedule.kept_layout(sheet.file), sheet.text, row => {
+    date = schedule.date_in(row, @date_order)
     if not @feasts.has(date) { fail no_feast_on(date) }
-    passage = look_up(row.required("passage"), @passages)
+    passage = schedule.passage_in(row, @passages)
     id = passage.found?.id else names.add(edit gone_ids, passage.typed)
-    named = look_up(row.required("language"), @languages)
+    named = schedule.required_language_in(row, @languages)
     language = named.found else names.add(edit gone_languages, named.typed)
     var kept = KeptRow { id, language, reader: none }
-    if row.optional("reader") is some(cell) {
-      reader = look_up(cell, @readers)
+    if schedule.reader_in(row, @readers) is some(reader) {
       kept.reader = reader.found?.name else names.add(edit gone_readers, reader.typed)
     }
 

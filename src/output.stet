@@ -1,7 +1,6 @@
 // Writes the folder of things to print. It's replaced as a whole, so a program is never left beside
 // cards from another plan.
 import codec
-import csv
 import file_trees
 import io
 import sha256
@@ -9,6 +8,7 @@ import system
 import ./pages { read_aloud }
 import ./printing { has_translations, prints }
 import ./programs { Program }
+import ./schedule
 
 pub data File { name: Text, text: Text }
 
@@ -43,7 +43,7 @@ pub fn files_for(year: [Program], plan: Str) -> List<File> {
 
   var files: List<File> = [
     File { name: "plan.txt", text: plan },
-    File { name: "schedule.csv", text: schedule(year) },
+    File { name: "schedule.csv", text: schedule.text(year) },
   ]
   for at, program in year {
     invariant every earlier in year[..at] { has_pages(files, earlier) }
@@ -65,36 +65,6 @@ pub fn files_for(year: [Program], plan: Str) -> List<File> {
   }
 
   files
-}
-
-// Its rows can be pasted into picks.csv or heard.csv.
-fn schedule(year: [Program]) -> Text {
-  var sheet = schedule_writer()
-  sheet.write_row(["date", "passage", "language", "reader"])
-  for program in year {
-    for reading in program.readings {
-      reader = reading.reader?.name else ""
-      sheet.write_row([
-        "{program.feast.date}",
-        reading.passage.id,
-        reading.version.language,
-        reader,
-      ])
-    }
-  }
-
-  "\u{feff}{sheet.take_text()}"  // Without this mark, Excel doesn't read it as UTF-8.
-}
-
-// It adds a ' to a name that a spreadsheet could run as a formula, or that seems to have such a '.
-fn schedule_writer() -> csv.Writer { csv.Writer.for_people(',') }
-
-// Returns the cell that schedule.csv has for a name, as it's read back.
-pub fn as_scheduled(name: Str) -> Text {
-  var sheet = schedule_writer()
-  sheet.write_row([name])
-  rows = csv.rows(sheet.take_text(), ',') catch _ { panic("a Writer's text is well formed") }
-  rows[0][0]
 }
 
 pub fn replace_folder(folder: Path, files: [File]) {
