@@ -185,25 +185,35 @@ fn known_passage(id: Lookup<Frozen<Passage>>) -> Frozen<Passage> {
 
 fn no_reader(name: Str) -> BadRow { BadRow { message: "\"{name}\" isn't in readers.csv" } }
 
-fn no_feast_on(date: time.Date) -> BadRow {
-  BadRow { message: "feasts.csv has no Feast on {date}" }
+// Returns each Feast's items in the order of their rows. `read_row` gives a row's passage and its
+// item, and `repeated` words the mistake if that Feast already has the passage.
+fn Loader.read_by_date<T: Owned>(
+  self,
+  layout: Layout,
+  text: Str,
+  repeated: Str,
+  read_row: fn(Row, Feast) -> (Text, T) fails BadRow,
+) -> Map<time.Date, List<T>> {
+  var by_date = Map<time.Date, List<T>>(), seen = Set<(time.Date, Text)>()
+  sheets.each_row(layout, text, row => {
+    date = schedule.date_in(row, @date_order)
+    feast = @feasts.get(date) else fail BadRow { message: "feasts.csv has no Feast on {date}" }
+    (id, item) = read_row(row, feast)
+    if not seen.add((date, id)) { fail BadRow { message: "\"{id}\" {repeated} for {date}" } }
+    by_date.get_or_insert(date, []).push(item)
+  })
+
+  by_date
 }
 
 fn Loader.read_picks(edit self, text: Str) {
-  var picks_by_date = Map<time.Date, List<Pick>>()
-  sheets.each_row(schedule.pasted_layout("picks.csv"), text, row => {
-    date = schedule.date_in(row, @date_order)
-    feast = @feasts.get(date) else fail no_feast_on(date)
+  layout = schedule.pasted_layout("picks.csv")
+  by_date = @read_by_date(layout, text, repeated: "is already picked", (row, feast) => {
     pick = @read_pick(row, feast)
-    edit picks = picks_by_date.get_or_insert(date, [])
-    if picks.any(earlier => earlier.passage.id == pick.passage.id) {
-      fail BadRow { message: "\"{pick.passage.id}\" is already picked for {date}" }
-    }
-
-    picks.push(pick)
+    (pick.passage.id, pick)
   })
 
-  for date, picks in picks_by_date {
+  for date, picks in by_date {
     // allow(slow-guard): it runs once for each Feast.
     @feasts[date].picks = picks
   }
@@ -273,11 +283,9 @@ fn Loader.set_closings(edit self, heard: [Hearing]) {
 
 // A name that's gone from the other sheets is kept, so that the plan can say what was there.
 fn Loader.read_kept(edit self, sheet: KeptSheet) {
-  var rows_by_date = Map<time.Date, List<KeptRow>>()
+  layout = schedule.kept_layout(sheet.file)
   var gone_ids = Names<Text>(), gone_languages = Names<Text>(), gone_readers = Names<Text>()
-  sheets.each_row(schedule.kept_layout(sheet.file), sheet.text, row => {
-    date = schedule.date_in(row, @date_order)
-    if not @feasts.has(date) { fail no_feast_on(date) }
+  by_date = @read_by_date(layout, sheet.text, repeated: "already has a row", (row, _) => {
     passage = schedule.passage_in(row, @passages)
     id = passage.found?.id else names.add(edit gone_ids, passage.typed)
     named = schedule.required_language_in(row, @languages)
@@ -287,15 +295,10 @@ fn Loader.read_kept(edit self, sheet: KeptSheet) {
       kept.reader = reader.found?.name else names.add(edit gone_readers, reader.typed)
     }
 
-    edit rows = rows_by_date.get_or_insert(date, [])
-    if rows.any(earlier => earlier.id == id) {
-      fail BadRow { message: "\"{id}\" already has a row for {date}" }
-    }
-
-    rows.push(kept)
+    (id, kept)
   })
 
-  for date, rows in rows_by_date {
+  for date, rows in by_date {
     // allow(slow-guard): it runs once for each Feast.
     @feasts[date].kept = rows
   }
