@@ -27,7 +27,6 @@ pub data KeptSheet { file: Text, text: Text }
 pub fn read_community(texts: Sheets, pace: Pace, date_order: DateOrder? = none) -> Community {
   var loader = Loader { date_order }
   loader.read_passages(texts.passages, pace)
-  passage_themes = loader.themes.values()  // The Feasts haven't added theirs yet.
   loader.read_readers(texts.readers)
   loader.read_feasts(texts.feasts)
   loader.check_scheduled_names()
@@ -37,7 +36,7 @@ pub fn read_community(texts: Sheets, pace: Pace, date_order: DateOrder? = none) 
   if texts.kept is some(sheet) { loader.read_kept(sheet) }
   Community {
     passages: loader.passages.values(),
-    passage_themes,
+    passage_themes: loader.passage_themes.keys(),
     reader_names: loader.readers.values().map(reader => reader.name),
     feasts: loader.feasts.values(),
     heard,
@@ -48,6 +47,7 @@ type Loader {
   date_order: DateOrder? = none,
   languages: Names<Text> = Names(),
   themes: Names<Text> = Names(),
+  passage_themes: Set<Text> = Set(),  // These leave out any that only a Feast has.
   passages: Names<Frozen<Passage>> = Names(),
   readers: Names<Frozen<Reader>> = Names(),
   feasts: Map<time.Date, Feast> = Map(),
@@ -79,7 +79,9 @@ fn Loader.read_passages(edit self, text: Str, pace: Pace) {
       fail BadRow { message: "this is the same text as the passage \"{first_id}\"" }
     }
 
-    @add_version(id, version, names.add_all(edit @themes, row.list("themes")))
+    themes = names.add_all(edit @themes, row.list("themes"))
+    @passage_themes.extend(themes)
+    @add_version(id, version, themes)
   })
 }
 
