@@ -42,3 +42,9 @@ pub fn Wording.written(self, letter: Str) -> Text {
 
 // Returns the text as a cell of a CSV file, in quotes.
 pub fn csv_cell(text: Str) -> Text { "\"{text.replace("\"", "\"\"")}\"" }
+
+// Returns one of some choices that are parted by |, for a drawn number.
+pub fn one_of(choices: Str, number: u8) -> Text {
+  all = choices.split('|').list()
+  all[Int(number) % all.size]
+}

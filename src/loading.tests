@@ -1,5 +1,4 @@
-import unicode
-import ./awkward { csv_cell }
+import ./awkward { csv_cell, one_of }
 import ./planner
 import ./samples { day }
 
@@ -17,13 +16,13 @@ const readers_csv = """
   Rúḥu’lláh,English; English,ANY
   """
 
-fn passage_mistakes(rows: Str) -> List<Text> {
+pub fn passage_mistakes(rows: Str) -> List<Text> {
   var loader = Loader {}
   loader.read_passages("{passages_csv}\n{rows}", Pace {}) catch e { return e.messages }
   []
 }
 
-fn reader_mistakes(rows: Str) -> List<Text> {
+pub fn reader_mistakes(rows: Str) -> List<Text> {
   var loader = Loader {}
   loader.read_readers("{readers_csv}\n{rows}") catch e { return e.messages }
   []
@@ -83,93 +82,6 @@ test "a text in any script is accepted, and is refused once saving has lost all 
   expect passage_mistakes("x,Other,,Book,{csv_cell(signs)},").is_empty() != signs.has('?')
 }
 
-test "a passage that's entered again from another edition is refused" {
-  first = `x,English,,Book,"He said, ""Come--it is Bahá's day.""",`
-  again = "y,English,,Other book,He said: “Come—it is Baha’s day”,"
-  expect passage_mistakes("{first}\n{again}")
-    == [`passages.csv, row 6: this is the same text as the passage "x"`]
-}
-
-// Each row has some ways in which editions print one word.
-table Word | spellings: Str {
-  fire     | "fire|Fire|FIRE|ﬁre|ｆｉｒｅ"
-  bahai    | "Bahá’í|Baha'i|Baháʼí|BAHA\u{301}´I\u{301}"
-  today    | "today|to-day|to\u{ad}day|to day"
-  number   | "19|１９"
-  book     | "کتاب|كِتَاب|کتـــاب|\u{fedb}\u{fe98}\u{fe8e}\u{fe8f}"
-  joy      | "شادی|شادي"
-  servant  | "بند\u{6c0}|بنده\u{654}|بنده|بند\u{6d5}\u{654}|بند\u{fba5}"
-  name     | "الاسم|\u{671}ل\u{671}سم|\u{fb50}لا\u{656}س\u{6e1}م\u{6d6}"
-  verse    | "۱۹۰|١٩٠|\u{6dd}١۹٠"
-  lamp     | "ışık|IŞIK|Işık|işik|İŞİK"
-  light    | "光"
-  work     | "काम"
-  less     | "कम"
-}
-
-const between_words = " |  |\r\n|, |. |: “|” |\" |--|—|…|، |。| \u{200f}|\u{3164}| * "
-
-// Returns a cell with the words, printed as the numbers choose.
-fn edition(words: [Word], numbers: [u8; 16]) -> Text {
-  var text = "O"
-  for at, word in words {
-    text.add(one_of(between_words, numbers[at % 8]) + one_of(word.spellings, numbers[8 + at % 8]))
-  }
-
-  text.add(one_of(between_words, numbers[7]))
-  csv_cell(text)
-}
-
-test "two ids are refused if their texts have the same words, and only then" (
-  words: List<Word>,
-  others: List<Word>?,
-  first: [u8; 16],
-  second: [u8; 16],
-) {
-  again = others else words
-  rows = "x,English,,Book,{edition(words, first)},\ny,English,,Book,{edition(again, second)},"
-  expect passage_mistakes(rows).join("")
-    == if again == words {
-      `passages.csv, row 6: this is the same text as the passage "x"`
-    } else {
-      ""
-    }
-}
-
-test "texts that have no words, or differ only by a vowel sign, aren't taken for each other" {
-  (one, other) = each(("♪", "* * *"), ("काम", "कम"), ("Psalm 1", "Psalm 2"))
-  expect passage_mistakes("x,English,,Book,{one},\ny,English,,Book,{other},").is_empty()
-}
-
-// Unicode files these as letters, but they're marks: a stroke that stretches a word, and small
-// waws and yehs that lengthen a vowel.
-const marks_filed_as_letters = "\u{640}\u{6e5}\u{6e6}\u{8c9}\u{10ec5}"
-
-test "of all that Arabic script has, only a letter or a digit makes another text" {
-  for (first, last) in [(0x600, 0x6ff), (0x750, 0x77f), (0x870, 0x8ff), (0x10ec0, 0x10eff)] {
-    for code in first..=last {
-      c = Char.of(u32(code)) else panic("these are all characters")
-      if unicode.category(c) == :unassigned { continue }
-      is_read =
-        (unicode.is_letter(c) or unicode.is_digit(c)) and not marks_filed_as_letters.contains("{c}")
-      rows = "x,Persian,,Book,به نور,\ny,Persian,,Book,به{c} نور,"
-      expect (code.hex(4), passage_mistakes(rows).is_empty()) == (code.hex(4), is_read)
-    }
-  }
-}
-
-test "a digit is the same in Persian and in Arabic, and differs from every other" {
-  digits = "۰۱۲۳۴۵۶۷۸۹٠١٢٣٤٥٦٧٨٩".char_list()
-  for one in digits {
-    for other in digits {
-      is_same = unicode.digit_value(one) == unicode.digit_value(other)
-      texts = "x,Persian,,Book,آیه {one},\ny,Persian,,Book,آیه {other},"
-      expect passage_mistakes(texts).is_empty() != is_same
-      expect reader_mistakes("r{one},English,5\nr{other},English,5").is_empty() != is_same
-    }
-  }
-}
-
 test "a reader has a limit for each language, spelled as the passages spell it" {
   var loader = Loader {}
   loader.read_passages(passages_csv, Pace {})
@@ -197,13 +109,7 @@ test "a limit of no words is refused" {
     == [`readers.csv, row 5: "max_words" should be a number of words, or "any", and not "0"`]
 }
 
-test "a name is the same with any apostrophe, so a reader can't get two limits" {
-  apostrophe = each("'", "‘", "’")
-  expect reader_mistakes("Rúḥu{apostrophe}lláh,English,5")
-    == [`readers.csv, row 5: "Rúḥu’lláh" already has a row for english`]
-}
-
-fn all_sheets() -> Sheets {
+pub fn all_sheets() -> Sheets {
   Sheets {
     passages: passages_csv,
     readers: readers_csv,
@@ -242,84 +148,6 @@ test "the passages' themes are in the order of the rows, even where a translatio
   texts.passages += "\nx,English,hope; UNITY,Book,Another text,\nlamp,Français,peace,Livre,Une lampe,"
   texts.feasts += "\n2027-04-28,Jamál,,grief,5,English,"
   expect read_community(texts, Pace {}).passage_themes == ["Joy", "unity", "hope", "peace"]
-}
-
-test "a passage is on its Feast's theme, whichever keyboard or web page each was typed from" {
-  (tagged, asked) = each(("Baháʼuʼlláh", "Bahá’u’lláh"), ("\u{200f}شادی", "شادی"), ("شادي", "شادی"))
-  var texts = all_sheets()
-  texts.passages += "\nx,English,{tagged},Book,Another text,"
-  texts.feasts += "\n2027-04-28,Jamál,,{asked},5,English,"
-  community = read_community(texts, Pace {})
-  expect community.feasts[2].is_on_theme(community.passages[2])
-}
-
-// Each row has some ways in which one piece of a name gets typed.
-table Piece   | spellings: Str {
-  plain       | "a|A"
-  accented    | "á|Á|a\u{301}|a\u{200d}\u{301}"
-  i           | "i|I|ı|İ|I\u{307}|i\u{307}"
-  i_acute     | "í|Í|ı\u{301}|İ\u{301}"
-  i_dot_below | "ị|Ị|ı\u{323}|İ\u{323}|Ị\u{307}"
-  z           | "z|Z"
-  z_dotted    | "ż|Ż|z\u{307}"
-  apostrophe  | "'|‘|’|‛|ʼ|ʻ|ʽ|ʾ|ʿ|ʹ|′|`|´|＇"
-  hyphen      | "-|\u{2010}|\u{2011}"
-  space       | " x|  x|\u{a0}x|\nx| \u{200f} x"
-  yeh         | "ی|ي|ى"
-  yeh_hamza   | "\u{626}|ي\u{654}|ی\u{654}"
-  kaf         | "ک|ك"
-  heh         | "ه"
-  ae          | "\u{6d5}"
-  heh_hamza   | "\u{6c0}|ه\u{654}|\u{6d5}\u{654}|ه\u{200c}\u{654}"
-  with_kasra  | "\u{6c0}\u{650}|ه\u{654}\u{650}|ه\u{650}\u{654}"
-  digit       | "۴|٤"
-}
-
-const unseen = "||\u{ad}|\u{61c}|\u{200b}|\u{200c}|\u{200e}|\u{202b}|\u{2060}|\u{2067}|\u{feff}"
-
-fn one_of(choices: Str, number: u8) -> Text {
-  all = choices.split('|').list()
-  all[Int(number) % all.size]
-}
-
-// Returns a cell with the pieces, spelled as the numbers choose.
-fn typed(pieces: [Piece], numbers: [u8; 16]) -> Text {
-  var name = "{one_of(unseen, numbers[0])}n"
-  for at, piece in pieces {
-    name.add(one_of(piece.spellings, numbers[at % 8]) + one_of(unseen, numbers[8 + at % 8]))
-  }
-
-  csv_cell(name)
-}
-
-test "a name that's typed in two ways is one id, language, theme or reader" (
-  pieces: List<Piece>,
-  first: [u8; 16],
-  second: [u8; 16],
-) {
-  a = typed(pieces, first)
-  b = typed(pieces, second)
-  texts = Sheets {
-    passages: "id,language,themes,source,text\n{a},{a},{a},Book,Text",
-    readers: "name,languages,max_words\n{b},{b},any",
-    feasts: "date,name,minutes,languages,themes,readers\n2027-03-21,Bahá,1,{b},{b},{a}",
-    picks: "date,passage,language,reader\n2027-03-21,{b},{b},{a}",
-    heard: "date,passage\n2027-03-02,{b}",
-  }
-
-  community = read_community(texts, Pace {})
-  program = planner.plan_year(community)[0]
-  expect program.readings[0].reader is not none
-  expect program.has_theme(program.feast.themes[0])
-  expect program.has_language(program.feast.languages[0])
-  expect community.heard[0].id == community.passages[0].id
-}
-
-test "names that differ in what's seen are different" (pieces: List<Piece>, others: List<Piece>) {
-  var texts = all_sheets()
-  texts.passages += "\n{typed(pieces, [0; 16])},English,,Book,One,"
-  texts.passages += "\n{typed(others, [0; 16])},Español,,Libro,Uno,"
-  expect read_community(texts, Pace {}).passages.size == if pieces == others { 3 } else { 4 }
 }
 
 test "the history's readers are found however they're typed, and a stranger is no mistake" {
