@@ -26,6 +26,14 @@ test "every letter of every alphabet matches in either case, in a name and in a 
   }
 }
 
+test "each step of a key sees what the earlier ones have uncovered" {
+  expect name_key("a \u{200f} b") == name_key("a b")
+  expect name_key("\u{6d5}\u{200c}\u{650}\u{654}") == name_key("\u{647}\u{650}\u{654}")
+  expect name_key("\u{626}") == name_key("\u{6cc}\u{654}")
+  expect wording_key("№ 1") == wording_key("no 1")
+  expect wording_key("Bahá\u{2bc}í") == wording_key("Bahai")
+}
+
 test "a name is the same with any apostrophe, so a reader can't get two limits" {
   apostrophe = each("'", "‘", "’")
   expect reader_mistakes("Rúḥu{apostrophe}lláh,English,5")
