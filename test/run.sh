@@ -8,6 +8,10 @@ grep -qF '1.  first-rain  0:19  English  Nura' plan
 cmp plan printed/plan.txt
 test "$(ls printed/*.html | wc -l)" -eq 57
 
+# README.md shows the start of that plan.
+sed -n '/^    2027-03-21  Feast/,/^Further down/s/^    //p' "$example/../README.md" > shown
+head -n 13 plan | grep . | cmp - shown
+
 # The same sheets give the same programs.
 cp -R printed first
 "$PROGRAM" "$example" --out printed > /dev/null
